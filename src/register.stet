@@ -1,0 +1,79 @@
+// One register of the device, and what a write does to it.
+import u128 { U128 }
+
+pub type Width = Int where 1 <= it <= 128
+
+// Bit n enables byte n, and byte 0 is the least significant.
+pub type ByteEnables = u16
+
+pub data Register {
+  name: Text,
+  address: u64,
+  width: Width,
+  reset: U128,
+  read_only: U128,  // the bits that no write changes
+}
+
+// Returns the number whose lowest `width` bits are set.
+pub fn width_mask(width: Width) -> U128 { u128.max_value.shr(128 - width) }
+
+// Widens each of eight enable bits to a whole byte.
+fn half_mask(enables: u8) -> u64 {
+  var mask: u64 = 0
+  for byte in 0..8 {
+    if ((enables >> byte) & 1) == 1 { mask |= u64(0xff) << (8 * byte) }
+  }
+
+  mask
+}
+
+fn enabled_bits(enables: ByteEnables) -> U128 {
+  U128 { high: half_mask(u8(enables >> 8)), low: half_mask(u8(enables & 0xff)) }
+}
+
+// Takes the bits that `mask` has from `chosen`, and the rest from `other`.
+fn select(mask: U128, chosen: U128, other: U128) -> U128 {
+  chosen.bit_and(mask).bit_or(other.bit_and(mask.bit_not()))
+}
+
+pub spec fn bit(value: U128, position: Int) -> Bool {
+  if 0 <= position < 64 {
+    ((value.low >> position) & 1) == 1
+  } else if 64 <= position < 128 {
+    ((value.high >> (position - 64)) & 1) == 1
+  } else {
+    false
+  }
+}
+
+// The spec's rule for a write, a bit at a time.
+pub spec fn is_merge(
+  register: Register,
+  before: U128,
+  written: U128,
+  enables: ByteEnables,
+  after: U128,
+) -> Bool {
+  every position in 0..128 {
+    bit(after, position)
+      == if position >= register.width or bit(register.read_only, position) {
+        bit(register.reset, position)
+      } else if ((enables >> (position / 8)) & 1) == 1 {
+        bit(written, position)
+      } else {
+        bit(before, position)
+      }
+  }
+}
+
+// Returns what the register holds after a write. The bus may be wider than the register, so data
+// and enables beyond its width are ignored.
+pub fn Register.after_write(self, before: U128, written: U128, enables: ByteEnables) -> U128 {
+  claim is_merge(self, before, written, enables, result)
+
+  // No write disturbs a read-only bit.
+  claim result.bit_and(@read_only) == @reset.bit_and(@read_only)
+
+  writable = width_mask(@width).bit_and(@read_only.bit_not())
+  select(writable, select(enabled_bits(enables), written, before), @reset)
+}
