@@ -1,0 +1,37 @@
+// One line of a trace: `W ADDRESS DATA ENABLES` or `R ADDRESS DATA`.
+import u128 { U128 }
+import ./fields
+import ./register { ByteEnables }
+
+pub data Access { address: u64, value: U128, kind: Kind }
+pub type Kind = read | write(ByteEnables)
+
+pub table Problem | message: LogLine {
+  wrong_fields    | "expected W ADDRESS DATA ENABLES or R ADDRESS DATA"
+  bad_address     | "the address isn't a hex number of up to 64 bits"
+  bad_data        | "the data isn't a hex number of up to 128 bits"
+  bad_enables     | "the byte enables aren't a hex number of up to 16 bits"
+}
+
+pub type Line = blank | access(Access) | malformed(Problem)
+
+fn parse_enables(word: [u8]) -> ByteEnables? { u16.of(try fields.parse_hex_u64(word)) }
+
+pub fn parse(line: [u8]) -> Line {
+  var words = fields.without_comment(line).words()
+  operation = words.next() else return :blank
+  address_word = words.next() else return :malformed(:wrong_fields)
+  data_word = words.next() else return :malformed(:wrong_fields)
+  enables_word = words.next()
+  if words.next() is not none { return :malformed(:wrong_fields) }
+
+  kind: Kind = match (operation, enables_word) {
+    (['R'], none) => :read
+    (['W'], some(word)) => :write(parse_enables(word) else return :malformed(:bad_enables))
+    else => return :malformed(:wrong_fields)
+  }
+
+  address = fields.parse_hex_u64(address_word) else return :malformed(:bad_address)
+  value = fields.parse_hex(data_word) else return :malformed(:bad_data)
+  :access(Access { address, value, kind })
+}

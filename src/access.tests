@@ -1,0 +1,22 @@
+test "an access reads back as it was printed" (access: Access) {
+  operands = "{U128 { low: access.address }.hex(1)} {access.value.hex(1)}"
+  line = match access.kind {
+    :read => "R {operands}"
+    :write(enables) => "W {operands} {enables.hex(1)}"
+  }
+
+  expect parse(line) == :access(access)
+  expect parse("  {line}\t# at 120 ns\r") == :access(access)
+}
+
+test "a comment or an empty line is no access" {
+  expect parse(each("", " \t\r", "# R 0 0")) == :blank
+}
+
+test "a malformed line says what's wrong with it" {
+  expect parse(each("R", "R 0", "R 0 0 f", "W 0 0", "W 0 0 f 0", "X 0 0", "RR 0 0"))
+    == :malformed(:wrong_fields)
+  expect parse("R 1_0000_0000_0000_0000 0") == :malformed(:bad_address)
+  expect parse(each("R 0 12xx", "W 0 zz f")) == :malformed(:bad_data)
+  expect parse(each("W 0 0 1_0000", "W 0 0 x")) == :malformed(:bad_enables)
+}
