@@ -1,0 +1,109 @@
+fn device() -> RegisterMap { register_map.parse("CTRL 0 32 a5 0\nSTATUS 4 8 80 f0\n") }
+
+fn faults_in(trace: Str) -> List<(Int, Text)> {
+  var replay = Replay.at_reset()
+  replay.feed(device(), trace).map(
+    finding => (
+      finding.line_number,
+      match finding.fault {
+        :mismatch(found) => "{found.register.name} {found.expected.hex(1)} {found.actual.hex(1)}"
+        :unknown_address(address) => "unknown {address}"
+        :malformed(problem) => "{problem}"
+      },
+    )
+  )
+}
+
+test "reads that agree with the shadow are no faults" {
+  expect faults_in("R 0 a5\nW 0 11223344 e\nR 0 112233a5\nW 4 0f 1\nR 4 8f\n").is_empty()
+}
+
+test "each read that differs is a fault, and the shadow doesn't learn from it" {
+  expect faults_in("# seed 7\n\nR 0 a4\nR 0 a4\nR 0 a5\n") == [(3, "CTRL a5 a4"), (4, "CTRL a5 a4")]
+}
+
+test "a bit that's read beyond the register's width is a mismatch" {
+  expect faults_in("R 4 180\n") == [(1, "STATUS 80 180")]
+}
+
+test "a line that can't be replayed is a fault, and the rest go on" {
+  expect faults_in("W 1 0 f\nW 0 0\nR 0 a5\nR 4 0\n")
+    == [(1, "unknown 1"), (2, "wrong_fields"), (4, "STATUS 80 0")]
+}
+
+test "half a line waits for the rest" {
+  var replay = Replay.at_reset()
+  expect replay.feed(device(), "R 0 a").is_empty() and replay.is_mid_line()
+  expect replay.feed(device(), "5\n# the end").is_empty() and not replay.is_mid_line()
+}
+
+// The model keeps each register as a list of bits, and follows the words of the spec.
+type Slot = Int where 0 <= it <= 2
+data Shape { width: register.Width, reset: U128, read_only: U128 }
+type Step = write(Slot, U128, u16) | good_read(Slot) | bad_read(Slot, flipped: Position)
+type Position = Int where 0 <= it <= 127
+
+fn bits_of(value: U128, width: Size) -> List<Bool> {
+  List.filled_by(width, at => (value.le_bytes()[at / 8] >> (at % 8)) % 2 == 1)
+}
+
+fn number_of(bits: [Bool]) -> U128 {
+  var number = u128.zero
+  for is_set in reverse bits { number = number.shl(1).bit_or(U128 { low: u64(is_set) }) }
+  number
+}
+
+test "it agrees with a model, however the trace is cut into pieces" (
+  shapes: [Shape; 3],
+  steps: List<Step>,
+  piece_size: u8,
+) {
+  var map_text = "", trace = "", model = List<List<Bool>>(), expected = List<Text>()
+  for slot, shape in shapes {
+    model.push(bits_of(shape.reset, shape.width))
+    fixed = number_of(bits_of(shape.read_only, shape.width))
+    map_text += "R{slot} {slot} {shape.width} {number_of(model[slot]).hex(1)} {fixed.hex(1)}\n"
+  }
+
+  for index, next in steps {
+    match next {
+      :write(slot, value, enables) => {
+        trace += "W {slot} {value.hex(1)} {enables.hex(1)}\n"
+        written = bits_of(value, 128)
+        is_fixed = bits_of(shapes[slot].read_only, 128)
+        is_enabled = bits_of(U128 { low: enables }, 16)
+        for at in 0..shapes[slot].width {
+          if is_enabled[at / 8] and not is_fixed[at] { model[slot][at] = written[at] }
+        }
+      }
+      :good_read(slot) => trace += "R {slot} {number_of(model[slot]).hex(1)}\n"
+      :bad_read(slot, flipped) => {
+        right = number_of(model[slot])
+        wrong = right.bit_xor(U128 { low: 1 }.shl(flipped))
+        trace += "R {slot} {wrong.hex(1)}\n"
+        expected.push("{index + 1} R{slot} {right} {wrong}")
+      }
+    }
+  }
+
+  map = register_map.parse(map_text)
+  var replay = Replay.at_reset(), reported = List<Text>()
+  for piece in trace.bytes.chunks(Int(piece_size) + 1) {
+    for finding in replay.feed(map, piece) {
+      :mismatch(found) = finding.fault else panic("every line is well formed")
+      reported.push("{finding.line_number} {found.register.name} {found.expected} {found.actual}")
+    }
+  }
+
+  expect reported == expected
+  expect replay.lines_done == steps.size
+}
+
+test "damage to a trace gives the same faults whole as a byte at a time" (at: u8, byte: u8) {
+  var trace = copy "W 0 0x1122_3344 e # write\r\nR 0 112233a5\n\nR 4 80\n".bytes
+  trace[Int(at) % trace.size] = byte
+  var whole = Replay.at_reset(), in_pieces = Replay.at_reset(), findings = List<Finding>()
+  map = device()
+  for piece in trace.chunks(1) { findings.append(in_pieces.feed(map, piece)) }
+  expect findings == whole.feed(map, trace)
+}
