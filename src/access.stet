@@ -6,7 +6,7 @@ import ./register { ByteEnables }
 pub data Access { address: u64, value: U128, kind: Kind }
 pub type Kind = read | write(ByteEnables)
 
-pub table Problem | message: LogLine {
+pub table Problem | message: Str {
   wrong_fields    | "expected W ADDRESS DATA ENABLES or R ADDRESS DATA"
   bad_address     | "the address isn't a hex number of up to 64 bits"
   bad_data        | "the data isn't a hex number of up to 128 bits"

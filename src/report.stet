@@ -1,0 +1,83 @@
+// What the checker tells the engineer: a log line for each fault, and a verdict at the end.
+import logging
+import u128 { U128 }
+import ./register { Width }
+import ./replay { Finding }
+
+pub table Verdict | exit_code: u8 | level: logging.Level {
+  passed          | 0             | :info
+  failed          | 1             | :error
+  incomplete      | 3             | :warn
+}
+
+pub type Report {
+  pub readonly tests: Size = 0,
+  pub readonly mismatches: Size = 0,
+  pub readonly unchecked: Size = 0,  // lines and files that couldn't be checked
+}
+
+pub fn Report.new() -> Report { Report {} }
+
+pub fn Report.test_started(edit self, file: Str) {
+  @tests += 1
+  logging.info("test started", [("file", "{file}")])
+}
+
+fn hex(value: U128, width: Width) -> Text { "0x{value.hex(width.ceil_div(4))}" }
+
+pub fn Report.add(edit self, file: Str, finding: Finding) {
+  claim @mismatches == old @mismatches + Int(finding.fault is :mismatch(_))
+  claim @unchecked == old @unchecked + Int(finding.fault is not :mismatch(_))
+
+  match finding.fault {
+    :mismatch(found) => {
+      @mismatches += 1
+      logging.error("mismatch", [
+        ("file", "{file}"),
+        ("line", "{finding.line_number}"),
+        ("register", "{found.register.name}"),
+        ("expected", "{hex(found.expected, found.register.width)}"),
+        ("actual", "{hex(found.actual, found.register.width)}"),
+      ])
+    }
+    :unknown_address(address) =>
+      @unchecked_line(file, finding.line_number, "no register is at 0x{address.hex(1)}")
+    :malformed(problem) => @unchecked_line(file, finding.line_number, problem.message)
+  }
+}
+
+pub fn Report.unchecked_line(edit self, file: Str, line_number: Int, reason: Str) {
+  @unchecked += 1
+  logging.warn("not checked", [
+    ("file", "{file}"),
+    ("line", "{line_number}"),
+    ("reason", "{reason}"),
+  ])
+}
+
+pub fn Report.unchecked_file(edit self, file: Str, reason: Str) {
+  @unchecked += 1
+  logging.warn("not checked", [("file", "{file}"), ("reason", "{reason}")])
+}
+
+// Logs the totals. A run that saw no trace was probably given the wrong folder, so it doesn't pass.
+pub fn Report.conclude(self) -> Verdict {
+  claim (result is :failed) == (@mismatches > 0)
+  claim (result is :passed) == (@tests > 0 and @mismatches == 0 and @unchecked == 0)
+
+  verdict: Verdict = if @mismatches > 0 {
+    :failed
+  } else if @unchecked > 0 or @tests == 0 {
+    :incomplete
+  } else {
+    :passed
+  }
+
+  totals: List<(LogLine, Int)> = [
+    ("tests", @tests),
+    ("mismatches", @mismatches),
+    ("unchecked", @unchecked),
+  ]
+  logging.log(verdict.level, "{verdict}", numbers: totals)
+  verdict
+}
