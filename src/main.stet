@@ -1,22 +1,35 @@
-// regcheck MAP FOLDER
+// regcheck [--once] MAP FOLDER
 //
 // Checks the register traces in FOLDER against a shadow of the registers that MAP describes.
 import cli
 import io
-import ./checker
+import sockets
+import ./checker { Checker }
+import ./follow
 import ./register_map
 
-// Checks the reads in each *.trace file below a folder against the writes before them.
+// Follows each *.trace file below a folder, and checks its reads against the writes before them.
 data Options {
   map: cli.File,     // the registers, one on a line: NAME ADDRESS WIDTH RESET READ_ONLY
   folder: cli.File,  // where the simulator writes its traces
+  once: Bool,        // check what's there now, and exit
 }
 
 Options is cli.Cli { map as "MAP", folder as "FOLDER" }
 
 fn run(options: Options) -> u8 {
   map = register_map.parse(io.read(options.map.path()))
-  checker.check(options.folder.path(), map).conclude().exit_code
+  folder = options.folder.path()
+  if options.once {
+    var tests = Checker.open(folder, map)
+    return tests.finish().conclude().exit_code
+  }
+
+  // A signal is the usual way to stop, so the exit code is still the verdict.
+  (verdict, _) =
+    sockets.until_signal([:int, :term, :hup], forever, () => { follow.run(folder, map).conclude() })
+
+  verdict.exit_code
 }
 
 fn main() -> u8 {

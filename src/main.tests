@@ -1,6 +1,10 @@
 // These tests run the real main on a simulated machine.
 import file_details
-import server/scenarios { CommandResult, main_host, run_command, write_file }
+import io
+import tasks
+import server/scenarios {
+  CommandResult, HostProcess, main_host, run_command, start_command, write_file,
+}
 
 const device = "CTRL 0 32 a5 0\nSTATUS 4 8 80 f0\nKEY 10 128 0 0\n"
 
@@ -9,7 +13,12 @@ fn with_device(scene: fn()) {
   scenarios.run(main, autostart: false, files: files, scene)
 }
 
-fn check_once() -> CommandResult { run_command("device.map traces") }
+fn check_once() -> CommandResult { run_command("--once device.map traces") }
+
+// Changes files on the checker's machine, as another program would.
+fn simulator(action: fn() fails io.Error) {
+  main_host().run_function(() => action() catch e { panic("{e}") })
+}
 
 test "a mismatch has its file, line, register and both values" with scenarios {
   with_device(() => {
@@ -40,14 +49,14 @@ test "what can't be checked is reported, and keeps the run from passing" with sc
   with_device(() => {
     write_file("traces/a.trace", "W 8 1 f\nR 0 xx\nR 0 a")
     write_file("traces/b.trace", "R 0 a5\n")
-    main_host().run_function(() => file_details.chmod("traces/b.trace", 0) catch e { panic("{e}") })
+    simulator(() => file_details.chmod("traces/b.trace", 0))
     result = check_once()
     expect result.exit_code == 3
     expect result.stderr.lines().filter(line => line.starts_with("warn")) == [
+      `warn: not checked file="b.trace" reason="access is denied"`,
       `warn: not checked file="a.trace" line=1 reason="no register is at 0x8"`,
       `warn: not checked file="a.trace" line=2 reason="the data isn't a hex number of up to 128 bits"`,
       `warn: not checked file="a.trace" line=3 reason="the line has no end"`,
-      `warn: not checked file="b.trace" reason="access is denied"`,
       "warn: incomplete tests=1 mismatches=0 unchecked=4",
     ]
   })
@@ -71,5 +80,104 @@ test "a bad map or a missing folder stops it from starting" with scenarios {
       exit_code: 2,
       stderr: "regcheck: device.map: line 2: an earlier register has this address\n",
     }
+  })
+}
+
+fn append(name: Str, text: Str) {
+  simulator(() => file_details.append("traces/{name}", text, 0o644))
+}
+
+// Gives the checker time to react, though far less than a person would notice.
+fn pause() { scenarios.wait(50ms) }
+
+fn start_following() -> HostProcess {
+  process = start_command("device.map traces")
+  pause()
+  process
+}
+
+// Returns where each mismatch so far was, as in "a.trace:3".
+fn mismatches(process: HostProcess) -> List<Text> {
+  pause()
+  process.stderr().lines().filter_map(line => {
+    words = (try line.strip_prefix("error: mismatch ")).words().list()
+    "{words[0].trim_prefix("file=").trim_chars("\"")}:{words[1].trim_prefix("line=")}"
+  })
+}
+
+// Stops the checker, and returns its last line.
+fn stop(process: HostProcess, exit_code: Int) -> Text {
+  process.signal(:term)
+  expect process.wait_for_exit(1s) == exit_code
+  process.stderr().lines().last() else panic("it logged nothing")
+}
+
+test "a mismatch is reported as it lands, and only once" with scenarios {
+  with_device(() => {
+    append("early.trace", "R 0 0\nW 0 1 f\n")
+    process = start_following()
+    expect mismatches(process) == ["early.trace:1"]
+
+    append("late.trace", "R 0 a5\nR 0 1\n")
+    expect mismatches(process) == ["early.trace:1", "late.trace:2"]
+
+    append("early.trace", "R 0 1\nR 0 a5\n")
+    expect mismatches(process) == ["early.trace:1", "late.trace:2", "early.trace:4"]
+    expect stop(process, 1) == "error: failed tests=2 mismatches=3 unchecked=0"
+  })
+}
+
+test "half a line isn't judged until the rest lands" with scenarios {
+  with_device(() => {
+    process = start_following()
+    append("a.trace", "R 0 a")
+    scenarios.wait(1m)
+    append("a.trace", "5\n")
+    expect stop(process, 0) == "info: passed tests=1 mismatches=0 unchecked=0"
+  })
+}
+
+test "a trace in a new subfolder is followed" with scenarios {
+  with_device(() => {
+    process = start_following()
+    write_file("traces/dma/seed1/a.trace", "R 0 0\n")
+    expect mismatches(process) == ["dma/seed1/a.trace:1"]
+    _ = stop(process, 1)
+  })
+}
+
+test "a line whose change was never reported is checked before it exits" with scenarios {
+  with_device(() => {
+    process = start_following()
+    main_host().edit_disk((edit disk) => { disk.files["traces/a.trace"] = copy "R 0 0\n".bytes })
+    expect mismatches(process).is_empty()
+    process.signal(each(:int, :term, :hup))
+    expect process.wait_for_exit(1s) == 1
+    expect mismatches(process) == ["a.trace:1"]
+  })
+}
+
+test "tests that write the same register at the same time don't disturb each other" with scenarios {
+  with_device(() => {
+    process = start_following()
+    _ = tasks.map([1, 2, 3], number => {
+      for round in 0..5 {
+        append("{number}.trace", "W 0 {number}{round} f\nR 0 {number}")
+        _ = tasks.sleep(1ms * number)
+        append("{number}.trace", "{round}\n")
+      }
+    })
+
+    expect stop(process, 0) == "info: passed tests=3 mismatches=0 unchecked=0"
+  })
+}
+
+test "it stops, without passing, if the folder is removed" with scenarios {
+  with_device(() => {
+    append("a.trace", "R 0 a5\n")
+    process = start_following()
+    simulator(() => io.remove_tree("traces"))
+    expect process.wait_for_exit(5s) == 3
+    expect process.stderr().contains(`not checked file="." reason="no such file or folder"`)
   })
 }

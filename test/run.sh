@@ -1,9 +1,65 @@
 #!/bin/sh
-# Runs the built program, $PROGRAM, on real files. It starts in an empty folder.
+# Runs the built program, $PROGRAM, on real files and signals. It starts in an empty folder.
 set -eu
 
+# Waits up to twenty seconds for the log to have this text.
+await() {
+  for _ in $(seq 400); do
+    if grep -qF -- "$1" log; then return; fi
+    sleep 0.05
+  done
+  echo "expected '$1' in the log, but it has:"
+  cat log
+  exit 1
+}
+
+start() {
+  rm -rf traces
+  mkdir traces
+  printf 'R 0 a5\n' > traces/first.trace
+  : > log
+  "$PROGRAM" device.map traces 2> log &
+  checker=$!
+  await 'test started file="first.trace"'
+}
+
+# Waits for the checker to end, with this exit code and this last line.
+expect_end() {
+  code=0
+  wait $checker || code=$?
+  if [ "$code" != "$1" ] || [ "$(tail -n 1 log)" != "$2" ]; then
+    echo "expected exit code $1 and '$2', but got $code and:"
+    cat log
+    exit 1
+  fi
+}
+
+checker=
+trap 'kill -KILL $checker 2> /dev/null || true' EXIT
 printf 'CTRL 0 32 a5 0\n' > device.map
-mkdir traces
-printf 'W 0 11223344 e\nR 0 112233a5\n' > traces/good.trace
-"$PROGRAM" device.map traces 2> log
-grep -qx 'info: passed tests=1 mismatches=0 unchecked=0' log
+
+echo "a mismatch is reported while the simulator still has the file open"
+start
+exec 3> traces/live.trace
+printf 'W 0 11223344 e\nR 0 112233a5\nR 0 11223344\n' >&3
+await 'file="live.trace" line=3 register="CTRL" expected="0x112233a5" actual="0x11223344"'
+exec 3>&-
+kill -TERM $checker
+expect_end 1 'error: failed tests=2 mismatches=1 unchecked=0'
+
+echo "lines that land just before the signal are checked"
+start
+kill -STOP $checker
+printf 'R 0 0\n' > traces/last.trace
+kill -TERM $checker
+kill -CONT $checker
+expect_end 1 'error: failed tests=2 mismatches=1 unchecked=0'
+
+echo "a pipe or a link isn't followed"
+start
+mkfifo traces/pipe.trace
+ln -s first.trace traces/link.trace
+await 'not checked file="pipe.trace"'
+await 'not checked file="link.trace"'
+kill -TERM $checker
+expect_end 3 'warn: incomplete tests=1 mismatches=0 unchecked=2'
