@@ -181,3 +181,52 @@ test "it stops, without passing, if the folder is removed" with scenarios {
     expect process.stderr().contains(`not checked file="." reason="no such file or folder"`)
   })
 }
+
+// Truncates the trace and writes it again, all before the checker can look.
+fn rewrite(name: Str, text: Str) {
+  main_host().edit_disk((edit disk) => disk.write_file("traces/{name}", text))
+  simulator(() => io.open_to_write("traces/{name}").resize(text.size))
+}
+
+test "a truncated trace starts over from reset, and no other test does" with scenarios {
+  with_device(() => {
+    append("a.trace", "W 0 1 f\nR 0 0\nR 0")
+    append("b.trace", "W 0 2 f\n")
+    process = start_following()
+    rewrite("a.trace", "")
+    pause()
+    append("a.trace", "R 0 a5\nR 0 0\n")
+    append("b.trace", "R 0 2\n")
+    expect mismatches(process) == ["a.trace:2", "a.trace:2"]
+    expect process.stderr().count(`info: test restarted file="a.trace"`) == 1
+    expect stop(process, 1) == "error: failed tests=3 mismatches=2 unchecked=0"
+  })
+}
+
+// This is more than the checker reads at once, and more than it compares whole at each write.
+fn padding() -> Text { "# {".".repeat(997)}\n".repeat(300) }
+
+test "a restart is seen even if the trace has grown back" with scenarios {
+  start = each("", padding())
+  with_device(() => {
+    append("a.trace", "{start}W 0 1 f\n")
+    process = start_following()
+    rewrite("a.trace", "{start}W 4 1 f\n")
+    pause()
+    expect process.stderr().contains("test restarted")
+    rewrite("a.trace", "{start}W 4 2 f\nR 0 a5\nR 4 82\n")
+    expect stop(process, 0) == "info: passed tests=3 mismatches=0 unchecked=0"
+  })
+}
+
+test "a trace that's truncated under a running simulator starts over after the hole"
+    with scenarios {
+  with_device(() => {
+    append("a.trace", "W 0 1 f\n")
+    process = start_following()
+    rewrite("a.trace", "")
+    simulator(() => io.open_to_write("traces/a.trace").write_at(8, "R 0 a5\nR 0 1\n"))
+    expect mismatches(process) == ["a.trace:2"]
+    expect stop(process, 1) == "error: failed tests=2 mismatches=1 unchecked=0"
+  })
+}

@@ -91,7 +91,11 @@ pub fn Replay.feed(edit self, map: RegisterMap, piece: [u8]) -> List<Finding> {
   claim every finding in result { old @lines_done < finding.line_number <= @lines_done }
   claim every at in 1..result.size { result[at - 1].line_number < result[at].line_number }
 
-  var findings = List<Finding>(), start = 0
+  // If a file is truncated under a simulator that keeps its offset, the next write leaves a hole of
+  // zero bytes at the start.
+  is_at_start = @lines_done == 0 and @partial_line.is_empty()
+  var start = if is_at_start { piece.find_where(byte => byte != 0) else piece.size } else { 0 }
+  var findings = List<Finding>()
   while piece[start..].find('\n') is some(length) {
     @partial_line.extend(piece[start..start + length])
     @lines_done += 1

@@ -23,6 +23,12 @@ pub fn Report.test_started(edit self, file: Str) {
   logging.info("test started", [("file", "{file}")])
 }
 
+// Each run of a test counts as a test.
+pub fn Report.test_restarted(edit self, file: Str) {
+  @tests += 1
+  logging.info("test restarted", [("file", "{file}")])
+}
+
 fn hex(value: U128, width: Width) -> Text { "0x{value.hex(width.ceil_div(4))}" }
 
 pub fn Report.add(edit self, file: Str, finding: Finding) {

@@ -1,5 +1,6 @@
 // One test's open trace file, and how far it has been checked.
 import io
+import ./fingerprint { Fingerprint }
 import ./register_map { RegisterMap }
 import ./replay { Replay }
 import ./report { Report }
@@ -10,20 +11,48 @@ pub type TraceFile {
   pub name: Text,  // its path below the folder
   file: io.File,
   replay: Replay,
-  offset: Size = 0,  // how many bytes have been replayed
+  replayed: Fingerprint,
+  is_behind: Bool = false,  // whether the file had more than was read from it
 }
 
 pub fn TraceFile.new(name: Str, take file: io.File) -> TraceFile {
-  TraceFile { name, file, replay: Replay.at_reset() }
+  TraceFile { name, file, replay: Replay.at_reset(), replayed: Fingerprint.new() }
 }
 
-// Checks the next piece of the file, and returns whether there's more.
+fn TraceFile.restart(edit self, edit findings: Report) {
+  claim identical(@replay, Replay.at_reset()) and @replayed.size == 0
+
+  if @is_behind {
+    findings.unchecked_line(
+      @name,
+      @replay.lines_done + 1,
+      "it was restarted before the rest was read",
+    )
+  }
+
+  findings.test_restarted(@name)
+  @replay = Replay.at_reset()
+  @replayed = Fingerprint.new()
+  @is_behind = false
+}
+
+// Checks the next piece of the file, and returns whether there may be more.
 pub fn TraceFile.advance(edit self, map: RegisterMap, edit findings: Report) -> Bool {
-  size = @file.size()
-  piece = @file.read_exact(@offset, (size - @offset).clamp(0, piece_bytes)) else return true
-  @offset += piece.size
+  unread = max(@file.size() - @replayed.size, 0)
+  next = @file.read_exact(@replayed.size, min(unread, piece_bytes))
+
+  // This has to follow the read. A restart between the two would otherwise go unseen, and the new
+  // run's lines would be replayed on the old run's shadow.
+  if not @replayed.seems_to_match(@file) {
+    @restart(edit findings)
+    return true
+  }
+
+  piece = next else return true  // The file shrank just before the read.
+  @replayed.add(piece)
+  @is_behind = piece.size < unread
   for finding in @replay.feed(map, piece) { findings.add(@name, finding) }
-  @offset < size
+  @is_behind
 }
 
 // Checks all that has landed, for the last time.

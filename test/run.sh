@@ -63,3 +63,14 @@ await 'not checked file="pipe.trace"'
 await 'not checked file="link.trace"'
 kill -TERM $checker
 expect_end 3 'warn: incomplete tests=1 mismatches=0 unchecked=2'
+
+echo "a restart is seen though the checker slept through it"
+start
+printf 'W 0 1 f\nR 0 2\n' > traces/again.trace
+await 'file="again.trace" line=2'
+kill -STOP $checker
+printf 'W 0 3 0\nR 0 a5\nR 0 1\n' > traces/again.trace
+kill -CONT $checker
+await 'file="again.trace" line=3 register="CTRL" expected="0x000000a5"'
+kill -TERM $checker
+expect_end 1 'error: failed tests=3 mismatches=2 unchecked=0'
