@@ -7,25 +7,38 @@ import ./register_map { RegisterMap }
 import ./report { Report }
 import ./trace_file { TraceFile }
 
+// A test is a file and not a name, so a renamed trace goes on and a replaced one starts over. The
+// file is held open, which keeps its inode from being reused and its last lines from being lost.
+data FileId { device: Int, inode: Int }
+
 pub type Checker {
   folder: Path,
   map: RegisterMap,
   findings: Report,
-  traces: Map<Text, TraceFile> = Map(),
+  traces: Map<FileId, TraceFile> = Map(),
+  names: Map<Text, FileId> = Map(),
   // The traces that may have unread lines. They take turns, so a long one holds up no other.
-  turns: Deque<Text> = Deque(),
-  has_turn: Set<Text> = Set(),
+  turns: Deque<FileId> = Deque(),
+  has_turn: Set<FileId> = Set(),
+  // The traces that have lost a name, and when. They're kept a while, in case it was a rename.
+  unlinked: Map<FileId, MonotonicTime> = Map(),
+  // The traces that were moved before they could be opened, and haven't turned up, by move id.
+  moved_unread: Map<Int, Text> = Map(),
   unreadable: Set<Text> = Set(),  // what has been reported as unreadable already
 }
+
+const rename_grace = 1s
 
 // A simulator leaves logs and waveforms beside its traces, and this program's log may be there too.
 fn is_trace(name: Str) -> Bool { name.ends_with(".trace") }
 
 // Refuses a link, since the watch wouldn't report a write to its target.
-fn open_trace(folder: Path, name: Str) -> io.File {
+fn open_trace(folder: Path, name: Str) -> (io.File, io.Stat) {
   path = folder.inside(name) else panic("the name came from the folder")
   if io.stat_no_follow(path)?.kind == :link { fail io.error(path, :link) }
-  file_details.open_regular_file(path)
+  file = file_details.open_regular_file(path)
+  stat = file.stat()
+  (file, stat)
 }
 
 // Starts on the traces that are in the folder now.
@@ -40,6 +53,7 @@ fn Checker.scan(edit self) {
     @report_unreadable(name, e.reason)
   })
 
+  @forget_names(_ => true)
   for entry in entries {
     if entry.stat.kind != :folder and is_trace(entry.name) { @look_at(entry.name) }
   }
@@ -49,34 +63,71 @@ fn Checker.report_unreadable(edit self, name: Str, reason: system.FsError) {
   if @unreadable.add(name) { @findings.unchecked_file(name, "{reason}") }
 }
 
-// Gives the trace of this name a turn, and starts its test if it's new.
+// Finds out which file has this name now, starts its test if it's new, and gives it a turn.
 fn Checker.look_at(edit self, name: Str) {
-  if not @traces.has(name) {
-    file = open_trace(@folder, name) catch e {
-      if e.reason is not :missing { @report_unreadable(name, e.reason) }
-      return
-    }
+  (file, stat) = open_trace(@folder, name) catch e {
+    // If it's missing, a later change will say whether it was removed or renamed.
+    if e.reason is not :missing { @report_unreadable(name, e.reason) }
+    return
+  }
 
-    @traces[name] = TraceFile.new(name, file)
+  id = FileId { device: stat.device, inode: stat.inode }
+  if edit @traces.get(id) is some(trace) {
+    trace.name = name
+  } else {
+    @traces[id] = TraceFile.new(name, file)
     @findings.test_started(name)
   }
 
-  @give_turn(name)
+  if @names.get(name) != id { @forget_name(name) }
+  @names[name] = id
+  @give_turn(id)
 }
 
-fn Checker.give_turn(edit self, name: Str) {
-  if @has_turn.add(name) { @turns.push_back(name) }
+fn Checker.forget_name(edit self, name: Str) {
+  id = @names.swap_remove(name) else return
+  @unlinked[id] = Clock.monotonic()
+}
+
+fn Checker.forget_names(edit self, is_gone: fn(Str) -> Bool) {
+  for name in @names.keys() {
+    if is_gone(name) { @forget_name(name) }
+  }
+}
+
+fn Checker.give_turn(edit self, id: FileId) {
+  if @has_turn.add(id) { @turns.push_back(id) }
 }
 
 pub fn Checker.notice(edit self, change: unix.Change) {
   name = system.decode_file_name(change.name)
   match change.kind {
-    :created | :moved_here | :written | :closed_after_write
-      | :metadata_changed => if not change.is_folder and is_trace(name) { @look_at(name) }
-    :removed | :moved_away => {}
     :events_lost => @scan()
     :unreadable => @report_unreadable(name, :denied)
     :watch_ended => fail io.error(@folder, :missing)
+    :removed | :moved_away if change.is_folder => {
+      prefix = "{name}/"
+      @forget_names(below => below.starts_with(prefix))
+    }
+    _ if change.is_folder or not is_trace(name) => {}
+    :created => @look_at(name)
+    :moved_here => {
+      @moved_unread.swap_remove(change.move_id)
+      @look_at(name)
+    }
+    :written | :closed_after_write | :metadata_changed => if @names.get(name) is some(id) {
+      @give_turn(id)
+    } else {
+      @look_at(name)
+    }
+    :moved_away => {
+      if not @names.has(name) { @moved_unread[change.move_id] = name }
+      @forget_name(name)
+    }
+    :removed => {
+      if not @names.has(name) { @report_unreadable(name, :missing) }  // It was never opened.
+      @forget_name(name)
+    }
   }
 }
 
@@ -84,14 +135,32 @@ pub fn Checker.is_busy(self) -> Bool { not @turns.is_empty() }
 
 // Checks one piece of the trace whose turn it is.
 pub fn Checker.take_turn(edit self) {
-  name = @turns.pop_front() else return
-  @has_turn.swap_remove(name)
-  edit trace = @traces.get(name) else panic("only an open trace has a turn")
+  id = @turns.pop_front() else return
+  @has_turn.swap_remove(id)
+  edit trace = @traces.get(id) else panic("a trace is kept until it has had its turn")
   has_more = trace.advance(@map, edit @findings) catch e {
-    return @report_unreadable(name, e.reason)
+    return @report_unreadable(trace.name, e.reason)
   }
 
-  if has_more { @give_turn(name) }
+  if has_more { @give_turn(id) }
+}
+
+pub fn Checker.has_chores(self) -> Bool { not @unlinked.is_empty() }
+
+// Closes the traces that have left the folder.
+pub fn Checker.do_chores(edit self) {
+  now = Clock.monotonic()
+  named = Set.of(@names.values())
+  for id in @unlinked.keys() {
+    if now - @unlinked[id] < rename_grace or @has_turn.has(id) { continue }
+    @unlinked.swap_remove(id)
+    if not named.has(id) { @close(id) }
+  }
+}
+
+fn Checker.close(edit self, id: FileId) {
+  var trace = @traces.swap_remove(id) else panic("a trace is closed only once")
+  trace.finish(@map, edit @findings) catch e { @report_unreadable(trace.name, e.reason) }
 }
 
 pub fn Checker.report_lost_folder(edit self, reason: system.FsError) {
@@ -101,9 +170,7 @@ pub fn Checker.report_lost_folder(edit self, reason: system.FsError) {
 // Checks everything that has landed, whether or not its change was noticed.
 pub fn Checker.finish(edit self) -> Report {
   @scan() catch e { @report_lost_folder(e.reason) }
-  for name in @traces.keys() {
-    @traces[name].finish(@map, edit @findings) catch e { @report_unreadable(name, e.reason) }
-  }
-
+  for id in @traces.keys() { @close(id) }
+  for name in @moved_unread.values() { @report_unreadable(name, :missing) }
   @findings
 }

@@ -9,29 +9,43 @@ import ./report { Report }
 const turns_per_round = 16
 const glance = 1ms
 
+const chore_interval = 1s
+
 // Follows the folder until the task is canceled or the folder is lost, and then checks the rest of
 // what has landed.
 pub fn run(folder: Path, take map: RegisterMap) -> Report {
   // The watch begins before the first listing, so that no file can arrive unseen between the two.
   var watch = uninterrupted(() => file_watch.watch_tree(folder, []))
   var tests = uninterrupted(() => Checker.open(folder, map))
-  while not tasks.is_canceled() {
-    run_round(edit watch, edit tests) catch e {
-      tests.report_lost_folder(e.reason)
-      break
-    }
-  }
-
+  until_canceled(edit watch, edit tests) catch e { tests.report_lost_folder(e.reason) }
   uninterrupted(() => tests.finish())
 }
 
-fn run_round(edit watch: file_watch.TreeWatch, edit tests: Checker) {
-  patience = if tests.is_busy() { glance } else { forever }
-  changes = tasks.limit_waits(patience, () => watch.next()) else []
-  uninterrupted(() => {
-    for change in changes { tests.notice(change) }
-    for _ in 0..turns_per_round { tests.take_turn() }
-  })
+fn until_canceled(edit watch: file_watch.TreeWatch, edit tests: Checker) {
+  var chores_due = Clock.monotonic()
+  while not tasks.is_canceled() {
+    notice_changes(edit watch, edit tests, patience(tests))
+    uninterrupted(() => {
+      for _ in 0..turns_per_round { tests.take_turn() }
+      if tests.has_chores() and Clock.monotonic() >= chores_due {
+        tests.do_chores()
+        chores_due = Clock.monotonic() + chore_interval
+      }
+    })
+  }
+
+  // The last listing won't show a trace that came and went just before the cancel.
+  uninterrupted(() => notice_changes(edit watch, edit tests, glance))
+}
+
+// How long the loop can afford to wait for a change.
+fn patience(tests: Checker) -> Duration {
+  if tests.is_busy() { glance } else if tests.has_chores() { chore_interval } else { forever }
+}
+
+fn notice_changes(edit watch: file_watch.TreeWatch, edit tests: Checker, wait: Duration) {
+  changes = tasks.limit_waits(wait, () => watch.next()) else return
+  uninterrupted(() => for change in changes { tests.notice(change) })
 }
 
 // A cancel makes file calls fail, and a good trace would then be reported as unreadable.

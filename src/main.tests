@@ -84,7 +84,9 @@ test "a bad map or a missing folder stops it from starting" with scenarios {
 }
 
 fn append(name: Str, text: Str) {
-  simulator(() => file_details.append("traces/{name}", text, 0o644))
+  folder: Path = "traces"
+  path = folder.inside(name) else panic("the name is a relative path")
+  simulator(() => file_details.append(path, text, 0o644))
 }
 
 // Gives the checker time to react, though far less than a person would notice.
@@ -228,5 +230,45 @@ test "a trace that's truncated under a running simulator starts over after the h
     simulator(() => io.open_to_write("traces/a.trace").write_at(8, "R 0 a5\nR 0 1\n"))
     expect mismatches(process) == ["a.trace:2"]
     expect stop(process, 1) == "error: failed tests=2 mismatches=1 unchecked=0"
+  })
+}
+
+test "a trace that's replaced by a new file starts over, even with the same lines" with scenarios {
+  with_device(() => {
+    append("a.trace", "R 0 0\nW 0 1 f\n")
+    process = start_following()
+    if each(false, true) { simulator(() => io.remove("traces/a.trace")) }
+    simulator(() => io.save("traces/a.trace", "R 0 0\nW 0 1 f\n"))
+    expect mismatches(process) == ["a.trace:1", "a.trace:1"]
+    expect stop(process, 1) == "error: failed tests=2 mismatches=2 unchecked=0"
+  })
+}
+
+test "a renamed trace keeps its shadow, and nothing in it is reported again" with scenarios {
+  with_device(() => {
+    write_file("traces/running/a.trace", "W 0 1 f\nR 0 0\n")
+    process = start_following()
+    simulator(() => io.rename("traces/running/a.trace", "traces/running/b.trace"))
+    scenarios.wait(each(0s, 1m))
+    simulator(() => io.rename("traces/running", "traces/done"))
+    scenarios.wait(1m)
+    append("done/b.trace", "R 0 1\nR 0 a5\n")
+    expect mismatches(process) == ["running/a.trace:2", "done/b.trace:4"]
+    expect stop(process, 1) == "error: failed tests=1 mismatches=2 unchecked=0"
+  })
+}
+
+test "a removed trace is checked to its end, and then closed" with scenarios {
+  with_device(() => {
+    process = start_following()
+    open_before = main_host().edit_disk((edit disk) => disk.open_count())
+    append("a.trace", "W 0 1 f\n")
+    pause()
+    main_host().edit_disk((edit disk) => disk.files["traces/a.trace"].extend("R 0 0\n"))
+    simulator(() => io.remove("traces/a.trace"))
+    scenarios.wait(3s)
+    expect mismatches(process) == ["a.trace:2"]
+    expect main_host().edit_disk((edit disk) => disk.open_count()) == open_before
+    _ = stop(process, 1)
   })
 }

@@ -74,3 +74,27 @@ kill -CONT $checker
 await 'file="again.trace" line=3 register="CTRL" expected="0x000000a5"'
 kill -TERM $checker
 expect_end 1 'error: failed tests=3 mismatches=2 unchecked=0'
+
+echo "a trace that comes and goes unseen is reported"
+start
+kill -STOP $checker
+printf 'R 0 0\n' > traces/brief.trace
+rm traces/brief.trace
+printf 'R 0 0\n' > traces/archived.trace
+mv traces/archived.trace .
+printf 'R 0 a5\n' > traces/old_name.trace
+mv traces/old_name.trace traces/new_name.trace
+kill -CONT $checker
+await 'not checked file="brief.trace"'
+kill -TERM $checker
+expect_end 3 'warn: incomplete tests=2 mismatches=0 unchecked=2'
+await 'not checked file="archived.trace"'
+
+echo "it stops when the folder is removed, once it has read the traces that were there"
+start
+kill -STOP $checker
+printf 'R 0 0\n' >> traces/first.trace
+rm -r traces
+kill -CONT $checker
+await 'not checked file="."'
+expect_end 1 'error: failed tests=1 mismatches=1 unchecked=1'
