@@ -20,6 +20,7 @@ pub type Checker {
   // The traces that may have unread lines. They take turns, so a long one holds up no other.
   turns: Deque<FileId> = Deque(),
   has_turn: Set<FileId> = Set(),
+  to_audit: Set<FileId> = Set(),  // the traces that the simulator has closed since the last chores
   // The traces that have lost a name, and when. They're kept a while, in case it was a rename.
   unlinked: Map<FileId, MonotonicTime> = Map(),
   // The traces that were moved before they could be opened, and haven't turned up, by move id.
@@ -75,7 +76,7 @@ fn Checker.look_at(edit self, name: Str) {
   if edit @traces.get(id) is some(trace) {
     trace.name = name
   } else {
-    @traces[id] = TraceFile.new(name, file)
+    @traces[id] = TraceFile.new(name, file, stat)
     @findings.test_started(name)
   }
 
@@ -117,6 +118,7 @@ pub fn Checker.notice(edit self, change: unix.Change) {
     }
     :written | :closed_after_write | :metadata_changed => if @names.get(name) is some(id) {
       @give_turn(id)
+      if change.kind is :closed_after_write { @to_audit.add(id) }
     } else {
       @look_at(name)
     }
@@ -145,10 +147,23 @@ pub fn Checker.take_turn(edit self) {
   if has_more { @give_turn(id) }
 }
 
-pub fn Checker.has_chores(self) -> Bool { not @unlinked.is_empty() }
+pub fn Checker.has_chores(self) -> Bool { not (@to_audit.is_empty() and @unlinked.is_empty()) }
 
-// Closes the traces that have left the folder.
+// The work that needn't be done at once, and would cost too much at each change.
 pub fn Checker.do_chores(edit self) {
+  @audit_closed_traces()
+  @close_unlinked_traces()
+}
+
+fn Checker.audit_closed_traces(edit self) {
+  for id in replace(edit @to_audit, Set()) {
+    edit trace = @traces.get(id) else panic("a trace is audited before it's closed")
+    trace.audit(edit @findings) catch e { @report_unreadable(trace.name, e.reason) }
+    @give_turn(id)
+  }
+}
+
+fn Checker.close_unlinked_traces(edit self) {
   now = Clock.monotonic()
   named = Set.of(@names.values())
   for id in @unlinked.keys() {

@@ -26,7 +26,7 @@ pub fn Fingerprint.add(edit self, piece: [u8]) {
 }
 
 // Compares all that was read, so it takes time in proportion to that.
-fn Fingerprint.matches(self, file: io.File) -> Bool {
+pub fn Fingerprint.matches(self, file: io.File) -> Bool {
   var checksum = xxh.Xxh64.new()
   for at in 0..@size by piece_bytes {
     piece = file.read_exact(at, min(piece_bytes, @size - at)) else return false

@@ -26,11 +26,12 @@ fn until_canceled(edit watch: file_watch.TreeWatch, edit tests: Checker) {
   while not tasks.is_canceled() {
     notice_changes(edit watch, edit tests, patience(tests))
     uninterrupted(() => {
-      for _ in 0..turns_per_round { tests.take_turn() }
       if tests.has_chores() and Clock.monotonic() >= chores_due {
         tests.do_chores()
         chores_due = Clock.monotonic() + chore_interval
       }
+
+      for _ in 0..turns_per_round { tests.take_turn() }
     })
   }
 

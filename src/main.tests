@@ -272,3 +272,29 @@ test "a removed trace is checked to its end, and then closed" with scenarios {
     _ = stop(process, 1)
   })
 }
+
+test "a long trace that grew back with only its start changed is caught when it's closed"
+    with scenarios {
+  with_device(() => {
+    append("a.trace", "R 0 a5\n{padding()}")
+    process = start_following()
+    scenarios.wait(2s)
+    rewrite("a.trace", "R 0 a4\n{padding()}")
+    scenarios.wait(2s)
+    expect mismatches(process) == ["a.trace:1"]
+    expect stop(process, 1) == "error: failed tests=2 mismatches=1 unchecked=0"
+  })
+}
+
+test "a long trace that's only added to is never restarted" with scenarios {
+  with_device(() => {
+    process = start_following()
+    for _ in 0..3 {
+      append("a.trace", "{padding()}R 0 0\n")
+      scenarios.wait(2s)
+    }
+
+    expect mismatches(process) == ["a.trace:301", "a.trace:602", "a.trace:903"]
+    expect stop(process, 1) == "error: failed tests=1 mismatches=3 unchecked=0"
+  })
+}

@@ -12,11 +12,13 @@ pub type TraceFile {
   file: io.File,
   replay: Replay,
   replayed: Fingerprint,
+  // the file as it was when it was last known to begin with all that was replayed
+  audited: io.Stat,
   is_behind: Bool = false,  // whether the file had more than was read from it
 }
 
-pub fn TraceFile.new(name: Str, take file: io.File) -> TraceFile {
-  TraceFile { name, file, replay: Replay.at_reset(), replayed: Fingerprint.new() }
+pub fn TraceFile.new(name: Str, take file: io.File, stat: io.Stat) -> TraceFile {
+  TraceFile { name, file, replay: Replay.at_reset(), replayed: Fingerprint.new(), audited: stat }
 }
 
 fn TraceFile.restart(edit self, edit findings: Report) {
@@ -55,9 +57,19 @@ pub fn TraceFile.advance(edit self, map: RegisterMap, edit findings: Report) -> 
   @is_behind
 }
 
-// Checks all that has landed, for the last time.
+// Catches the restart that `advance` can miss, where a long trace has grown back with the same
+// bytes just before the place that was reached. It reads the file again if that has changed.
+pub fn TraceFile.audit(edit self, edit findings: Report) {
+  stat = @file.stat()
+  if stat != @audited and not @replayed.matches(@file) { @restart(edit findings) }
+  @audited = stat
+}
+
+// Checks all that has landed, for the last time. It doesn't chase a simulator that's still writing.
 pub fn TraceFile.finish(edit self, map: RegisterMap, edit findings: Report) {
-  while @advance(map, edit findings) {}
+  @audit(edit findings)
+  landed = @audited.size
+  while @advance(map, edit findings) and @replayed.size < landed {}
   if @replay.is_mid_line() {
     findings.unchecked_line(@name, @replay.lines_done + 1, "the line has no end")
   }

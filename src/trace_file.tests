@@ -5,7 +5,9 @@ with Fs, Disk, FileInfo, FileControl = FakeDisk.new(), Log = FakeLog.new()
 test "lines that a restart wipes out before they're read are reported as unchecked" {
   map = register_map.parse("CTRL 0 32 0 0")
   Fs.files["a.trace"] = "R 0 000\n".repeat(piece_bytes / 8 + 1).into_bytes()
-  var trace = TraceFile.new("a.trace", io.open("a.trace")), findings = Report.new()
+  file = io.open("a.trace")
+  stat = file.stat()
+  var trace = TraceFile.new("a.trace", file, stat), findings = Report.new()
   expect trace.advance(map, edit findings)
 
   io.open_to_write("a.trace").resize(0)

@@ -98,3 +98,15 @@ rm -r traces
 kill -CONT $checker
 await 'not checked file="."'
 expect_end 1 'error: failed tests=1 mismatches=1 unchecked=1'
+
+echo "a long trace that's changed at its start, and never closed, is caught at the end"
+start
+exec 3> traces/long.trace
+{ yes 'R 0 a5' | head -n 100000; echo 'R 0 0'; } >&3
+await 'file="long.trace" line=100001'
+exec 4<> traces/long.trace
+sleep 0.05  # The file's time has to move on.
+printf 'R 0 a4' >&4
+kill -TERM $checker
+expect_end 1 'error: failed tests=3 mismatches=3 unchecked=0'
+exec 3>&- 4>&-
