@@ -298,3 +298,60 @@ test "a long trace that's only added to is never restarted" with scenarios {
     expect stop(process, 1) == "error: failed tests=1 mismatches=3 unchecked=0"
   })
 }
+
+type Slot = Int where 0 <= it <= 1
+type Value = Int where 0 <= it <= 2
+
+type Step =
+  | write(Slot, Value)
+  | read(Slot, Value)
+  | truncate(Slot)
+  | replace(Slot)
+  | rename(Slot)
+  | wait(is_long: Bool)
+
+type Steps = List<Step> where it.size <= 30
+data ModelTest { name: Text, lines: Int = 0, value: Int = 0xa5 }
+
+test "whatever the simulator does, just the wrong reads are reported" (steps: Steps)
+    with scenarios {
+  with_device(() => {
+    var tests = [ModelTest { name: "a.trace" }, ModelTest { name: "b.trace" }]
+    var expected = List<Text>()
+    for each_test in tests { append(each_test.name, "") }
+    process = start_following()
+    for index, step in steps {
+      match step {
+        :write(slot, value) => {
+          append(tests[slot].name, "W 0 {value} f\n")
+          tests[slot].lines += 1
+          tests[slot].value = value
+        }
+        :read(slot, value) => {
+          append(tests[slot].name, "R 0 {value}\n")
+          tests[slot].lines += 1
+          if value != tests[slot].value { expected.push("{tests[slot].name}:{tests[slot].lines}") }
+        }
+        :truncate(slot) | :replace(slot) => {
+          name = copy tests[slot].name
+          if step is :truncate(_) {
+            rewrite(name, "")
+          } else {
+            simulator(() => io.save("traces/{name}", ""))
+          }
+
+          tests[slot] = ModelTest { name }
+        }
+        :rename(slot) => {
+          simulator(() => io.rename("traces/{tests[slot].name}", "traces/{index}.trace"))
+          tests[slot].name = "{index}.trace"
+        }
+        :wait(is_long) => scenarios.wait(if is_long { 3s } else { 900ms })
+      }
+
+      expect mismatches(process) == expected
+    }
+
+    expect stop(process, Int(expected.size > 0)).ends_with("mismatches={expected.size} unchecked=0")
+  })
+}

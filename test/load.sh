@@ -1,0 +1,62 @@
+#!/bin/sh
+# Checks that each mismatch is reported exactly once under load, by the built program, $PROGRAM.
+set -eu
+
+awk 'BEGIN { for (n = 0; n < 10000; n++) printf "R%d %x 128 0 0\n", n, n * 16 }' > device.map
+mkdir traces
+: > traces/first.trace
+: > log
+"$PROGRAM" device.map traces 2> log &
+checker=$!
+trap 'kill -KILL $checker 2> /dev/null || true' EXIT
+
+# Waits up to a minute for this many lines of the log to have this text.
+await() {
+  for _ in $(seq 600); do
+    if [ "$(grep -cF -- "$2" log)" -ge "$1" ]; then return; fi
+    sleep 0.1
+  done
+  echo "expected $1 lines with '$2', but the log ends:"
+  tail log
+  exit 1
+}
+
+# simulate NAME: writes a million lines in buffers that end mid-line, and notes the wrong reads.
+simulate() {
+  awk -v name="$1" 'BEGIN {
+    for (n = 1; n <= 500000; n++) {
+      address = n % 10000 * 16
+      is_wrong = n % 5000 == 0
+      printf "W %x %x%024x ffff\nR %x %x%024x\n", address, n, name, address, n, name + is_wrong
+      if (is_wrong) printf "file=\"%s.trace\" line=%d\n", name, 2 * n > "expected." name
+    }
+  }' > "traces/$1.trace"
+}
+
+await 1 'test started'
+simulators=
+for name in 1 2 3 4; do
+  simulate $name &
+  simulators="$simulators $!"
+done
+wait $simulators
+await 400 'error: mismatch'
+
+# Overflow the kernel's queue of changes, which usually holds 16,384, and then write one more trace.
+kill -STOP $checker
+for _ in $(seq 20000); do
+  echo >> traces/a.log
+  echo >> traces/b.log
+done
+echo 'R 0 1' > traces/unannounced.trace
+echo 'file="unannounced.trace" line=1' > expected.unannounced
+kill -CONT $checker
+await 401 'error: mismatch'
+
+kill -TERM $checker
+code=0
+wait $checker || code=$?
+test $code = 1
+test "$(tail -n 1 log)" = 'error: failed tests=6 mismatches=401 unchecked=0'
+sort expected.* > wanted
+grep '^error: mismatch' log | cut -d ' ' -f 3,4 | sort | diff wanted -
