@@ -86,8 +86,10 @@ fn step(edit current: Shadow, map: RegisterMap, line: access.Line) -> Fault? {
 
 // Replays each line that `piece` completes, and returns the faults in them.
 pub fn Replay.feed(edit self, map: RegisterMap, piece: [u8]) -> List<Finding> {
+  // Each newline ends one line, so the line numbers are the file's.
+  claim @lines_done == old @lines_done + piece.count(byte => byte == '\n')
+
   // No line is found at fault twice, in this call or in a later one.
-  claim @lines_done >= old @lines_done
   claim every finding in result { old @lines_done < finding.line_number <= @lines_done }
   claim every at in 1..result.size { result[at - 1].line_number < result[at].line_number }
 

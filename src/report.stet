@@ -35,6 +35,9 @@ pub fn Report.add(edit self, file: Str, finding: Finding) {
   claim @mismatches == old @mismatches + Int(finding.fault is :mismatch(_))
   claim @unchecked == old @unchecked + Int(finding.fault is not :mismatch(_))
 
+  // A mismatch is logged once, and nothing else is logged as one.
+  claim logging.error.calls.size == Int(finding.fault is :mismatch(_))
+
   match finding.fault {
     :mismatch(found) => {
       @mismatches += 1

@@ -40,6 +40,10 @@ fn TraceFile.restart(edit self, edit findings: Report) {
 
 // Checks the next piece of the file, and returns whether there may be more.
 pub fn TraceFile.advance(edit self, map: RegisterMap, edit findings: Report) -> Bool {
+  // Each fault that's found goes to the report once.
+  claim Replay.feed.calls.size <= 1
+  claim every Replay.feed returned found { Report.add.calls.size == found.size }
+
   unread = max(@file.size() - @replayed.size, 0)
   next = @file.read_exact(@replayed.size, min(unread, piece_bytes))
 
