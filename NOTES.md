@@ -13,3 +13,19 @@
 5. A trace that's truncated or restarted starts its test over from reset.
 6. A line that's only half written is never judged, and how the simulator's writes are cut up makes no difference.
 7. A run never passes if something that the checker saw went unchecked.
+
+## Other rules
+- An access has to give a register's exact address, of up to 64 bits. Addresses may count bytes or words, so the map is checked for repeated names and addresses, but not for overlap.
+- A write's data and enables beyond the register's width are ignored, as on a wider bus. A read with a bit set beyond the width is a mismatch.
+- A wrong read doesn't change the shadow.
+- A value with an `x` or `z` digit makes its line `not checked`.
+- The map is read once, at the start. Traces that are already in the folder are checked from their first line.
+- A last line with no newline is `not checked` when the checker stops or the file is removed. A restart just drops it.
+- The totals and the exit code cover every run that was seen, so a restart doesn't clear a mismatch. Each run counts as a test.
+- Zero bytes at the start of a trace are skipped. They're left by truncating a file that the simulator still has open.
+- A restart in place is recognized by the file no longer beginning with what was read. If it has grown back with the very same bytes before the checker looks, it goes on as the same run, whose mismatches have been reported already.
+- Beyond 256 KB, each write compares only the last 4 KB that were read. The rest is compared about a second after the simulator closes the file, and when the checker stops. A restart that only this catches is reported then, and lines before that were judged by the old run's shadow.
+- Lines that a restart wipes out before they're read can't be checked. That's logged as `not checked` if the checker had seen that they were there.
+- A trace that's renamed to another `*.trace` name in the folder goes on as the same test. One that's removed or moved out is checked to its end, or is `not checked` if it was gone before it could be opened.
+- A `*.trace` that's a symbolic link, a pipe or unreadable is `not checked`, and so is a subfolder that can't be read.
+- If the folder itself is removed or moved, the checker finishes the traces that it has open, logs `file="."` as `not checked`, and exits.
