@@ -28,4 +28,5 @@
 - Lines that a restart wipes out before they're read can't be checked. That's logged as `not checked` if the checker had seen that they were there.
 - A trace that's renamed to another `*.trace` name in the folder goes on as the same test. One that's removed or moved out is checked to its end, or is `not checked` if it was gone before it could be opened.
 - A `*.trace` that's a symbolic link, a pipe or unreadable is `not checked`, and so is a subfolder that can't be read.
+- A symbolic link to a folder isn't followed. It's `not checked`, unless it leads to somewhere in the folder, whose traces are checked under their own names. So is a link whose target can't be looked at.
 - If the folder itself is removed or moved, the checker finishes the traces that it has open, logs `file="."` as `not checked`, and exits.

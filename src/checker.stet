@@ -3,6 +3,7 @@ import file_details
 import io
 import system
 import unix
+import ./links
 import ./register_map { RegisterMap }
 import ./report { Report }
 import ./trace_file { TraceFile }
@@ -56,12 +57,26 @@ fn Checker.scan(edit self) {
 
   @forget_names(_ => true)
   for entry in entries {
-    if entry.stat.kind != :folder and is_trace(entry.name) { @look_at(entry.name) }
+    if entry.stat.kind != :folder and is_trace(entry.name) {
+      @look_at(entry.name)
+    } else if entry.stat.kind == :link {
+      @look_for_linked_folder(entry.name)
+    }
   }
 }
 
 fn Checker.report_unreadable(edit self, name: Str, reason: system.FsError) {
   if @unreadable.add(name) { @findings.unchecked_file(name, "{reason}") }
+}
+
+fn Checker.look_for_linked_folder(edit self, name: Str) {
+  is_linked = links.leads_to_outside_folder(@folder, name) catch e {
+    return @report_unreadable(name, e.reason)
+  }
+
+  if is_linked and @unreadable.add(name) {
+    @findings.unchecked_file(name, "it's a link to a folder elsewhere")
+  }
 }
 
 // Finds out which file has this name now, starts its test if it's new, and gives it a turn.
@@ -110,7 +125,9 @@ pub fn Checker.notice(edit self, change: unix.Change) {
       prefix = "{name}/"
       @forget_names(below => below.starts_with(prefix))
     }
-    _ if change.is_folder or not is_trace(name) => {}
+    _ if change.is_folder => {}
+    :created | :moved_here if not is_trace(name) => @look_for_linked_folder(name)
+    _ if not is_trace(name) => {}
     :created => @look_at(name)
     :moved_here => {
       @moved_unread.swap_remove(change.move_id)

@@ -148,6 +148,47 @@ test "a trace in a new subfolder is followed" with scenarios {
   })
 }
 
+fn link(name: Str, target: Path) {
+  simulator(() => file_details.make_symlink(target, "traces/{name}"))
+}
+
+test "a link to a folder elsewhere keeps the run from passing" with scenarios {
+  with_device(() => {
+    append("a.trace", "R 0 a5\n")
+    write_file("elsewhere/b.trace", "R 0 0\n")
+    process = start_following()
+    link("run2", "../elsewhere")
+    pause()
+    warning = `warn: not checked file="run2" reason="it's a link to a folder elsewhere"`
+    expect process.stderr().contains(warning)
+    expect stop(process, 3) == "warn: incomplete tests=1 mismatches=0 unchecked=1"
+
+    result = check_once()
+    expect result.exit_code == 3 and result.stderr.contains(warning)
+  })
+}
+
+test "a link whose folder appears later is reported at the end" with scenarios {
+  with_device(() => {
+    append("a.trace", "R 0 a5\n")
+    link("run2", "../elsewhere")
+    process = start_following()
+    write_file("elsewhere/b.trace", "R 0 0\n")
+    expect stop(process, 3) == "warn: incomplete tests=1 mismatches=0 unchecked=1"
+  })
+}
+
+test "a link that hides no trace is left alone" with scenarios {
+  with_device(() => {
+    write_file("traces/run1/a.trace", "R 0 a5\n")
+    link("latest", "run1")
+    link("top", ".")
+    link("firmware.hex", "../device.map")
+    link("broken", "../nowhere")
+    expect stop(start_following(), 0) == "info: passed tests=1 mismatches=0 unchecked=0"
+  })
+}
+
 test "a line whose change was never reported is checked before it exits" with scenarios {
   with_device(() => {
     process = start_following()

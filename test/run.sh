@@ -64,6 +64,17 @@ await 'not checked file="link.trace"'
 kill -TERM $checker
 expect_end 3 'warn: incomplete tests=1 mismatches=0 unchecked=2'
 
+echo "a link to a folder elsewhere is reported, and no other link is"
+start
+mkdir elsewhere traces/run1
+printf 'R 0 0\n' > elsewhere/hidden.trace
+ln -s ../device.map traces/firmware.hex
+ln -s "$PWD/traces/run1" traces/latest
+ln -s ../elsewhere traces/run2
+await 'not checked file="run2"'
+kill -TERM $checker
+expect_end 3 'warn: incomplete tests=1 mismatches=0 unchecked=1'
+
 echo "a restart is seen though the checker slept through it"
 start
 printf 'W 0 1 f\nR 0 2\n' > traces/again.trace
