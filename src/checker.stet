@@ -4,20 +4,18 @@ import io
 import system
 import unix
 import ./links
+import ./names { FileId, Names }
 import ./register_map { RegisterMap }
 import ./report { Report }
 import ./trace_file { TraceFile }
-
-// A test is a file and not a name, so a renamed trace goes on and a replaced one starts over. The
-// file is held open, which keeps its inode from being reused and its last lines from being lost.
-data FileId { device: Int, inode: Int }
 
 pub type Checker {
   folder: Path,
   map: RegisterMap,
   findings: Report,
+  // Each is held open, which keeps its inode from being reused and its last lines from being lost.
   traces: Map<FileId, TraceFile> = Map(),
-  names: Map<Text, FileId> = Map(),
+  names: Names = Names.new(),
   // The traces that may have unread lines. They take turns, so a long one holds up no other.
   turns: Deque<FileId> = Deque(),
   has_turn: Set<FileId> = Set(),
@@ -55,7 +53,9 @@ fn Checker.scan(edit self) {
     @report_unreadable(name, e.reason)
   })
 
-  @forget_names(_ => true)
+  listed =
+    Set.of(entries.filter_map(entry => if entry.stat.kind == :file { entry.name } else { none }))
+  @forget_names(name => not listed.has(name))
   for entry in entries {
     if entry.stat.kind != :folder and is_trace(entry.name) {
       @look_at(entry.name)
@@ -88,25 +88,34 @@ fn Checker.look_at(edit self, name: Str) {
   }
 
   id = FileId { device: stat.device, inode: stat.inode }
-  if edit @traces.get(id) is some(trace) {
-    trace.name = name
-  } else {
+  if not @traces.has(id) {
     @traces[id] = TraceFile.new(name, file, stat)
     @findings.test_started(name)
   }
 
-  if @names.get(name) != id { @forget_name(name) }
-  @names[name] = id
+  if @names.files.get(name) != id {
+    @forget_name(name)
+    @names.add(name, id)
+    @update_name(id)
+  }
+
   @give_turn(id)
 }
 
 fn Checker.forget_name(edit self, name: Str) {
-  id = @names.swap_remove(name) else return
+  id = @names.remove(name) else return
   @unlinked[id] = Clock.monotonic()
+  @update_name(id)
+}
+
+// A trace is reported under a name that it still has, or else under the last one that it had.
+fn Checker.update_name(edit self, id: FileId) {
+  edit trace = @traces.get(id) else panic("a trace is kept while it has a name")
+  if @names.oldest(id) is some(name) { trace.name = name }
 }
 
 fn Checker.forget_names(edit self, is_gone: fn(Str) -> Bool) {
-  for name in @names.keys() {
+  for name in @names.files.keys() {
     if is_gone(name) { @forget_name(name) }
   }
 }
@@ -133,18 +142,18 @@ pub fn Checker.notice(edit self, change: unix.Change) {
       @moved_unread.swap_remove(change.move_id)
       @look_at(name)
     }
-    :written | :closed_after_write | :metadata_changed => if @names.get(name) is some(id) {
+    :written | :closed_after_write | :metadata_changed => if @names.files.get(name) is some(id) {
       @give_turn(id)
       if change.kind is :closed_after_write { @to_audit.add(id) }
     } else {
       @look_at(name)
     }
     :moved_away => {
-      if not @names.has(name) { @moved_unread[change.move_id] = name }
+      if not @names.files.has(name) { @moved_unread[change.move_id] = name }
       @forget_name(name)
     }
     :removed => {
-      if not @names.has(name) { @report_unreadable(name, :missing) }  // It was never opened.
+      if not @names.files.has(name) { @report_unreadable(name, :missing) }  // It was never opened.
       @forget_name(name)
     }
   }
@@ -182,11 +191,10 @@ fn Checker.audit_closed_traces(edit self) {
 
 fn Checker.close_unlinked_traces(edit self) {
   now = Clock.monotonic()
-  named = Set.of(@names.values())
   for id in @unlinked.keys() {
     if now - @unlinked[id] < rename_grace or @has_turn.has(id) { continue }
     @unlinked.swap_remove(id)
-    if not named.has(id) { @close(id) }
+    if @names.oldest(id) is none { @close(id) }
   }
 }
 

@@ -299,6 +299,24 @@ test "a renamed trace keeps its shadow, and nothing in it is reported again" wit
   })
 }
 
+test "a trace with two names is one test, reported under the oldest that it still has"
+    with scenarios {
+  (removed, kept) = each(("latest.trace", "a.trace"), ("a.trace", "latest.trace"))
+  with_device(() => {
+    append("a.trace", "W 0 1 f\n")
+    process = start_following()
+    simulator(() => file_details.make_hard_link("traces/a.trace", "traces/latest.trace"))
+    append("latest.trace", "R 0 0\n")
+    expect mismatches(process) == ["a.trace:2"]
+
+    simulator(() => io.remove("traces/{removed}"))
+    scenarios.wait(each(0s, 1m))
+    append(kept, "R 0 1\nR 0 0\n")
+    expect mismatches(process) == ["a.trace:2", "{kept}:4"]
+    expect stop(process, 1) == "error: failed tests=1 mismatches=2 unchecked=0"
+  })
+}
+
 test "a removed trace is checked to its end, and then closed" with scenarios {
   with_device(() => {
     process = start_following()
