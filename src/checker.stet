@@ -33,12 +33,12 @@ const rename_grace = 1s
 fn is_trace(name: Str) -> Bool { name.ends_with(".trace") }
 
 // Refuses a link, since the watch wouldn't report a write to its target.
-fn open_trace(folder: Path, name: Str) -> (io.File, io.Stat) {
+fn open_trace(folder: Path, name: Str) -> (io.File, unix.Metadata) {
   path = folder.inside(name) else panic("the name came from the folder")
   if io.stat_no_follow(path)?.kind == :link { fail io.error(path, :link) }
   file = file_details.open_regular_file(path)
-  stat = file.stat()
-  (file, stat)
+  details = file_details.metadata_of(file)
+  (file, details)
 }
 
 // Starts on the traces that are in the folder now.
@@ -81,15 +81,15 @@ fn Checker.look_for_linked_folder(edit self, name: Str) {
 
 // Finds out which file has this name now, starts its test if it's new, and gives it a turn.
 fn Checker.look_at(edit self, name: Str) {
-  (file, stat) = open_trace(@folder, name) catch e {
+  (file, details) = open_trace(@folder, name) catch e {
     // If it's missing, a later change will say whether it was removed or renamed.
     if e.reason is not :missing { @report_unreadable(name, e.reason) }
     return
   }
 
-  id = FileId { device: stat.device, inode: stat.inode }
+  id = FileId { device: details.device, inode: details.inode }
   if not @traces.has(id) {
-    @traces[id] = TraceFile.new(name, file, stat)
+    @traces[id] = TraceFile.new(name, file, details)
     @findings.test_started(name)
   }
 
@@ -184,7 +184,7 @@ pub fn Checker.do_chores(edit self) {
 fn Checker.audit_closed_traces(edit self) {
   for id in replace(edit @to_audit, Set()) {
     edit trace = @traces.get(id) else panic("a trace is audited before it's closed")
-    trace.audit(edit @findings) catch e { @report_unreadable(trace.name, e.reason) }
+    trace.request_audit()
     @give_turn(id)
   }
 }

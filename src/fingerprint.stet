@@ -3,10 +3,13 @@
 // Linux reports a truncation as just another write, and a restarted trace may have grown past its
 // old size by the time that it's looked at. So only its contents show that it was restarted.
 import io
+import system
+import unix
 import xxh
 
 const tail_bytes = 4096
 const piece_bytes = 256 * 1024
+const step_bytes = 4 * piece_bytes  // This takes about a quarter of the time of replaying a piece.
 
 pub type Fingerprint {
   pub readonly size: Size,
@@ -25,19 +28,59 @@ pub fn Fingerprint.add(edit self, piece: [u8]) {
   @tail.remove_range(0, max(@tail.size - tail_bytes, 0))
 }
 
-// Compares all that was read, so it takes time in proportion to that.
-pub fn Fingerprint.matches(self, file: io.File) -> Bool {
-  var checksum = xxh.Xxh64.new()
-  for at in 0..@size by piece_bytes {
-    piece = file.read_exact(at, min(piece_bytes, @size - at)) else return false
-    checksum.add(piece)
-  }
-
-  checksum.digest() == @checksum.digest()
-}
-
 // Takes a bounded time, by comparing only the end of what was read from a long file.
 pub fn Fingerprint.seems_to_match(self, file: io.File) -> Bool {
-  if @size <= piece_bytes { return @matches(file) }
-  file.read_exact(@size - @tail.size, @tail.size) == @tail
+  if @size > piece_bytes {
+    return file.read_exact(@size - @tail.size, @tail.size) == @tail
+  }
+
+  Span { at: 0, size: @size, digest: @checksum.digest() }.is_in(file)
+}
+
+// Some bytes that were read from a file, and where.
+pub type Span { at: Size, size: Size, digest: u64 }
+
+pub fn Span.of(at: Size, bytes: [u8]) -> Span {
+  Span { at, size: bytes.size, digest: xxh.xxh64(bytes) }
+}
+
+pub fn Span.is_in(self, file: io.File) -> Bool {
+  bytes = file.read_exact(@at, @size) else return false
+  xxh.xxh64(bytes) == @digest
+}
+
+// Compares a file with all that had been read at some moment, a step at a time.
+pub type Comparison { size: Size, digest: u64, done: Size = 0, checksum: xxh.Xxh64 }
+pub type Outcome = same | different | unfinished
+
+pub fn Fingerprint.start_comparison(self) -> Comparison {
+  Comparison { size: @size, digest: @checksum.digest(), checksum: xxh.Xxh64.new() }
+}
+
+pub fn Comparison.step(edit self, file: io.File) -> Outcome {
+  end = min(@done + step_bytes, @size)
+  while @done < end {
+    piece = file.read_exact(@done, min(piece_bytes, end - @done)) else return :different
+    @checksum.add(piece)
+    @done += piece.size
+  }
+
+  if @done < @size {
+    :unfinished
+  } else if @checksum.digest() == @digest {
+    :same
+  } else {
+    :different
+  }
+}
+
+// While a file has the same Version, it hasn't been written. No program can set `changed` back.
+pub type Version { size: Int, changed: system.FileTime }
+
+// Returns none if the file has only just changed, since another write in the same tick of the
+// disk's clock would leave its time as it is. Some disks count in whole seconds.
+pub fn Version.of(details: unix.Metadata) -> Version? {
+  tick = if details.changed.subsecond_nanos == 0 { 2s } else { 20ms }
+  if Clock.now() - details.changed.moment() <= tick { return none }
+  Version { size: details.size, changed: details.changed }
 }

@@ -22,12 +22,17 @@ pub fn run(folder: Path, take map: RegisterMap) -> Report {
 }
 
 fn until_canceled(edit watch: file_watch.TreeWatch, edit tests: Checker) {
-  var chores_due = Clock.monotonic()
+  var chores_due: MonotonicTime? = none
   while not tasks.is_canceled() {
     notice_changes(edit watch, edit tests, patience(tests))
     uninterrupted(() => {
-      if tests.has_chores() and Clock.monotonic() >= chores_due {
+      // Chores wait a while, so that a closed trace has settled, and needs no second audit.
+      if chores_due is some(due) and Clock.monotonic() >= due {
         tests.do_chores()
+        chores_due = none
+      }
+
+      if chores_due is none and tests.has_chores() {
         chores_due = Clock.monotonic() + chore_interval
       }
 

@@ -345,6 +345,18 @@ test "a long trace that grew back with only its start changed is caught when it'
   })
 }
 
+test "a long trace that grew back with only its start changed isn't judged by the old shadow"
+    with scenarios {
+  with_device(() => {
+    append("a.trace", "W 0 1 f\n{padding()}")
+    process = start_following()
+    scenarios.wait(3s)
+    rewrite("a.trace", "W 0 2 f\n{padding()}R 0 2\n")
+    expect mismatches(process).is_empty()
+    expect stop(process, 0) == "info: passed tests=2 mismatches=0 unchecked=0"
+  })
+}
+
 test "a long trace that's only added to is never restarted" with scenarios {
   with_device(() => {
     process = start_following()

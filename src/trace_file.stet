@@ -1,28 +1,58 @@
 // One test's open trace file, and how far it has been checked.
+//
+// A long trace can be restarted and grow back with the same last bytes, and the new run's lines are
+// then replayed on the old run's shadow. So a fault is held until an *audit* has shown that the
+// file still begins with all that was replayed. An audit goes a step at each turn, beside the
+// replay.
+import file_details
 import io
-import ./fingerprint { Fingerprint }
+import unix
+import ./fingerprint { Comparison, Fingerprint, Span, Version }
 import ./register_map { RegisterMap }
-import ./replay { Replay }
+import ./replay { Finding, Replay }
 import ./report { Report }
 
 const piece_bytes = 256 * 1024
+const max_held = 100_000  // With this many faults held, the replay waits for the audit.
+
+data Held { finding: Finding, piece: Span }
+
+data Audit {
+  comparison: Comparison,
+  version: Version?,
+  covers: Size,  // the number of faults that were held when it began
+}
 
 pub type TraceFile {
   pub name: Text,  // its path below the folder
   file: io.File,
-  replay: Replay,
-  replayed: Fingerprint,
-  // the file as it was when it was last known to begin with all that was replayed
-  audited: io.Stat,
+  replay: Replay = Replay.at_reset(),
+  replayed: Fingerprint = Fingerprint.new(),
   is_behind: Bool = false,  // whether the file had more than was read from it
+  held: List<Held> = [],
+  is_audit_due: Bool = false,  // whether to begin an audit even if no fault is held
+  audit: Audit? = none,
+  audited: Version?,  // a version that's known to begin with all that was replayed
 }
 
-pub fn TraceFile.new(name: Str, take file: io.File, stat: io.Stat) -> TraceFile {
-  TraceFile { name, file, replay: Replay.at_reset(), replayed: Fingerprint.new(), audited: stat }
+pub fn TraceFile.new(name: Str, take file: io.File, details: unix.Metadata) -> TraceFile {
+  TraceFile { name, file, audited: Version.of(details) }
 }
 
 fn TraceFile.restart(edit self, edit findings: Report) {
-  claim identical(@replay, Replay.at_reset()) and @replayed.size == 0
+  claim if succeeds {
+    identical(@replay, Replay.at_reset()) and @replayed.size == 0
+  }
+
+  // A held line that's still in the file will be judged again. Nothing says which run another was
+  // in.
+  for group in @held.chunks_by(held => held.piece) {
+    if group[0].piece.is_in(@file) { continue }
+    for held in group {
+      reason = "it was restarted before a fault in the line was confirmed"
+      findings.unchecked_line(@name, held.finding.line_number, reason)
+    }
+  }
 
   if @is_behind {
     findings.unchecked_line(
@@ -36,16 +66,23 @@ fn TraceFile.restart(edit self, edit findings: Report) {
   @replay = Replay.at_reset()
   @replayed = Fingerprint.new()
   @is_behind = false
+  @held.clear()
+  @audit = none
 }
 
-// Checks the next piece of the file, and returns whether there may be more.
+// Checks the next piece of the file, and returns whether there may be more to do.
 pub fn TraceFile.advance(edit self, map: RegisterMap, edit findings: Report) -> Bool {
-  // Each fault that's found goes to the report once.
-  claim Replay.feed.calls.size <= 1
-  claim every Replay.feed returned found { Report.add.calls.size == found.size }
+  has_more = @held.size >= max_held or @replay_piece(map, edit findings)
+  if not @needs_audit() { return has_more }
+  @continue_audit(edit findings)
+  true
+}
 
-  unread = max(@file.size() - @replayed.size, 0)
-  next = @file.read_exact(@replayed.size, min(unread, piece_bytes))
+// Returns whether there may be more to read.
+fn TraceFile.replay_piece(edit self, map: RegisterMap, edit findings: Report) -> Bool {
+  at = @replayed.size
+  unread = max(@file.size() - at, 0)
+  next = @file.read_exact(at, min(unread, piece_bytes))
 
   // This has to follow the read. A restart between the two would otherwise go unseen, and the new
   // run's lines would be replayed on the old run's shadow.
@@ -57,23 +94,60 @@ pub fn TraceFile.advance(edit self, map: RegisterMap, edit findings: Report) -> 
   piece = next else return true  // The file shrank just before the read.
   @replayed.add(piece)
   @is_behind = piece.size < unread
-  for finding in @replay.feed(map, piece) { findings.add(@name, finding) }
+  found = @replay.feed(map, piece)
+  if not found.is_empty() {
+    span = Span.of(at, piece)
+    for finding in take found { @held.push(Held { finding, piece: span }) }
+  }
+
   @is_behind
 }
 
-// Catches the restart that `advance` can miss, where a long trace has grown back with the same
-// bytes just before the place that was reached. It reads the file again if that has changed.
-pub fn TraceFile.audit(edit self, edit findings: Report) {
-  stat = @file.stat()
-  if stat != @audited and not @replayed.matches(@file) { @restart(edit findings) }
-  @audited = stat
+// Has the next turns look for a restart that led to no fault, since it may hide one.
+pub fn TraceFile.request_audit(edit self) { @is_audit_due = true }
+
+fn TraceFile.needs_audit(self) -> Bool {
+  @is_audit_due or @audit is not none or not @held.is_empty()
+}
+
+fn TraceFile.continue_audit(edit self, edit findings: Report) {
+  if @audit is none {
+    version = Version.of(file_details.metadata_of(@file))
+    @is_audit_due = false
+    if version is not none and version == @audited { return @release(@held.size, edit findings) }
+    @audit = Audit { comparison: @replayed.start_comparison(), version, covers: @held.size }
+  }
+
+  edit audit = @audit else panic("an audit has begun")
+  match audit.comparison.step(@file) {
+    :unfinished => {}
+    :different => @restart(edit findings)
+    :same => {
+      covers = audit.covers
+      @audited = audit.version
+      @audit = none
+      @release(covers, edit findings)
+    }
+  }
+}
+
+// Reports the first `count` faults that are held.
+fn TraceFile.release(edit self, count: Size, edit findings: Report) {
+  for held in @held[..count] { findings.add(@name, held.finding) }
+  @held.remove_range(0, count)
 }
 
 // Checks all that has landed, for the last time. It doesn't chase a simulator that's still writing.
 pub fn TraceFile.finish(edit self, map: RegisterMap, edit findings: Report) {
-  @audit(edit findings)
-  landed = @audited.size
-  while @advance(map, edit findings) and @replayed.size < landed {}
+  @request_audit()
+  while @needs_audit() { @continue_audit(edit findings) }
+  landed = @file.size()
+  while @advance(map, edit findings) {
+    if @replayed.size < landed { continue }
+    while @needs_audit() { @continue_audit(edit findings) }
+    if @replayed.size >= landed { break }  // Otherwise the audit has found a restart.
+  }
+
   if @replay.is_mid_line() {
     findings.unchecked_line(@name, @replay.lines_done + 1, "the line has no end")
   }

@@ -1,19 +1,92 @@
 import system { FakeDisk, FakeLog }
+import tasks
 
 with Fs, Disk, FileInfo, FileControl = FakeDisk.new(), Log = FakeLog.new()
 
-test "lines that a restart wipes out before they're read are reported as unchecked" {
-  map = register_map.parse("CTRL 0 32 0 0")
-  Fs.files["a.trace"] = "R 0 000\n".repeat(piece_bytes / 8 + 1).into_bytes()
-  file = io.open("a.trace")
-  stat = file.stat()
-  var trace = TraceFile.new("a.trace", file, stat), findings = Report.new()
-  expect trace.advance(map, edit findings)
+fn device() -> RegisterMap { register_map.parse("CTRL 0 32 0 0") }
 
-  io.open_to_write("a.trace").resize(0)
-  trace.finish(map, edit findings)
+// Replaces the trace's contents in place.
+fn write(text: Str) {
+  file = io.open_to_write("a.trace")
+  file.resize(0)
+  file.write_at(0, text)
+}
+
+fn open_trace() -> TraceFile {
+  file = io.open("a.trace")
+  details = file_details.metadata_of(file)
+  TraceFile.new("a.trace", file, details)
+}
+
+fn TraceFile.catch_up(edit self, edit findings: Report) {
+  while @advance(device(), edit findings) {}
+}
+
+// Ten lines, which take an audit more than one step.
+fn padding() -> Text { "# {".".repeat(250_000)}\n".repeat(10) }
+
+const restarted = `info: test restarted file="a.trace"`
+
+test "lines that a restart wipes out before they're read are reported as unchecked" {
+  write("R 0 000\n".repeat(piece_bytes / 8 + 1))
+  var trace = open_trace(), findings = Report.new()
+  expect trace.advance(device(), edit findings)
+
+  write("")
+  trace.finish(device(), edit findings)
   expect Log.lines == [
     `warn: not checked file="a.trace" line=32769 reason="it was restarted before the rest was read"`,
-    `info: test restarted file="a.trace"`,
+    restarted,
   ]
+}
+
+test "a fault that's found during an audit waits for the next" {
+  write("W 0 1 f\n{padding()}")
+  var trace = open_trace(), findings = Report.new()
+  trace.catch_up(edit findings)
+  trace.request_audit()
+  expect trace.advance(device(), edit findings)  // The audit has now passed the first line.
+
+  write("W 0 2 f\n{padding()}R 0 2\n")
+  trace.catch_up(edit findings)
+  expect Log.lines == [restarted]
+}
+
+test "a fault that a restart wipes out during its audit is reported as unchecked" {
+  write(padding())
+  var trace = open_trace(), findings = Report.new()
+  trace.catch_up(edit findings)
+  io.open_to_write("a.trace").add("R 0 1\n")
+  expect trace.advance(device(), edit findings)
+
+  write(each("", "{padding()}R 0 0\n"))
+  trace.finish(device(), edit findings)
+  expect Log.lines == [
+    `warn: not checked file="a.trace" line=11`
+      + ` reason="it was restarted before a fault in the line was confirmed"`,
+    restarted,
+  ]
+}
+
+test "a rewrite that keeps the size and the time of the last write isn't taken for no change" {
+  write("W 0 1 f\n{padding()}R 0 1\n")
+  modified = io.open("a.trace").stat().modified
+  _ = tasks.sleep(each(0s, 1m))
+  var trace = open_trace(), findings = Report.new()
+  trace.catch_up(edit findings)
+
+  write("W 0 2 f\n{padding()}R 0 1\n")
+  file_details.set_times("a.trace", modified, modified)
+  trace.finish(device(), edit findings)
+  expect Log.lines[0] == restarted and findings.mismatches == 1
+}
+
+test "a trace that hasn't changed isn't read again to confirm a fault" {
+  write("{padding()}R 0 1\n")
+  _ = tasks.sleep(1m)
+  var trace = open_trace(), findings = Report.new()
+  trace.finish(device(), edit findings)
+  expect findings.mismatches == 1
+  bytes_read = Disk.read_at.calls.sum(call => if call.result is some(:ok(n)) { n } else { 0 })
+  expect padding().size < bytes_read < padding().size + 2 * piece_bytes
 }

@@ -60,3 +60,21 @@ test $code = 1
 test "$(tail -n 1 log)" = 'error: failed tests=6 mismatches=401 unchecked=0'
 sort expected.* > wanted
 grep '^error: mismatch' log | cut -d ' ' -f 3,4 | sort | diff wanted -
+
+# More faults than the checker will hold for one audit, at the end of a long trace that has changed.
+rm -r traces
+mkdir traces
+yes "#$(printf '%0999d' 0)" | head -n 50000 > traces/flood.trace
+: > log
+"$PROGRAM" device.map traces 2> log &
+checker=$!
+await 1 'test started'
+yes 'R 0 1' | head -n 300000 >> traces/flood.trace
+await 300000 'error: mismatch'
+kill -TERM $checker
+code=0
+wait $checker || code=$?
+test $code = 1
+test "$(tail -n 1 log)" = 'error: failed tests=1 mismatches=300000 unchecked=0'
+seq -f 'line=%.0f' 50001 350000 > wanted
+grep '^error: mismatch' log | cut -d ' ' -f 4 | cmp wanted -

@@ -121,3 +121,16 @@ printf 'R 0 a4' >&4
 kill -TERM $checker
 expect_end 1 'error: failed tests=3 mismatches=3 unchecked=0'
 exec 3>&- 4>&-
+
+echo "a long trace that grows back with another first write isn't judged by the old shadow"
+start
+# Each run has one wrong read, which shows when the checker has caught up.
+long_run() { echo "W 0 $1 f"; yes '# the same in each run' | head -n 28000; echo 'R 0 0'; }
+long_run 1 > traces/long.trace
+await 'line=28002 register="CTRL" expected="0x00000001"'
+kill -STOP $checker
+{ long_run 2; echo 'R 0 2'; } > traces/long.trace
+kill -CONT $checker
+await 'line=28002 register="CTRL" expected="0x00000002"'
+kill -TERM $checker
+expect_end 1 'error: failed tests=3 mismatches=2 unchecked=0'
