@@ -22,19 +22,28 @@ pub type Checker {
   to_audit: Set<FileId> = Set(),  // the traces that the simulator has closed since the last chores
   // The traces that have lost a name, and when. They're kept a while, in case it was a rename.
   unlinked: Map<FileId, MonotonicTime> = Map(),
+  // The names that a trace is known to have come to, and not yet to have left.
+  arrivals: Set<Text> = Set(),
   // The traces that were moved before they could be opened, and haven't turned up, by move id.
-  moved_unread: Map<Int, Text> = Map(),
-  unreadable: Set<Text> = Set(),  // what has been reported as unreadable already
+  moved_unread: Map<Int, Move> = Map(),
+  reported: Set<Text> = Set(),  // the names that have been reported as not checked
 }
+
+// The trace or the folder that was moved, and the traces in it that hadn't been opened.
+data Move { from: Text, unread: List<Text> }
 
 const rename_grace = 1s
 
 // A simulator leaves logs and waveforms beside its traces, and this program's log may be there too.
 fn is_trace(name: Str) -> Bool { name.ends_with(".trace") }
 
+fn path_of(folder: Path, name: Str) -> Path {
+  folder.inside(name) else panic("the name came from the folder")
+}
+
 // Refuses a link, since the watch wouldn't report a write to its target.
 fn open_trace(folder: Path, name: Str) -> (io.File, unix.Metadata) {
-  path = folder.inside(name) else panic("the name came from the folder")
+  path = path_of(folder, name)
   if io.stat_no_follow(path)?.kind == :link { fail io.error(path, :link) }
   file = file_details.open_regular_file(path)
   details = file_details.metadata_of(file)
@@ -55,7 +64,10 @@ fn Checker.scan(edit self) {
 
   listed =
     Set.of(entries.filter_map(entry => if entry.stat.kind == :file { entry.name } else { none }))
-  @forget_names(name => not listed.has(name))
+  for name in @names.files.keys() {
+    if not listed.has(name) { @forget_name(name) }
+  }
+
   for entry in entries {
     if entry.stat.kind != :folder and is_trace(entry.name) {
       @look_at(entry.name)
@@ -65,8 +77,16 @@ fn Checker.scan(edit self) {
   }
 }
 
+fn Checker.report_once(edit self, name: Str, reason: Str) {
+  if @reported.add(name) { @findings.unchecked_file(name, reason) }
+}
+
 fn Checker.report_unreadable(edit self, name: Str, reason: system.FsError) {
-  if @unreadable.add(name) { @findings.unchecked_file(name, "{reason}") }
+  @report_once(name, "{reason}")
+}
+
+fn Checker.report_gone(edit self, name: Str) {
+  @report_once(name, "it was gone before it could be opened")
 }
 
 fn Checker.look_for_linked_folder(edit self, name: Str) {
@@ -74,16 +94,14 @@ fn Checker.look_for_linked_folder(edit self, name: Str) {
     return @report_unreadable(name, e.reason)
   }
 
-  if is_linked and @unreadable.add(name) {
-    @findings.unchecked_file(name, "it's a link to a folder elsewhere")
-  }
+  if is_linked { @report_once(name, "it's a link to a folder elsewhere") }
 }
 
 // Finds out which file has this name now, starts its test if it's new, and gives it a turn.
 fn Checker.look_at(edit self, name: Str) {
   (file, details) = open_trace(@folder, name) catch e {
     // If it's missing, a later change will say whether it was removed or renamed.
-    if e.reason is not :missing { @report_unreadable(name, e.reason) }
+    if e.reason is :missing { @arrivals.add(name) } else { @report_unreadable(name, e.reason) }
     return
   }
 
@@ -104,6 +122,7 @@ fn Checker.look_at(edit self, name: Str) {
 
 fn Checker.forget_name(edit self, name: Str) {
   id = @names.remove(name) else return
+  @arrivals.swap_remove(name)
   @unlinked[id] = Clock.monotonic()
   @update_name(id)
 }
@@ -112,12 +131,6 @@ fn Checker.forget_name(edit self, name: Str) {
 fn Checker.update_name(edit self, id: FileId) {
   edit trace = @traces.get(id) else panic("a trace is kept while it has a name")
   if @names.oldest(id) is some(name) { trace.name = name }
-}
-
-fn Checker.forget_names(edit self, is_gone: fn(Str) -> Bool) {
-  for name in @names.files.keys() {
-    if is_gone(name) { @forget_name(name) }
-  }
 }
 
 fn Checker.give_turn(edit self, id: FileId) {
@@ -132,15 +145,21 @@ pub fn Checker.notice(edit self, change: unix.Change) {
     :watch_ended => fail io.error(@folder, :missing)
     :removed | :moved_away if change.is_folder => {
       prefix = "{name}/"
-      @forget_names(below => below.starts_with(prefix))
+      below = (@names.files.keys() + @arrivals.keys()).filter(known => known.starts_with(prefix))
+      @notice_departure(change, name, Set.of(below).keys())
+    }
+    :moved_here if change.is_folder => if @moved_unread.swap_remove(change.move_id) is some(move) {
+      for old_name in move.unread { @look_at("{name}{old_name.trim_prefix(move.from)}") }
     }
     _ if change.is_folder => {}
     :created | :moved_here if not is_trace(name) => @look_for_linked_folder(name)
     _ if not is_trace(name) => {}
-    :created => @look_at(name)
+    :created if change.was_listed => @look_at(name)  // It may have been announced already.
+    :created => @notice_arrival(name)
     :moved_here => {
       @moved_unread.swap_remove(change.move_id)
-      @look_at(name)
+      if @arrivals.has(name) and @was_missed(name) { @report_gone(name) }  // It was replaced.
+      @notice_arrival(name)
     }
     :written | :closed_after_write | :metadata_changed => if @names.files.get(name) is some(id) {
       @give_turn(id)
@@ -148,15 +167,38 @@ pub fn Checker.notice(edit self, change: unix.Change) {
     } else {
       @look_at(name)
     }
-    :moved_away => {
-      if not @names.files.has(name) { @moved_unread[change.move_id] = name }
-      @forget_name(name)
-    }
-    :removed => {
-      if not @names.files.has(name) { @report_unreadable(name, :missing) }  // It was never opened.
-      @forget_name(name)
-    }
+    :removed | :moved_away => @notice_departure(change, name, [name])
   }
+}
+
+fn Checker.notice_arrival(edit self, name: Str) {
+  @forget_name(name)
+  @look_at(name)
+  @arrivals.add(name)
+}
+
+// `from` has been removed or moved, and `traces` have lost their names with it.
+fn Checker.notice_departure(edit self, change: unix.Change, from: Str, traces: [Text]) {
+  unread = traces.filter(name => @was_missed(name))
+  for name in traces {
+    @forget_name(name)
+    @arrivals.swap_remove(name)
+  }
+
+  if change.kind is :removed {
+    for name in unread { @report_gone(name) }
+  } else if not unread.is_empty() {
+    @moved_unread[change.move_id] = Move { from, unread }
+  }
+}
+
+// Whether a trace that has left this name was never opened. Changes are heard of late, so if the
+// file that was opened under the name is still there, it's a later one than the one that left.
+fn Checker.was_missed(self, name: Str) -> Bool {
+  opened = @names.files.get(name) else return true
+  stat = io.stat_no_follow(path_of(@folder, name)) catch e { return e.reason is not :not_folder }
+
+  stat is some(now) and FileId { device: now.device, inode: now.inode } == opened
 }
 
 pub fn Checker.is_busy(self) -> Bool { not @turns.is_empty() }
@@ -211,6 +253,8 @@ pub fn Checker.report_lost_folder(edit self, reason: system.FsError) {
 pub fn Checker.finish(edit self) -> Report {
   @scan() catch e { @report_lost_folder(e.reason) }
   for id in @traces.keys() { @close(id) }
-  for name in @moved_unread.values() { @report_unreadable(name, :missing) }
+  unopened = @arrivals.filter(name => not @names.files.has(name))
+  for name in unopened { @report_gone(name) }
+  for name in @moved_unread.values().flat_map(move => move.unread) { @report_gone(name) }
   @findings
 }

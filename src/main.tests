@@ -332,6 +332,43 @@ test "a removed trace is checked to its end, and then closed" with scenarios {
   })
 }
 
+type Loss = removed_and_recreated | moved_out_and_recreated | saved_over | moved_out_with_folder
+
+test "a trace that's gone before it can be opened keeps the run from passing" with scenarios {
+  with_device(() => {
+    write_file("traces/run/first.trace", "R 0 a5\n")
+    process = start_following()
+    process.signal(:stop)
+    append("run/a.trace", "R 0 0\n")
+    loss = each(Loss.all)
+    simulator(() => match loss {
+      :removed_and_recreated => io.remove("traces/run/a.trace")
+      :moved_out_and_recreated => io.rename("traces/run/a.trace", "a.old")
+      :saved_over => io.save("traces/run/a.trace", "")
+      :moved_out_with_folder => io.rename("traces/run", "archive")
+    })
+
+    if loss is not :moved_out_with_folder { append("run/a.trace", "R 0 a5\n") }
+    process.signal(:cont)
+    pause()
+    expect stop(process, 3).ends_with("mismatches=0 unchecked=1")
+    expect process.stderr().contains(`not checked file="run/a.trace"`)
+  })
+}
+
+test "a trace whose folder is renamed before it can be opened is checked there" with scenarios {
+  with_device(() => {
+    write_file("traces/running/first.trace", "R 0 a5\n")
+    process = start_following()
+    process.signal(:stop)
+    append("running/a.trace", "R 0 0\n")
+    simulator(() => io.rename("traces/running", "traces/done"))
+    process.signal(:cont)
+    expect mismatches(process) == ["done/a.trace:1"]
+    expect stop(process, 1) == "error: failed tests=2 mismatches=1 unchecked=0"
+  })
+}
+
 test "a long trace that grew back with only its start changed is caught when it's closed"
     with scenarios {
   with_device(() => {
