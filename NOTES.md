@@ -28,6 +28,7 @@
 - Beyond 256 KB, a write that leads to no fault compares only the last 4 KB that were read. The rest is compared about a second after the simulator closes the file, and when the checker stops. A restart that only this catches is reported then, and so is any wrong read that the old run's shadow had let through.
 - Lines that a restart wipes out before they're read can't be checked. That's logged as `not checked` if the checker had seen that they were there, even if they may have been the new run's. So is a line that's wiped out while its fault is being confirmed, unless the new run has the same bytes there.
 - A trace that's renamed to another `*.trace` name in the folder goes on as the same test. One that's removed or moved out is checked to its end, or is `not checked` if it was gone before it could be opened, even if another has taken its name. The checker can't tell that from a hard link that's made and removed, or removed and made again, before it looks, so those are `not checked` too.
+- A trace that comes and goes unannounced is never seen. That can happen in a subfolder that was made or renamed since the checker last looked, or while the kernel's queue of changes has overflowed.
 - A trace with several hard links is one test, reported under the first of its names that was seen and that it still has. A write through a link that isn't a `*.trace` in the folder isn't announced, so it waits for the trace's next change or for the checker to stop.
 - A `*.trace` that's a symbolic link, a pipe or unreadable is `not checked`, and so is a subfolder that can't be read.
 - A symbolic link to a folder isn't followed. It's `not checked`, unless it leads to somewhere in the folder, whose traces are checked under their own names. So is a link whose target can't be looked at.

@@ -5,6 +5,7 @@ import tasks
 import server/scenarios {
   CommandResult, HostProcess, main_host, run_command, start_command, write_file,
 }
+import ./simulation { Simulation, Steps, WrongRead, append, rewrite, simulator }
 
 const device = "CTRL 0 32 a5 0\nSTATUS 4 8 80 f0\nKEY 10 128 0 0\n"
 
@@ -14,11 +15,6 @@ fn with_device(scene: fn()) {
 }
 
 fn check_once() -> CommandResult { run_command("--once device.map traces") }
-
-// Changes files on the checker's machine, as another program would.
-fn simulator(action: fn() fails io.Error) {
-  main_host().run_function(() => action() catch e { panic("{e}") })
-}
 
 test "a mismatch has its file, line, register and both values" with scenarios {
   with_device(() => {
@@ -81,12 +77,6 @@ test "a bad map or a missing folder stops it from starting" with scenarios {
       stderr: "regcheck: device.map: line 2: an earlier register has this address\n",
     }
   })
-}
-
-fn append(name: Str, text: Str) {
-  folder: Path = "traces"
-  path = folder.inside(name) else panic("the name is a relative path")
-  simulator(() => file_details.append(path, text, 0o644))
 }
 
 // Gives the checker time to react, though far less than a person would notice.
@@ -223,12 +213,6 @@ test "it stops, without passing, if the folder is removed" with scenarios {
     expect process.wait_for_exit(5s) == 3
     expect process.stderr().contains(`not checked file="." reason="no such file or folder"`)
   })
-}
-
-// Truncates the trace and writes it again, all before the checker can look.
-fn rewrite(name: Str, text: Str) {
-  main_host().edit_disk((edit disk) => disk.write_file("traces/{name}", text))
-  simulator(() => io.open_to_write("traces/{name}").resize(text.size))
 }
 
 test "a truncated trace starts over from reset, and no other test does" with scenarios {
@@ -407,59 +391,81 @@ test "a long trace that's only added to is never restarted" with scenarios {
   })
 }
 
-type Slot = Int where 0 <= it <= 1
-type Value = Int where 0 <= it <= 2
-
-type Step =
-  | write(Slot, Value)
-  | read(Slot, Value)
-  | truncate(Slot)
-  | replace(Slot)
-  | rename(Slot)
-  | wait(is_long: Bool)
-
-type Steps = List<Step> where it.size <= 30
-data ModelTest { name: Text, lines: Int = 0, value: Int = 0xa5 }
+fn logged_mismatches(process: HostProcess) -> List<WrongRead> {
+  process.stderr().lines().filter_map(line => {
+    words = (try line.strip_prefix("error: mismatch ")).words()
+    values = words.map(word => copy (word.cut('=').1 else "").trim_chars("\"").trim_prefix("0x"))
+    WrongRead {
+      file: values[0],
+      line: values[1].to_int() else panic("the line is a number"),
+      expected: values[3].parse_digits(16) else panic("the value is in hex"),
+      actual: values[4].parse_digits(16) else panic("the value is in hex"),
+    }
+  })
+}
 
 test "whatever the simulator does, just the wrong reads are reported" (steps: Steps)
     with scenarios {
+  set_time_limit(120s)
   with_device(() => {
-    var tests = [ModelTest { name: "a.trace" }, ModelTest { name: "b.trace" }]
-    var expected = List<Text>()
-    for each_test in tests { append(each_test.name, "") }
+    var simulation = Simulation.new()
     process = start_following()
-    for index, step in steps {
-      match step {
-        :write(slot, value) => {
-          append(tests[slot].name, "W 0 {value} f\n")
-          tests[slot].lines += 1
-          tests[slot].value = value
-        }
-        :read(slot, value) => {
-          append(tests[slot].name, "R 0 {value}\n")
-          tests[slot].lines += 1
-          if value != tests[slot].value { expected.push("{tests[slot].name}:{tests[slot].lines}") }
-        }
-        :truncate(slot) | :replace(slot) => {
-          name = copy tests[slot].name
-          if step is :truncate(_) {
-            rewrite(name, "")
-          } else {
-            simulator(() => io.save("traces/{name}", ""))
-          }
+    for step in steps {
+      simulation.run(step)
 
-          tests[slot] = ModelTest { name }
-        }
-        :rename(slot) => {
-          simulator(() => io.rename("traces/{tests[slot].name}", "traces/{index}.trace"))
-          tests[slot].name = "{index}.trace"
-        }
-        :wait(is_long) => scenarios.wait(if is_long { 3s } else { 900ms })
-      }
-
-      expect mismatches(process) == expected
+      // A restart that leads to no fault may be noticed only by the audit after the close.
+      if step is :regrow(_, _) { scenarios.wait(2s) } else { pause() }
+      expect logged_mismatches(process) == simulation.wrong
     }
 
-    expect stop(process, Int(expected.size > 0)).ends_with("mismatches={expected.size} unchecked=0")
+    (wrong, unfinished) = (simulation.wrong.size, simulation.unfinished_lines())
+    exit_code = if wrong > 0 { 1 } else if unfinished > 0 { 3 } else { 0 }
+    expect stop(process, exit_code)
+      .ends_with("tests={simulation.runs} mismatches={wrong} unchecked={unfinished}")
+  })
+}
+
+// A checker that's behind may know a trace by an earlier or a later name.
+fn WrongRead.is_like(self, other: WrongRead) -> Bool {
+  WrongRead { ..self, file: other.file } == other
+}
+
+test "however far behind it falls, it reports no right read and hides no wrong one" (steps: Steps)
+    with scenarios {
+  set_time_limit(120s)
+  with_device(() => {
+    var simulation = Simulation.new()
+    process = start_following()
+    process.signal(:stop)
+    for step in steps {
+      simulation.run(step)
+
+      // It also has to run after a folder is made or renamed. Until it does, the watch tells
+      // nothing of a trace that comes and goes there.
+      if step is :wait(_) | :move_to_new_folder(_) | :rename_folder(_) {
+        process.signal(:cont)
+        pause()
+        process.signal(:stop)
+      }
+    }
+
+    process.signal(:cont)
+    process.signal(:term)
+    exit_code = process.wait_for_exit(1s)
+    logged = logged_mismatches(process)
+    for read in logged {
+      expect logged.count(other => other.is_like(read))
+        <= simulation.wrong.count(other => other.is_like(read))
+    }
+
+    is_complete = process.stderr().ends_with("unchecked=0\n")
+    expect exit_code == if logged.size > 0 { 1 } else if is_complete { 0 } else { 3 }
+    if is_complete {
+      lasting = simulation.lasting_wrong()
+      for read in lasting {
+        expect logged.count(other => other.is_like(read))
+          >= lasting.count(other => other.is_like(read))
+      }
+    }
   })
 }

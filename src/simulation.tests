@@ -1,0 +1,211 @@
+// A simulator for main.tests. It changes two traces a step at a time, and keeps its own account of
+// what's wrong in them, which shares no code with the checker.
+import file_details
+import io
+import server/scenarios { main_host }
+
+// Changes files on the checker's machine, as another program would.
+pub fn simulator(action: fn() fails io.Error) {
+  main_host().run_function(() => action() catch e { panic("{e}") })
+}
+
+fn path_of(name: Str) -> Path {
+  folder: Path = "traces"
+  folder.inside(name) else panic("the name is a relative path")
+}
+
+pub fn append(name: Str, text: Str) {
+  simulator(() => file_details.append(path_of(name), text, 0o644))
+}
+
+// Truncates the trace and writes it again, all before the checker can look.
+pub fn rewrite(name: Str, text: Str) {
+  main_host().edit_disk((edit disk) => disk.write_file("traces/{name}", text))
+  simulator(() => io.open_to_write(path_of(name)).resize(text.size))
+}
+
+pub type Slot = Int where 0 <= it <= 1
+pub type Value = Int where 0 <= it <= 2
+
+pub type Step =
+  | write(Slot, Value, is_cut: Bool)  // A line that's cut is finished before the trace's next one.
+  | read(Slot, Value, is_cut: Bool)
+  | lengthen(Slot)  // past the size that the checker compares whole at each write
+  | truncate(Slot)
+  | regrow(Slot, Value)  // The same lines after another first write, and then a read of that value.
+  | replace(Slot)
+  | remove(Slot)  // The slot's next step makes a new trace.
+  | rename(Slot)
+  | move_to_new_folder(Slot)
+  | rename_folder(Slot)
+  | link_and_remove(Slot, keeps_link: Bool)
+  | wait(is_long: Bool)
+
+pub type Steps = List<Step> where it.size <= 30
+
+// `tag` makes each line's text differ from any other's, so no two runs are the very same.
+type Line = write(Value, tag: Int) | read(Value, tag: Int) | long_comment
+
+fn Line.printed(self) -> Text {
+  match self {
+    :write(value, tag) => "W 0 0{value} f #{tag.zero_pad(3)}\n"
+    :read(value, tag) => "R 0 0{value}   #{tag.zero_pad(3)}\n"
+    :long_comment => "#{".".repeat(270_000)}\n"
+  }
+}
+
+const cut_at = 5  // This leaves "R 0 0", which would be an access by itself.
+
+pub data WrongRead { file: Text, line: Int, expected: Int, actual: Int }
+
+data Trace {
+  folder: Text = "",  // with its slash
+  base: Text,
+  exists: Bool = false,
+  lines: List<Line> = [],
+  cut_line: Line? = none,
+  wrong: List<WrongRead> = [],  // in this run
+}
+
+fn Trace.name(self) -> Text { @folder + @base }
+
+pub type Simulation {
+  traces: List<Trace> = [Trace { base: "a.trace" }, Trace { base: "b.trace" }],
+  steps_done: Int = 0,
+  pub readonly runs: Int = 0,
+  pub readonly wrong: List<WrongRead> = [],
+  wrong_in_removed: List<WrongRead> = [],
+  cut_in_removed: Int = 0,
+}
+
+pub fn Simulation.new() -> Simulation {
+  var simulation = Simulation {}
+  for slot in 0..2 { simulation.create(slot) }
+  simulation
+}
+
+// The wrong reads that no restart in place has wiped out.
+pub fn Simulation.lasting_wrong(self) -> List<WrongRead> {
+  @wrong_in_removed + @traces.flat_map(trace => trace.wrong)
+}
+
+pub fn Simulation.unfinished_lines(self) -> Int {
+  @cut_in_removed + @traces.count(trace => trace.cut_line is not none)
+}
+
+fn Simulation.create(edit self, slot: Slot) {
+  if @traces[slot].exists { return }
+  append(@traces[slot].name(), "")
+  @traces[slot].exists = true
+  @runs += 1
+}
+
+fn Simulation.account_for(edit self, slot: Slot, line: Line) {
+  edit trace = @traces[slot]
+  var held = 0xa5
+  for earlier in trace.lines {
+    if earlier is :write(value, _) { held = value }
+  }
+
+  trace.lines.push(line)
+  if line is :read(actual, _) and actual != held {
+    read = WrongRead { file: trace.name(), line: trace.lines.size, expected: held, actual }
+    trace.wrong.push(read)
+    @wrong.push(read)
+  }
+}
+
+fn Simulation.add_line(edit self, slot: Slot, line: Line, is_cut: Bool) {
+  var text = ""
+  if @traces[slot].cut_line.take() is some(earlier) {
+    text += earlier.printed()[cut_at..]
+    @account_for(slot, earlier)
+  }
+
+  if is_cut { @traces[slot].cut_line = line } else { @account_for(slot, line) }
+  append(
+    @traces[slot].name(),
+    if is_cut { text + line.printed()[..cut_at] } else { text + line.printed() },
+  )
+}
+
+fn Simulation.end_run(edit self, slot: Slot) {
+  edit trace = @traces[slot]
+  trace = Trace { ..trace, lines: [], cut_line: none, wrong: [] }
+}
+
+fn Simulation.restart(edit self, slot: Slot, lines: [Line]) {
+  edit trace = @traces[slot]
+  text = lines.map(line => line.printed()).join("")
+  is_continued = trace.lines.is_empty()
+    and (trace.cut_line is none
+      or text.starts_with((trace.cut_line else panic("it's cut")).printed()[..cut_at]))
+  if not is_continued { @runs += 1 }
+  rewrite(trace.name(), text)
+  @end_run(slot)
+  for line in lines { @account_for(slot, line) }
+}
+
+fn Simulation.lose_file(edit self, slot: Slot) {
+  @wrong_in_removed += @traces[slot].wrong
+  @cut_in_removed += Int(@traces[slot].cut_line is not none)
+  @end_run(slot)
+}
+
+fn Simulation.move(edit self, slot: Slot, folder: Str, base: Str) {
+  edit trace = @traces[slot]
+  simulator(() => io.rename(path_of(trace.name()), path_of(folder + base)))
+  trace = Trace { ..trace, folder, base }
+}
+
+pub fn Simulation.run(edit self, step: Step) {
+  @steps_done += 1
+  tag = @steps_done
+  slot = match step {
+    :wait(is_long) => return scenarios.wait(if is_long { 3s } else { 900ms })
+    :write(which, _, _) | :read(which, _, _) | :regrow(which, _) | :link_and_remove(which, _) =>
+      which
+    :lengthen(which) | :truncate(which) | :replace(which) | :remove(which) => which
+    :rename(which) | :move_to_new_folder(which) | :rename_folder(which) => which
+  }
+
+  if not @traces[slot].exists { return @create(slot) }
+  before = copy @traces[slot]
+  match step {
+    :write(_, value, is_cut) => @add_line(slot, :write(value, tag), is_cut)
+    :read(_, value, is_cut) => @add_line(slot, :read(value, tag), is_cut)
+    :lengthen(_) => if not before.lines.has(:long_comment) { @add_line(slot, :long_comment, false) }
+    :truncate(_) => @restart(slot, [])
+    :regrow(_, value) => {
+      kept = if before.lines.first() is some(:write(_, _) | :read(_, _)) { 1 } else { 0 }
+      @restart(slot, [Line.write(value, tag)] + before.lines[kept..] + [Line.read(value, tag)])
+    }
+    :replace(_) => {
+      simulator(() => io.save(path_of(before.name()), ""))
+      @lose_file(slot)
+      @runs += 1
+    }
+    :remove(_) => {
+      simulator(() => io.remove(path_of(before.name())))
+      @lose_file(slot)
+      @traces[slot].exists = false
+    }
+    :rename(_) => @move(slot, before.folder, "{tag}.trace")
+    :move_to_new_folder(_) => {
+      simulator(() => io.make_folders(path_of("folder{tag}")))
+      @move(slot, "folder{tag}/", before.base)
+    }
+    :rename_folder(_) => if before.folder.strip_suffix("/") is some(folder) {
+      simulator(() => io.rename(path_of(folder), path_of("folder{tag}")))
+      @traces[slot].folder = "folder{tag}/"
+    }
+    :link_and_remove(_, keeps_link) => {
+      link = "{before.folder}{tag}.trace"
+      simulator(() => file_details.make_hard_link(path_of(before.name()), path_of(link)))
+      scenarios.wait(50ms)
+      simulator(() => io.remove(path_of(if keeps_link { before.name() } else { link })))
+      if keeps_link { @traces[slot].base = "{tag}.trace" }
+    }
+    :wait(_) => {}
+  }
+}
