@@ -15,9 +15,31 @@ pub table Problem | message: Str {
 
 pub type Line = blank | access(Access) | malformed(Problem)
 
+// The grammar of a line. Of several problems, the enables' comes first, and then the address's.
+pub spec fn meaning(line: [u8]) -> Line {
+  words = fields.before_comment(line).word_list()
+  if words.size == 0 { return :blank }
+  is_read = words.size == 3 and words[0] == ['R']
+  is_write = words.size == 4 and words[0] == ['W']
+  if not (is_read or is_write) { return :malformed(:wrong_fields) }
+
+  var kind = Kind.read
+  if is_write {
+    number = fields.hex_value(words[3]) else return :malformed(:bad_enables)
+    enables = u16.of(number) else return :malformed(:bad_enables)
+    kind = :write(enables)
+  }
+
+  address = fields.hex_u64(words[1]) else return :malformed(:bad_address)
+  value = fields.hex_u128(words[2]) else return :malformed(:bad_data)
+  :access(Access { address, value, kind })
+}
+
 fn parse_enables(word: [u8]) -> ByteEnables? { u16.of(try fields.parse_hex_u64(word)) }
 
 pub fn parse(line: [u8]) -> Line {
+  claim result == meaning(line)
+
   var words = fields.without_comment(line).words()
   operation = words.next() else return :blank
   address_word = words.next() else return :malformed(:wrong_fields)
