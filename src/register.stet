@@ -46,6 +46,16 @@ pub spec fn bit(value: U128, position: Int) -> Bool {
   }
 }
 
+pub spec fn fits(value: U128, width: Int) -> Bool {
+  every position in 0..128 { position < width or not bit(value, position) }
+}
+
+pub fn is_within_width(value: U128, width: Width) -> Bool {
+  claim result == fits(value, width)
+
+  value.bit_and(width_mask(width)) == value
+}
+
 // The spec's rule for a write, a bit at a time.
 pub spec fn is_merge(
   register: Register,
@@ -73,6 +83,9 @@ pub fn Register.after_write(self, before: U128, written: U128, enables: ByteEnab
 
   // No write disturbs a read-only bit.
   claim result.bit_and(@read_only) == @reset.bit_and(@read_only)
+
+  // No write makes a value that the register couldn't return.
+  claim if fits(@reset, @width) { fits(result, @width) }
 
   writable = width_mask(@width).bit_and(@read_only.bit_not())
   select(writable, select(enabled_bits(enables), written, before), @reset)
