@@ -87,6 +87,14 @@ pub fn Register.after_write(self, before: U128, written: U128, enables: ByteEnab
   // No write makes a value that the register couldn't return.
   claim if fits(@reset, @width) { fits(result, @width) }
 
+  // A write of every byte to an ordinary register reads back as it was written.
+  claim if enables == 0xffff
+      and @read_only == u128.zero
+      and fits(@reset, @width)
+      and fits(written, @width) {
+    result == written
+  }
+
   writable = width_mask(@width).bit_and(@read_only.bit_not())
   select(writable, select(enabled_bits(enables), written, before), @reset)
 }

@@ -1,8 +1,11 @@
 // Replays one test's trace against its shadow, in whatever pieces the trace arrives.
+part proofs/replay
+
 import u128 { U128 }
 import ./access
 import ./register { Register }
 import ./register_map { RegisterMap }
+import ./rules { LineFault }
 import ./shadow { Shadow }
 
 pub data Mismatch { register: Register, expected: U128, actual: U128 }
@@ -15,13 +18,30 @@ pub type Replay {
   // The start of a line whose newline hasn't arrived. It can't be judged yet, since `R 0 12` may
   // become `R 0 1234`.
   partial_line: List<u8>,
+  pub readonly fed: ProofOnly<List<u8>>,  // all the pieces so far, joined
+}
+  claim @lines_done == rules.whole_lines(@fed).size and @partial_line == rules.half_line(@fed)
+
+// Whether each register of the map holds what these lines leave in it.
+spec fn is_shadow_of(current: Shadow, map: RegisterMap, lines: [List<u8>]) -> Bool {
+  every _, target in map.by_address { current.value(target) == rules.value_after(lines, target) }
+}
+
+// This is true at reset, and stays so as long as `feed` is given the same map.
+pub spec fn Replay.follows(self, map: RegisterMap) -> Bool {
+  is_shadow_of(@shadow, map, rules.whole_lines(@fed))
+}
+
+pub spec fn numbered(findings: [Finding]) -> [LineFault] {
+  findings.map(finding => LineFault { line_number: finding.line_number, fault: finding.fault })
 }
 
 pub fn Replay.at_reset() -> Replay {
   claim every target: Register { result.shadow.value(target) == target.reset }
   claim result.lines_done == 0 and result.partial_line.is_empty()
+  claim result.fed.is_empty() and every map: RegisterMap { result.follows(map) }
 
-  Replay { shadow: Shadow.at_reset(), lines_done: 0, partial_line: [] }
+  Replay { shadow: Shadow.at_reset(), lines_done: 0, partial_line: [], fed: proof_only([]) }
 }
 
 // Applies one line to the shadow, and returns what's wrong with the line, if anything.
@@ -84,8 +104,32 @@ fn step(edit current: Shadow, map: RegisterMap, line: access.Line) -> Fault? {
   none
 }
 
+// Replays the line that follows the `earlier` ones.
+inline fn replay_line(
+  edit current: Shadow,
+  map: RegisterMap,
+  earlier: ProofOnly<List<List<u8>>>,
+  line: [u8],
+) -> Fault? {
+  claim if is_shadow_of(old current, map, earlier) {
+    is_shadow_of(current, map, earlier + [line])
+      and result == rules.fault_in(map, earlier, access.meaning(line))
+  }
+
+  prove (earlier + [line])[..earlier.size] == earlier
+  step(edit current, map, access.parse(line))
+}
+
 // Replays each line that `piece` completes, and returns the faults in them.
 pub fn Replay.feed(edit self, map: RegisterMap, piece: [u8]) -> List<Finding> {
+  // The faults that were found before, and then these, are just those of the whole trace so far.
+  claim @fed == old @fed + piece
+  claim if (old self).follows(map) {
+    @follows(map)
+      and rules.faults_in(map, rules.whole_lines(@fed))
+        == rules.faults_in(map, rules.whole_lines(old @fed)) + numbered(result)
+  }
+
   // Each newline ends one line, so the line numbers are the file's.
   claim @lines_done == old @lines_done + piece.count(byte => byte == '\n')
 
@@ -98,20 +142,63 @@ pub fn Replay.feed(edit self, map: RegisterMap, piece: [u8]) -> List<Finding> {
   is_at_start = @lines_done == 0 and @partial_line.is_empty()
   var start = if is_at_start { piece.find_where(byte => byte != 0) else piece.size } else { 0 }
   var findings = List<Finding>()
+  spec was_following = @follows(map)
+  spec before = rules.whole_lines(@fed)
+  spec var done = before
+  spec parts = rules.after_hole(@fed + piece).parts('\n')
+  proof hole_goes_on(@fed, piece)
+  proof parts_go_on(rules.after_hole(@fed), piece[start..])
+  prove rules.after_hole(@fed + piece) == rules.after_hole(@fed) + piece[start..]
   while piece[start..].find('\n') is some(length) {
+    invariant parts == done + (@partial_line + piece[start..]).parts('\n')
+    invariant @lines_done == done.size and not @partial_line.has('\n')
+    invariant if was_following {
+      is_shadow_of(@shadow, map, done)
+        and rules.faults_in(map, done) == rules.faults_in(map, before) + numbered(findings)
+    }
+
+    spec line = @partial_line + piece[start..start + length]
+    prove @partial_line + piece[start..] == line + ['\n'] + piece[start + length + 1..]
+    proof parts_join(line, '\n', piece[start + length + 1..])
+    prove (done + [line])[..done.size] == done
     @partial_line.extend(piece[start..start + length])
     @lines_done += 1
-    if step(edit @shadow, map, access.parse(@partial_line)) is some(fault) {
+    if replay_line(edit @shadow, map, proof_only(done), @partial_line) is some(fault) {
       findings.push(Finding { line_number: @lines_done, fault })
     }
 
+    spec done += [line]
     @partial_line.clear()
     start += length + 1
   }
 
   @partial_line.extend(piece[start..])
+  @fed = proof_only(@fed + piece)
+  proof parts_one(@partial_line, '\n')
+  prove parts == done + [@partial_line]
+  prove rules.whole_lines(@fed) == done
   findings
 }
 
 // Whether the trace so far ends in part of an access.
-pub fn Replay.is_mid_line(self) -> Bool { access.parse(@partial_line) is not :blank }
+pub fn Replay.is_mid_line(self) -> Bool {
+  claim result == (access.meaning(rules.half_line(@fed)) is not :blank)
+
+  access.parse(@partial_line) is not :blank
+}
+
+// Rule 6, for the prover. Only the joined pieces appear in the answer, and of those only the whole
+// lines, so the cuts make no difference.
+pub fn findings_in_pieces(map: RegisterMap, pieces: [List<u8>]) -> List<Finding> {
+  claim numbered(result) == rules.faults_in(map, rules.whole_lines(pieces.flat_map(piece => piece)))
+
+  var replay = Replay.at_reset(), findings = List<Finding>()
+  for at, piece in pieces {
+    invariant replay.follows(map) and replay.fed == pieces[..at].flat_map(piece => piece)
+    invariant numbered(findings) == rules.faults_in(map, rules.whole_lines(replay.fed))
+
+    findings.append(replay.feed(map, piece))
+  }
+
+  findings
+}
