@@ -14,7 +14,14 @@ pub type Report {
   pub readonly tests: Size = 0,
   pub readonly mismatches: Size = 0,
   pub readonly unchecked: Size = 0,  // lines and files that couldn't be checked
+  pub readonly added: ProofOnly<List<Finding>> = proof_only([]),
 }
+  claim @mismatches == @added.count(finding => finding.fault is :mismatch(_))
+
+  // Nothing clears a mismatch, or something that went unchecked.
+  claim every method {
+    @mismatches >= old @mismatches and @unchecked >= old @unchecked
+  }
 
 pub fn Report.new() -> Report { Report {} }
 
@@ -32,6 +39,7 @@ pub fn Report.test_restarted(edit self, file: Str) {
 fn hex(value: U128, width: Width) -> Text { "0x{value.hex(width.ceil_div(4))}" }
 
 pub fn Report.add(edit self, file: Str, finding: Finding) {
+  claim @added == old @added + [finding]
   claim @mismatches == old @mismatches + Int(finding.fault is :mismatch(_))
   claim @unchecked == old @unchecked + Int(finding.fault is not :mismatch(_))
 
@@ -53,9 +61,13 @@ pub fn Report.add(edit self, file: Str, finding: Finding) {
       @unchecked_line(file, finding.line_number, "no register is at 0x{address.hex(1)}")
     :malformed(problem) => @unchecked_line(file, finding.line_number, problem.message)
   }
+
+  @added = proof_only(@added + [finding])
 }
 
 pub fn Report.unchecked_line(edit self, file: Str, line_number: Int, reason: Str) {
+  claim @unchecked == old @unchecked + 1
+
   @unchecked += 1
   logging.warn("not checked", [
     ("file", "{file}"),
@@ -65,6 +77,8 @@ pub fn Report.unchecked_line(edit self, file: Str, line_number: Int, reason: Str
 }
 
 pub fn Report.unchecked_file(edit self, file: Str, reason: Str) {
+  claim @unchecked == old @unchecked + 1
+
   @unchecked += 1
   logging.warn("not checked", [("file", "{file}"), ("reason", "{reason}")])
 }

@@ -34,8 +34,18 @@ pub type TraceFile {
   audit: Audit? = none,
   audited: Version?,  // a version that's known to begin with all that was replayed
 }
+  // The next read begins just where the replay has got to.
+  claim @replayed.size == @replay.fed.size
+  claim if @audit is some(running) { running.covers <= @held.size }
+
+spec fn findings_of(held: [Held]) -> [Finding] { held.map(each => each.finding) }
+
+// The faults that have been reported, and then those that are waiting to be.
+spec fn owed(findings: Report, held: [Held]) -> [Finding] { findings.added + findings_of(held) }
 
 pub fn TraceFile.new(name: Str, take file: io.File, details: unix.Metadata) -> TraceFile {
+  claim identical(result.replay, Replay.at_reset()) and result.held.is_empty()
+
   TraceFile { name, file, audited: Version.of(details) }
 }
 
@@ -43,6 +53,11 @@ fn TraceFile.restart(edit self, edit findings: Report) {
   claim if succeeds {
     identical(@replay, Replay.at_reset()) and @replayed.size == 0
   }
+
+  claim if succeeds and old @is_behind { findings.unchecked > old findings.unchecked }
+
+  // No fault of the old run is reported as the new one's.
+  claim findings.added == old findings.added and (fails or @held.is_empty())
 
   // A held line that's still in the file will be judged again. Nothing says which run another was
   // in.
@@ -72,6 +87,16 @@ fn TraceFile.restart(edit self, edit findings: Report) {
 
 // Checks the next piece of the file, and returns whether there may be more to do.
 pub fn TraceFile.advance(edit self, map: RegisterMap, edit findings: Report) -> Bool {
+  // Unless the test is restarted, each fault that's found is either reported or still held, once.
+  claim Replay.feed.calls.size <= 1
+  claim if succeeds and TraceFile.restart never called {
+    owed(findings, @held)
+      == owed(old findings, old @held) + (if last Replay.feed returned found { found } else { [] })
+  }
+
+  // A fault that's held gets another turn.
+  claim if succeeds and not result { @held.is_empty() }
+
   has_more = @held.size >= max_held or @replay_piece(map, edit findings)
   if not @needs_audit() { return has_more }
   @continue_audit(edit findings)
@@ -80,6 +105,20 @@ pub fn TraceFile.advance(edit self, map: RegisterMap, edit findings: Report) -> 
 
 // Returns whether there may be more to read.
 fn TraceFile.replay_piece(edit self, map: RegisterMap, edit findings: Report) -> Bool {
+  // The replay gets the file's next bytes, and only if the file seems not to have been restarted.
+  claim before Replay.feed(replay, _, bytes) {
+    last Fingerprint.seems_to_match returned true
+      and any io.File.read_exact(_, start, _) returned got {
+        start == replay.fed.size and got == bytes
+      }
+  }
+
+  claim Replay.feed.calls.size <= 1 and findings.added == old findings.added
+  claim if succeeds and TraceFile.restart never called {
+    findings_of(@held)
+      == findings_of(old @held) + (if last Replay.feed returned faults { faults } else { [] })
+  }
+
   at = @replayed.size
   unread = max(@file.size() - at, 0)
   next = @file.read_exact(at, min(unread, piece_bytes))
@@ -111,6 +150,21 @@ fn TraceFile.needs_audit(self) -> Bool {
 }
 
 fn TraceFile.continue_audit(edit self, edit findings: Report) {
+  // A fault is reported only if the file has been compared whole, or hasn't changed since it was.
+  claim before Report.add(_, _, _) {
+    last Comparison.step returned :same
+      or (last Version.of returned some(now) and now == old @audited)
+  }
+
+  // An audit says nothing of the faults that were found after it began.
+  claim if old @audit is some(running) {
+    findings.added.size <= old findings.added.size + running.covers
+  }
+
+  claim if succeeds and TraceFile.restart never called {
+    owed(findings, @held) == owed(old findings, old @held)
+  }
+
   if @audit is none {
     version = Version.of(file_details.metadata_of(@file))
     @is_audit_due = false
@@ -133,12 +187,20 @@ fn TraceFile.continue_audit(edit self, edit findings: Report) {
 
 // Reports the first `count` faults that are held.
 fn TraceFile.release(edit self, count: Size, edit findings: Report) {
+  proved require count <= @held.size and @audit is none
+  claim findings.added == old findings.added + findings_of((old @held)[..count])
+  claim @held == (old @held)[count..]
+
   for held in @held[..count] { findings.add(@name, held.finding) }
   @held.remove_range(0, count)
 }
 
 // Checks all that has landed, for the last time. It doesn't chase a simulator that's still writing.
 pub fn TraceFile.finish(edit self, map: RegisterMap, edit findings: Report) {
+  // No fault is left unreported, and half a line keeps the run from passing.
+  claim if succeeds { @held.is_empty() }
+  claim if succeeds and @replay.is_mid_line() { findings.unchecked > 0 }
+
   @request_audit()
   while @needs_audit() { @continue_audit(edit findings) }
   landed = @file.size()
