@@ -40,10 +40,7 @@ proof fn digits_only_add(first: [u8], rest: [u8]) {
   decreases rest.size
   claim value_of_digits(first + rest, 16) >= value_of_digits(first, 16)
 
-  if rest.size > 0 {
-    digits_only_add(first, rest[..rest.size - 1])
-    prove (first + rest)[..(first + rest).size - 1] == first + rest[..rest.size - 1]
-  }
+  if rest.size > 0 { digits_only_add(first, rest[..rest.size - 1]) }
 }
 
 // Returns none if the number has no room for another digit.

@@ -148,7 +148,6 @@ pub fn Replay.feed(edit self, map: RegisterMap, piece: [u8]) -> List<Finding> {
   spec parts = rules.after_hole(@fed + piece).parts('\n')
   proof hole_goes_on(@fed, piece)
   proof parts_go_on(rules.after_hole(@fed), piece[start..])
-  prove rules.after_hole(@fed + piece) == rules.after_hole(@fed) + piece[start..]
   while piece[start..].find('\n') is some(length) {
     invariant parts == done + (@partial_line + piece[start..]).parts('\n')
     invariant @lines_done == done.size and not @partial_line.has('\n')
@@ -176,7 +175,6 @@ pub fn Replay.feed(edit self, map: RegisterMap, piece: [u8]) -> List<Finding> {
   @fed = proof_only(@fed + piece)
   proof parts_one(@partial_line, '\n')
   prove parts == done + [@partial_line]
-  prove rules.whole_lines(@fed) == done
   findings
 }
 

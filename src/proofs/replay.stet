@@ -11,14 +11,7 @@ proof fn parts_go_on(text: [u8], more: [u8]) {
   claim (text.size == 0) == (parts.size == 1 and parts[0].size == 0)
 
   end = text.find_or_end('\n')
-  if end < text.size {
-    (first, rest) = (text[..end], text[end + 1..])
-    parts_go_on(rest, more)
-    prove text == first + ['\n'] + rest
-    prove text + more == first + ['\n'] + (rest + more)
-    parts_join(first, '\n', rest)
-    parts_join(first, '\n', rest + more)
-  }
+  if end < text.size { parts_go_on(text[end + 1..], more) }
 }
 
 proof fn hole_goes_on(trace: [u8], more: [u8]) {
