@@ -168,6 +168,27 @@ test "a link whose folder appears later is reported at the end" with scenarios {
   })
 }
 
+test "a subfolder or a link that can't be looked into keeps the run from passing" with scenarios {
+  with_device(() => {
+    append("a.trace", "R 0 a5\n")
+    process = start_following()
+    if each(false, true) {
+      simulator(() => file_details.make_folder("traces/run2", 0))
+    } else {
+      simulator(() => file_details.make_folder("private", 0))
+      link("run2", "../private/run2")
+    }
+
+    pause()
+    warning = `warn: not checked file="run2" reason="access is denied"`
+    expect process.stderr().contains(warning)
+    expect stop(process, 3) == "warn: incomplete tests=1 mismatches=0 unchecked=1"
+
+    result = check_once()
+    expect result.exit_code == 3 and result.stderr.contains(warning)
+  })
+}
+
 test "a link that hides no trace is left alone" with scenarios {
   with_device(() => {
     write_file("traces/run1/a.trace", "R 0 a5\n")

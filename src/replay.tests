@@ -106,4 +106,5 @@ test "damage to a trace gives the same faults whole as a byte at a time" (at: u8
   map = device()
   for piece in trace.chunks(1) { findings.append(in_pieces.feed(map, piece)) }
   expect findings == whole.feed(map, trace)
+  expect findings == findings_in_pieces(map, trace.chunks(7).map(piece => copy piece))
 }

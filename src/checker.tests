@@ -1,0 +1,41 @@
+// Rule 7, for the failures that a simulated machine doesn't bring about by itself.
+import system { FakeDisk, FakeLog }
+
+with Fs, Disk, FileInfo, FileControl = FakeDisk.new(), Log = FakeLog.new()
+
+fn open_with_good_trace() -> Checker {
+  Fs.files["traces/a.trace"] = copy "R 0 0\n".bytes
+  Checker.open("traces", register_map.parse("CTRL 0 32 0 0"))
+}
+
+fn warnings() -> List<Text> {
+  Log.lines.filter(line => line.starts_with("warn: not checked"))
+}
+
+test "a read that fails keeps the run from passing" {
+  var checker = open_with_good_trace()
+  Disk.read_at.answer_next(:failed(:denied))
+  if each(false, true) { checker.take_turn() }
+  expect checker.finish().conclude() == :incomplete
+  expect warnings() == [`warn: not checked file="a.trace" reason="access is denied"`]
+}
+
+test "a trace that was announced and never found keeps the run from passing" {
+  var checker = open_with_good_trace()
+  checker.notice(unix.Change { id: 1, kind: :created, name: copy "brief.trace".bytes })
+  checker.notice(unix.Change { id: -1, kind: :events_lost })
+  expect checker.finish().conclude() == :incomplete
+  expect warnings()
+    == [`warn: not checked file="brief.trace" reason="it was gone before it could be opened"`]
+}
+
+test "after changes are lost, a hard-linked trace has the name that's left" {
+  var checker = open_with_good_trace()
+  file_details.make_hard_link("traces/a.trace", "traces/b.trace")
+  io.remove("traces/a.trace")
+  file_details.append("traces/b.trace", "R 0 1\n", 0o644)
+  checker.notice(unix.Change { id: -1, kind: :events_lost })
+  while checker.is_busy() { checker.take_turn() }
+  expect Log.lines.size == 2
+  expect Log.lines[1].starts_with(`error: mismatch file="b.trace" line=2 `)
+}
