@@ -4,6 +4,8 @@
 - The spec gives no format for the map or for a trace. Both are plain text here, with one register or one access on a line and numbers in hex. Is there a simulator whose format has to be matched?
 - "Any difference is reported exactly once" is taken to mean once for each read that differs. A register that stays wrong is reported at each read of it, and a restarted test reports its mismatches afresh. Should a repeat be left out?
 - The spec doesn't say what to do with a line that can't be replayed, such as one for an address that isn't in the map. It's reported and skipped, and the run doesn't pass.
+- A symbolic link to a folder elsewhere is reported, and keeps the run from passing. Should its traces be followed instead?
+- "At once" and "a restart starts over" conflict for a long trace, since only reading it again shows that it wasn't restarted. A mismatch waits for that, so that a right read is never reported. Is that the right way round for traces of many GB?
 
 ## Rules that must always hold
 1. After a write, each enabled byte has the written byte, and every other byte has what it had before.
