@@ -54,6 +54,7 @@ fn TraceFile.restart(edit self, edit findings: Report) {
     identical(@replay, Replay.at_reset()) and @replayed.size == 0
   }
 
+  claim findings.unchecked >= old findings.unchecked
   claim if succeeds and old @is_behind { findings.unchecked > old findings.unchecked }
 
   // No fault of the old run is reported as the new one's.
@@ -94,6 +95,8 @@ pub fn TraceFile.advance(edit self, map: RegisterMap, edit findings: Report) -> 
       == owed(old findings, old @held) + (if last Replay.feed returned found { found } else { [] })
   }
 
+  claim findings.unchecked >= old findings.unchecked
+
   // A fault that's held gets another turn.
   claim if succeeds and not result { @held.is_empty() }
 
@@ -113,6 +116,7 @@ fn TraceFile.replay_piece(edit self, map: RegisterMap, edit findings: Report) ->
       }
   }
 
+  claim findings.unchecked >= old findings.unchecked
   claim Replay.feed.calls.size <= 1 and findings.added == old findings.added
   claim if succeeds and TraceFile.restart never called {
     findings_of(@held)
@@ -156,6 +160,8 @@ fn TraceFile.continue_audit(edit self, edit findings: Report) {
       or (last Version.of returned some(now) and now == old @audited)
   }
 
+  claim findings.unchecked >= old findings.unchecked
+
   // An audit says nothing of the faults that were found after it began.
   claim if old @audit is some(running) {
     findings.added.size <= old findings.added.size + running.covers
@@ -189,7 +195,7 @@ fn TraceFile.continue_audit(edit self, edit findings: Report) {
 fn TraceFile.release(edit self, count: Size, edit findings: Report) {
   proved require count <= @held.size and @audit is none
   claim findings.added == old findings.added + findings_of((old @held)[..count])
-  claim @held == (old @held)[count..]
+  claim @held == (old @held)[count..] and findings.unchecked >= old findings.unchecked
 
   for held in @held[..count] { findings.add(@name, held.finding) }
   @held.remove_range(0, count)
@@ -199,7 +205,7 @@ fn TraceFile.release(edit self, count: Size, edit findings: Report) {
 pub fn TraceFile.finish(edit self, map: RegisterMap, edit findings: Report) {
   // No fault is left unreported, and half a line keeps the run from passing.
   claim if succeeds { @held.is_empty() }
-  claim if succeeds and @replay.is_mid_line() { findings.unchecked > 0 }
+  claim if succeeds and @replay.is_mid_line() { findings.unchecked > old findings.unchecked }
 
   @request_audit()
   while @needs_audit() { @continue_audit(edit findings) }
