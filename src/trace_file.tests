@@ -40,6 +40,22 @@ test "lines that a restart wipes out before they're read are reported as uncheck
   ]
 }
 
+test "a trace that's truncated ahead of what was read has lost the lines that were seen there" {
+  write("R 0 000\n".repeat(piece_bytes / 8 + 1) + "R 0 001\n")
+  var trace = open_trace(), findings = Report.new()
+  has_had_turn = each(false, true)
+  if has_had_turn { expect trace.advance(device(), edit findings) }
+
+  io.open_to_write("a.trace").resize(if has_had_turn { piece_bytes + 8 } else { 0 })
+  trace.finish(device(), edit findings)
+  expect Log.lines == [
+    `warn: not checked file="a.trace" line=`
+      + (if has_had_turn { "32769" } else { "1" })
+      + ` reason="it was restarted before the rest was read"`,
+    restarted,
+  ]
+}
+
 test "a fault that's found during an audit waits for the next" {
   write("W 0 1 f\n{padding()}")
   var trace = open_trace(), findings = Report.new()
