@@ -106,3 +106,48 @@ test "a trace that hasn't changed isn't read again to confirm a fault" {
   bytes_read = Disk.read_at.calls.sum(call => if call.result is some(:ok(n)) { n } else { 0 })
   expect padding().size < bytes_read < padding().size + 2 * piece_bytes
 }
+
+type Blocks = Int where 0 <= it <= 4
+type Event = turn | grow(Blocks) | cut_and_turn(kept: Blocks)
+type Events = List<Event> where it.size <= 12
+
+// A wrong read that no other block has. A turn reads two and a half blocks.
+fn block(value: Int) -> Text { "R 0 {value.hex(8)} #".pad_end(block_bytes - 1) + "\n" }
+
+const block_bytes = 100_000
+
+test "a wrong read that was there when the checker looked never goes unmentioned" (
+  first: Blocks,
+  events: Events,
+) {
+  var in_file = List.filled_by(first, at => at + 1), written: Int = first
+  write(in_file.map(value => block(value)).join(""))
+  var trace = open_trace(), findings = Report.new(), seen = Set.of(in_file)
+  for event in events {
+    if event is :grow(blocks) {
+      for _ in 0..blocks {
+        written += 1
+        in_file.push(written)
+        io.open_to_write("a.trace").add(block(written))
+      }
+
+      continue
+    }
+
+    if event is :cut_and_turn(kept) {
+      in_file.truncate(kept)
+      io.open_to_write("a.trace").resize(in_file.size * block_bytes)
+    }
+
+    _ = trace.advance(device(), edit findings)
+    seen.extend(in_file)
+  }
+
+  trace.finish(device(), edit findings)
+  seen.extend(in_file)
+  missed = seen.filter(value => not Log.lines.any(line => line.contains("0x{value.hex(8)}")))
+  expect missed.is_empty() or findings.unchecked > 0
+  if not events.any(event => event is :cut_and_turn(_)) {
+    expect findings.mismatches == written and findings.unchecked == 0
+  }
+}
