@@ -25,10 +25,10 @@
 - A last line with no newline is `not checked` when the checker stops or the file is removed. A restart just drops it.
 - The totals and the exit code cover every run that was seen, so a restart doesn't clear a mismatch. Each run counts as a test.
 - Zero bytes at the start of a trace are skipped. They're left by truncating a file that the simulator still has open.
-- A restart in place is recognized by the file no longer beginning with what was read. If it has grown back with the very same bytes before the checker looks, it goes on as the same run, whose mismatches have been reported already.
+- A restart in place is recognized by the file being shorter than at the last look, or no longer beginning with what was read. If it has grown back before the checker looks, with the very same bytes as far as they were read, it goes on as the same run, whose mismatches have been reported already.
 - A fault in a line is reported only once the file is known still to begin with all that was replayed. For a trace that has changed, that means reading it again, at a few GB a second if it's in memory. Other traces don't wait for that.
 - Beyond 256 KB, a write that leads to no fault compares only the last 4 KB that were read. The rest is compared about a second after the simulator closes the file, and when the checker stops. A restart that only this catches is reported then, and so is any wrong read that the old run's shadow had let through.
-- Lines that a restart wipes out before they're read can't be checked. That's logged as `not checked` if the checker had seen that they were there, even if they may have been the new run's. So is a line that's wiped out while its fault is being confirmed, unless the new run has the same bytes there.
+- Lines that a restart wipes out before they're read can't be checked. That's logged as `not checked` if the restart is recognized and the checker knew of them from an earlier look, even if they may have been the new run's. So is a line that's wiped out while its fault is being confirmed, unless the new run has the same bytes there.
 - A trace that's renamed to another `*.trace` name in the folder goes on as the same test. One that's removed or moved out is checked to its end, or is `not checked` if it was gone before it could be opened, even if another has taken its name. The checker can't tell that from a hard link that's made and removed, or removed and made again, before it looks, so those are `not checked` too.
 - A trace that comes and goes unannounced is never seen. That can happen in a subfolder that was made or renamed since the checker last looked, or while the kernel's queue of changes has overflowed.
 - A trace with several hard links is one test, reported under the first of its names that was seen and that it still has. A write through a link that isn't a `*.trace` in the folder isn't announced, so it waits for the trace's next change or for the checker to stop.

@@ -28,7 +28,7 @@ pub type TraceFile {
   file: io.File,
   replay: Replay = Replay.at_reset(),
   replayed: Fingerprint = Fingerprint.new(),
-  is_behind: Bool = false,  // whether the file had more than was read from it
+  seen_size: Size,  // how long this run was at the last look. Only a restart makes it shorter.
   held: List<Held> = [],
   is_audit_due: Bool = false,  // whether to begin an audit even if no fault is held
   audit: Audit? = none,
@@ -36,6 +36,7 @@ pub type TraceFile {
 }
   // The next read begins just where the replay has got to.
   claim @replayed.size == @replay.fed.size
+  claim @replayed.size <= @seen_size
   claim if @audit is some(running) { running.covers <= @held.size }
 
 spec fn findings_of(held: [Held]) -> [Finding] { held.map(each => each.finding) }
@@ -46,8 +47,10 @@ spec fn owed(findings: Report, held: [Held]) -> [Finding] { findings.added + fin
 pub fn TraceFile.new(name: Str, take file: io.File, details: unix.Metadata) -> TraceFile {
   claim identical(result.replay, Replay.at_reset()) and result.held.is_empty()
 
-  TraceFile { name, file, audited: Version.of(details) }
+  TraceFile { name, file, seen_size: details.size, audited: Version.of(details) }
 }
+
+fn TraceFile.is_behind(self) -> Bool { @replayed.size < @seen_size }
 
 fn TraceFile.restart(edit self, edit findings: Report) {
   claim if succeeds {
@@ -55,7 +58,7 @@ fn TraceFile.restart(edit self, edit findings: Report) {
   }
 
   claim findings.unchecked >= old findings.unchecked
-  claim if succeeds and old @is_behind { findings.unchecked > old findings.unchecked }
+  claim if succeeds and (old self).is_behind() { findings.unchecked > old findings.unchecked }
 
   // No fault of the old run is reported as the new one's.
   claim findings.added == old findings.added and (fails or @held.is_empty())
@@ -70,7 +73,7 @@ fn TraceFile.restart(edit self, edit findings: Report) {
     }
   }
 
-  if @is_behind {
+  if @is_behind() {
     findings.unchecked_line(
       @name,
       @replay.lines_done + 1,
@@ -78,10 +81,10 @@ fn TraceFile.restart(edit self, edit findings: Report) {
     )
   }
 
+  @seen_size = @file.size()
   findings.test_restarted(@name)
   @replay = Replay.at_reset()
   @replayed = Fingerprint.new()
-  @is_behind = false
   @held.clear()
   @audit = none
 }
@@ -99,6 +102,11 @@ pub fn TraceFile.advance(edit self, map: RegisterMap, edit findings: Report) -> 
 
   // A fault that's held gets another turn.
   claim if succeeds and not result { @held.is_empty() }
+
+  // So does a trace that has been seen to have more, unless it's restarted.
+  claim if succeeds and TraceFile.restart never called {
+    @seen_size >= old @seen_size and (result or not @is_behind())
+  }
 
   has_more = @held.size >= max_held or @replay_piece(map, edit findings)
   if not @needs_audit() { return has_more }
@@ -123,27 +131,31 @@ fn TraceFile.replay_piece(edit self, map: RegisterMap, edit findings: Report) ->
       == findings_of(old @held) + (if last Replay.feed returned faults { faults } else { [] })
   }
 
+  claim if succeeds and TraceFile.restart never called {
+    @seen_size >= old @seen_size and (result or not @is_behind())
+  }
+
   at = @replayed.size
-  unread = max(@file.size() - at, 0)
-  next = @file.read_exact(at, min(unread, piece_bytes))
+  size = @file.size()
+  next = @file.read_exact(at, (size - at).clamp(0, piece_bytes))
 
   // This has to follow the read. A restart between the two would otherwise go unseen, and the new
   // run's lines would be replayed on the old run's shadow.
-  if not @replayed.seems_to_match(@file) {
+  if size < @seen_size or not @replayed.seems_to_match(@file) {
     @restart(edit findings)
     return true
   }
 
+  @seen_size = size
   piece = next else return true  // The file shrank just before the read.
   @replayed.add(piece)
-  @is_behind = piece.size < unread
   found = @replay.feed(map, piece)
   if not found.is_empty() {
     span = Span.of(at, piece)
     for finding in take found { @held.push(Held { finding, piece: span }) }
   }
 
-  @is_behind
+  @is_behind()
 }
 
 // Has the next turns look for a restart that led to no fault, since it may hide one.
@@ -168,7 +180,7 @@ fn TraceFile.continue_audit(edit self, edit findings: Report) {
   }
 
   claim if succeeds and TraceFile.restart never called {
-    owed(findings, @held) == owed(old findings, old @held)
+    owed(findings, @held) == owed(old findings, old @held) and @seen_size == old @seen_size
   }
 
   if @audit is none {
