@@ -236,6 +236,22 @@ test "it stops, without passing, if the folder is removed" with scenarios {
   })
 }
 
+test "it doesn't pass by reading another folder that its link has been pointed at" with scenarios {
+  with_device(() => {
+    write_file("traces/run1/first.trace", "R 0 a5\n")
+    write_file("traces/run2/a.trace", "R 0 a5\n")
+    link("latest", "run1")
+    process = start_command("device.map traces/latest")
+    pause()
+    simulator(() => io.remove("traces/latest"))
+    link("latest", "run2")
+    append("run1/a.trace", "R 0 0\n")
+    pause()
+    expect stop(process, 3).ends_with("mismatches=0 unchecked=1")
+    expect process.stderr().contains(`not checked file="."`)
+  })
+}
+
 test "a truncated trace starts over from reset, and no other test does" with scenarios {
   with_device(() => {
     append("a.trace", "W 0 1 f\nR 0 0\nR 0")
