@@ -252,6 +252,35 @@ test "it doesn't pass by reading another folder that its link has been pointed a
   })
 }
 
+type Departure = removed | moved | parent_moved | link_removed
+
+test "however its path stops leading to the folder, it finishes the open traces and says so"
+    with scenarios {
+  (departure, is_replaced, is_stopped) = (each(Departure.all), each(false, true), each(false, true))
+  with_device(() => {
+    write_file("traces/all/run1/a.trace", "R 0 a5\n")
+    link("latest", "all/run1")
+    folder = if departure is :link_removed { "traces/latest" } else { "traces/all/run1" }
+    process = start_command("device.map {folder}")
+    pause()
+    process.signal(:stop)
+    append("all/run1/a.trace", "R 0 0\n")
+    simulator(() => match departure {
+      :removed => io.remove_tree("traces/all/run1")
+      :moved => io.rename("traces/all/run1", "traces/all/old")
+      :parent_moved => io.rename("traces/all", "traces/old")
+      :link_removed => io.remove("traces/latest")
+    })
+
+    if is_replaced { write_file("{folder}/b.trace", "R 0 a5\n") }
+    process.signal(:cont)
+    if is_stopped { process.signal(:term) }
+    expect process.wait_for_exit(2s) == 1
+    expect process.stderr().contains(`not checked file="."`)
+    expect process.stderr().ends_with("failed tests=1 mismatches=1 unchecked=1\n")
+  })
+}
+
 test "a truncated trace starts over from reset, and no other test does" with scenarios {
   with_device(() => {
     append("a.trace", "W 0 1 f\nR 0 0\nR 0")
