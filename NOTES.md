@@ -34,4 +34,4 @@
 - A trace with several hard links is one test, reported under the first of its names that was seen and that it still has. A write through a link that isn't a `*.trace` in the folder isn't announced, so it waits for the trace's next change or for the checker to stop.
 - A `*.trace` that's a symbolic link, a pipe or unreadable is `not checked`, and so is a subfolder that can't be read.
 - A symbolic link to a folder isn't followed. It's `not checked`, unless it leads to somewhere in the folder, whose traces are checked under their own names. So is a link whose target can't be looked at.
-- If the folder itself is removed or moved, the checker finishes the traces that it has open, logs `file="."` as `not checked`, and exits.
+- If the folder itself is removed or moved, the checker finishes the traces that it has open, logs `file="."` as `not checked`, and exits. It does the same within about a second if FOLDER comes to lead elsewhere, as when a link is pointed at the next run or a folder above it is moved.

@@ -11,6 +11,7 @@ import ./trace_file { TraceFile }
 
 pub type Checker {
   folder: Path,
+  folder_id: FileId?,  // none once it's gone, since a new folder may be given the same inode
   map: RegisterMap,
   findings: Report,
   // Each is held open, which keeps its inode from being reused and its last lines from being lost.
@@ -50,14 +51,26 @@ fn open_trace(folder: Path, name: Str) -> (io.File, unix.Metadata) {
   (file, details)
 }
 
+fn id_of_folder(folder: Path) -> FileId {
+  stat = io.stat(folder) else fail io.error(folder, :missing)
+  FileId { device: stat.device, inode: stat.inode }
+}
+
 // Starts on the traces that are in the folder now.
 pub fn Checker.open(folder: Path, take map: RegisterMap) -> Checker {
-  var checker = Checker { folder, map, findings: Report.new() }
+  var checker = Checker { folder, folder_id: id_of_folder(folder), map, findings: Report.new() }
   checker.scan()
   checker
 }
 
+// Fails if the path no longer leads to the folder, as when a link on the way is pointed elsewhere.
+// The watch says nothing of that, and stays on the old folder while traces are opened in the new.
+pub fn Checker.confirm_folder(self) {
+  if @folder_id != id_of_folder(@folder) { fail io.error(@folder, :missing) }
+}
+
 fn Checker.scan(edit self) {
+  @confirm_folder()
   entries = io.walk(copy @folder, enter: _ => true, on_failure: (name, e) => {
     @report_unreadable(name, e.reason)
   })
@@ -246,6 +259,7 @@ fn Checker.close(edit self, id: FileId) {
 }
 
 pub fn Checker.report_lost_folder(edit self, reason: system.FsError) {
+  if reason is :missing { @folder_id = none }
   @report_unreadable(".", reason)
 }
 

@@ -26,6 +26,8 @@ fn until_canceled(edit watch: file_watch.TreeWatch, edit tests: Checker) {
   while not tasks.is_canceled() {
     notice_changes(edit watch, edit tests, patience(tests))
     uninterrupted(() => {
+      tests.confirm_folder()
+
       // Chores wait a while, so that a closed trace has settled, and needs no second audit.
       if chores_due is some(due) and Clock.monotonic() >= due {
         tests.do_chores()
@@ -44,9 +46,10 @@ fn until_canceled(edit watch: file_watch.TreeWatch, edit tests: Checker) {
   uninterrupted(() => notice_changes(edit watch, edit tests, glance))
 }
 
-// How long the loop can afford to wait for a change.
+// How long the loop can afford to wait for a change. Even when it's idle, it has the folder to
+// confirm.
 fn patience(tests: Checker) -> Duration {
-  if tests.is_busy() { glance } else if tests.has_chores() { chore_interval } else { forever }
+  if tests.is_busy() { glance } else { chore_interval }
 }
 
 fn notice_changes(edit watch: file_watch.TreeWatch, edit tests: Checker, wait: Duration) {
