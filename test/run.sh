@@ -101,6 +101,20 @@ kill -TERM $checker
 expect_end 3 'warn: incomplete tests=2 mismatches=0 unchecked=2'
 await 'not checked file="archived.trace"'
 
+echo "so is one whose change is still far back in the queue when the signal comes"
+start
+kill -STOP $checker
+long_name=traces/$(printf '%0240d' 0)
+for _ in $(seq 8000); do
+  echo >> "$long_name.a"
+  echo >> "$long_name.b"
+done
+printf 'R 0 0\n' > traces/brief.trace
+rm traces/brief.trace
+kill -TERM $checker
+kill -CONT $checker
+expect_end 3 'warn: incomplete tests=1 mismatches=0 unchecked=1'
+
 echo "it stops when the folder is removed, once it has read the traces that were there"
 start
 kill -STOP $checker
