@@ -34,8 +34,8 @@ expect_end() {
   fi
 }
 
-checker=
-trap 'kill -KILL $checker 2> /dev/null || true' EXIT
+checker= writer=
+trap 'kill -KILL $checker 2> /dev/null || true; kill $writer 2> /dev/null || true' EXIT
 printf 'CTRL 0 32 a5 0\n' > device.map
 
 echo "a mismatch is reported while the simulator still has the file open"
@@ -101,19 +101,39 @@ kill -TERM $checker
 expect_end 3 'warn: incomplete tests=2 mismatches=0 unchecked=2'
 await 'not checked file="archived.trace"'
 
-echo "so is one whose change is still far back in the queue when the signal comes"
-start
-kill -STOP $checker
-long_name=traces/$(printf '%0240d' 0)
-for _ in $(seq 8000); do
-  echo >> "$long_name.a"
-  echo >> "$long_name.b"
+long_name=traces/$(printf '%0250d' 0)
+
+# Each round is four changes, and the kernel's queue usually holds 16,384.
+for rounds in 0 100 1000 4000; do
+  echo "every change that's queued at the signal is heard, behind $rounds rounds of others"
+  start
+  printf 'R 0 a5\n' > traces/before.trace
+  await 'test started file="before.trace"'
+  kill -STOP $checker
+  mv traces/before.trace traces/between.trace
+  for _ in $(seq $rounds); do
+    echo >> "$long_name.a"
+    echo >> "$long_name.b"
+  done
+  mv traces/between.trace traces/after.trace
+  printf 'R 0 0\n' > traces/brief.trace
+  rm traces/brief.trace
+  kill -TERM $checker
+  kill -CONT $checker
+  expect_end 3 'warn: incomplete tests=2 mismatches=0 unchecked=1'
+  await 'not checked file="brief.trace"'
 done
-printf 'R 0 0\n' > traces/brief.trace
-rm traces/brief.trace
+
+echo "it stops at a signal while the changes go on"
+start
+timeout 60 sh -c 'while :; do echo >> traces/a.log; echo >> traces/b.log; done' &
+writer=$!
+until [ -s traces/b.log ]; do sleep 0.01; done
 kill -TERM $checker
-kill -CONT $checker
-expect_end 3 'warn: incomplete tests=1 mismatches=0 unchecked=1'
+expect_end 0 'info: passed tests=1 mismatches=0 unchecked=0'
+kill $writer  # This fails if the checker waited for the writer to end.
+wait $writer || true
+writer=
 
 echo "it stops when the folder is removed, once it has read the traces that were there"
 start
