@@ -11,6 +11,10 @@ const glance = 1ms
 
 const chore_interval = 1s
 
+// The watch hands over 64 KB of changes at a time, and the kernel's usual queue holds up to 68 such
+// batches. There has to be a limit, since a simulator that's still running never stops adding more.
+const max_last_batches = 256
+
 // Follows the folder until the task is canceled or the folder is lost, and then checks the rest of
 // what has landed.
 pub fn run(folder: Path, take map: RegisterMap) -> Report {
@@ -24,7 +28,7 @@ pub fn run(folder: Path, take map: RegisterMap) -> Report {
 fn until_canceled(edit watch: file_watch.TreeWatch, edit tests: Checker) {
   var chores_due: MonotonicTime? = none
   while not tasks.is_canceled() {
-    notice_changes(edit watch, edit tests, patience(tests))
+    _ = notice_changes(edit watch, edit tests, patience(tests))
     uninterrupted(() => {
       tests.confirm_folder()
 
@@ -43,7 +47,11 @@ fn until_canceled(edit watch: file_watch.TreeWatch, edit tests: Checker) {
   }
 
   // The last listing won't show a trace that came and went just before the cancel.
-  uninterrupted(() => notice_changes(edit watch, edit tests, glance))
+  uninterrupted(
+    () => for _ in 0..max_last_batches {
+      if not notice_changes(edit watch, edit tests, glance) { break }
+    }
+  )
 }
 
 // How long the loop can afford to wait for a change. Even when it's idle, it has the folder to
@@ -52,9 +60,11 @@ fn patience(tests: Checker) -> Duration {
   if tests.is_busy() { glance } else { chore_interval }
 }
 
-fn notice_changes(edit watch: file_watch.TreeWatch, edit tests: Checker, wait: Duration) {
-  changes = tasks.limit_waits(wait, () => watch.next()) else return
+// Passes on one batch of changes, and returns whether there was one.
+fn notice_changes(edit watch: file_watch.TreeWatch, edit tests: Checker, wait: Duration) -> Bool {
+  changes = tasks.limit_waits(wait, () => watch.next()) else return false
   uninterrupted(() => for change in changes { tests.notice(change) })
+  true
 }
 
 // A cancel makes file calls fail, and a good trace would then be reported as unreadable.
