@@ -5,7 +5,7 @@ import tasks
 import server/scenarios {
   CommandResult, HostProcess, main_host, run_command, start_command, write_file,
 }
-import ./simulation { Simulation, Steps, WrongRead, append, rewrite, simulator }
+import ./simulation { Simulation, Steps, WrongRead, append, rewrite, simulator, swap_names }
 
 const device = "CTRL 0 32 a5 0\nSTATUS 4 8 80 f0\nKEY 10 128 0 0\n"
 
@@ -346,6 +346,20 @@ test "a renamed trace keeps its shadow, and nothing in it is reported again" wit
     append("done/b.trace", "R 0 1\nR 0 a5\n")
     expect mismatches(process) == ["running/a.trace:2", "done/b.trace:4"]
     expect stop(process, 1) == "error: failed tests=1 mismatches=2 unchecked=0"
+  })
+}
+
+test "two traces that swap names keep their shadows, and nothing is reported again" with scenarios {
+  with_device(() => {
+    append("a.trace", "W 0 1 f\nR 0 0\n")
+    append("b.trace", "W 0 2 f\n")
+    process = start_following()
+    swap_names("a.trace", "b.trace")
+    scenarios.wait(1m)
+    append("a.trace", "R 0 2\n")
+    append("b.trace", "R 0 1\n")
+    expect mismatches(process) == ["a.trace:2"]
+    expect stop(process, 1) == "error: failed tests=2 mismatches=1 unchecked=0"
   })
 }
 

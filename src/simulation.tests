@@ -24,6 +24,14 @@ pub fn rewrite(name: Str, text: Str) {
   simulator(() => io.open_to_write(path_of(name)).resize(text.size))
 }
 
+// Exchanges two names in one step, as `mv --exchange` does.
+pub fn swap_names(one: Str, other: Str) {
+  simulator(() => {
+    is_swapped = io.Folder.open_to_edit("traces").swap(one, other)
+    if not is_swapped { panic("the simulated disk can swap names") }
+  })
+}
+
 pub type Slot = Int where 0 <= it <= 1
 pub type Value = Int where 0 <= it <= 2
 
