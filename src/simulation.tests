@@ -44,6 +44,7 @@ pub type Step =
   | replace(Slot)
   | remove(Slot)  // The slot's next step makes a new trace.
   | rename(Slot)
+  | swap(Slot)  // names with the other trace
   | move_to_new_folder(Slot)
   | rename_folder(Slot)
   | link_and_remove(Slot, keeps_link: Bool)
@@ -174,7 +175,7 @@ pub fn Simulation.run(edit self, step: Step) {
     :write(which, _, _) | :read(which, _, _) | :regrow(which, _) | :link_and_remove(which, _) =>
       which
     :lengthen(which) | :truncate(which) | :replace(which) | :remove(which) => which
-    :rename(which) | :move_to_new_folder(which) | :rename_folder(which) => which
+    :rename(which) | :swap(which) | :move_to_new_folder(which) | :rename_folder(which) => which
   }
 
   if not @traces[slot].exists { return @create(slot) }
@@ -199,6 +200,12 @@ pub fn Simulation.run(edit self, step: Step) {
       @traces[slot].exists = false
     }
     :rename(_) => @move(slot, before.folder, "{tag}.trace")
+    :swap(_) => if @traces[1 - slot].exists {
+      other = copy @traces[1 - slot]
+      swap_names(before.name(), other.name())
+      @traces[slot] = Trace { ..before, folder: other.folder, base: other.base }
+      @traces[1 - slot] = Trace { ..other, folder: before.folder, base: before.base }
+    }
     :move_to_new_folder(_) => {
       simulator(() => io.make_folders(path_of("folder{tag}")))
       @move(slot, "folder{tag}/", before.base)
