@@ -192,9 +192,10 @@ fn Checker.notice_arrival(edit self, name: Str) {
 
 // `from` has been removed or moved, and `traces` have lost their names with it.
 fn Checker.notice_departure(edit self, change: unix.Change, from: Str, traces: [Text]) {
-  unread = traces.filter(name => @was_missed(name))
+  var unread = List<Text>()
   for name in traces {
-    @forget_name(name)
+    // A name whose file is still there is kept. After a swap, no later change would bring it back.
+    if @was_missed(name) { unread.push(name) } else { @forget_name(name) }
     @arrivals.swap_remove(name)
   }
 
