@@ -7,6 +7,11 @@ import sockets
 import ./checker { Checker }
 import ./follow
 import ./register_map
+import ./report { Report }
+import ./trace_file { TraceFile }
+
+// A fault reaches the report only by way of an audit.
+claim before Report.add(_, _, _) inside TraceFile.continue_audit { true }
 
 // Follows each *.trace file below a folder, and checks its reads against the writes before them.
 data Options {

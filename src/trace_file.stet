@@ -203,6 +203,21 @@ fn TraceFile.continue_audit(edit self, edit findings: Report) {
   }
 }
 
+fn TraceFile.finish_audits(edit self, edit findings: Report) {
+  claim findings.unchecked >= old findings.unchecked and (fails or @held.is_empty())
+  claim if succeeds and TraceFile.restart never called {
+    findings.added == owed(old findings, old @held)
+  }
+
+  while @needs_audit() {
+    invariant if TraceFile.restart never called {
+      owed(findings, @held) == owed(old findings, old @held)
+    }
+
+    @continue_audit(edit findings)
+  }
+}
+
 // Reports the first `count` faults that are held.
 fn TraceFile.release(edit self, count: Size, edit findings: Report) {
   proved require count <= @held.size and @audit is none
@@ -219,12 +234,23 @@ pub fn TraceFile.finish(edit self, map: RegisterMap, edit findings: Report) {
   claim if succeeds { @held.is_empty() }
   claim if succeeds and @replay.is_mid_line() { findings.unchecked > old findings.unchecked }
 
+  // Unless the test is restarted, the report gets the faults that were held, and then those found.
+  claim if succeeds and TraceFile.restart never called {
+    findings.added
+      == owed(old findings, old @held) + Replay.feed.calls.flat_map(call => call.result else [])
+  }
+
   @request_audit()
-  while @needs_audit() { @continue_audit(edit findings) }
+  @finish_audits(edit findings)
   landed = @file.size()
   while @advance(map, edit findings) {
+    invariant if TraceFile.restart never called {
+      owed(findings, @held)
+        == owed(old findings, old @held) + Replay.feed.calls.flat_map(call => call.result else [])
+    }
+
     if @replayed.size < landed { continue }
-    while @needs_audit() { @continue_audit(edit findings) }
+    @finish_audits(edit findings)
     if @replayed.size >= landed { break }  // Otherwise the audit has found a restart.
   }
 
