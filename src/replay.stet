@@ -157,6 +157,8 @@ pub fn Replay.feed(edit self, map: RegisterMap, piece: [u8]) -> List<Finding> {
     }
 
     spec line = @partial_line + piece[start..start + length]
+
+    // What's left to replay is this line, its newline and the rest.
     prove @partial_line + piece[start..] == line + ['\n'] + piece[start + length + 1..]
     proof parts_join(line, '\n', piece[start + length + 1..])
     prove (done + [line])[..done.size] == done
@@ -173,8 +175,8 @@ pub fn Replay.feed(edit self, map: RegisterMap, piece: [u8]) -> List<Finding> {
 
   @partial_line.extend(piece[start..])
   @fed = proof_only(@fed + piece)
-  proof parts_one(@partial_line, '\n')
-  prove parts == done + [@partial_line]
+  proof parts_one(@partial_line, '\n')   // It has no newline,
+  prove parts == done + [@partial_line]  // so it's the last part.
   findings
 }
 
