@@ -420,6 +420,22 @@ test "a trace that's gone before it can be opened keeps the run from passing" wi
   })
 }
 
+test "a watch that's slow to answer at the signal isn't taken to have no changes" with scenarios {
+  with_device(() => {
+    append("a.trace", "R 0 a5\n")
+    process = start_following()
+    process.signal(:stop)
+    scenarios.wait(each(0s, 900ms, 2s))
+    process.signal(:cont)
+    pause()
+    process.signal(:stop)
+    simulator(() => io.save("traces/a.trace", "R 0 0\n"))
+    simulator(() => io.remove("traces/a.trace"))
+    process.signal(:cont)
+    expect stop(process, 3) == "warn: incomplete tests=1 mismatches=0 unchecked=1"
+  })
+}
+
 test "a trace whose folder is renamed before it can be opened is checked there" with scenarios {
   with_device(() => {
     write_file("traces/running/first.trace", "R 0 a5\n")
