@@ -11,9 +11,10 @@ const glance = 1ms
 
 const chore_interval = 1s
 
-// The watch hands over 64 KB of changes at a time, and the kernel's usual queue holds up to 68 such
-// batches. There has to be a limit, since a simulator that's still running never stops adding more.
-const max_last_batches = 256
+// At the end, the watch is heard out until it has been quiet this long. A simulator that's still
+// running never lets it be, so the time spent listening has a limit too.
+const quiet = 100ms
+const max_listening = 500ms
 
 // Follows the folder until the task is canceled or the folder is lost, and then checks the rest of
 // what has landed.
@@ -28,7 +29,7 @@ pub fn run(folder: Path, take map: RegisterMap) -> Report {
 fn until_canceled(edit watch: file_watch.TreeWatch, edit tests: Checker) {
   var chores_due: MonotonicTime? = none
   while not tasks.is_canceled() {
-    _ = notice_changes(edit watch, edit tests, patience(tests))
+    notice_changes(edit watch, edit tests, patience(tests))
     uninterrupted(() => {
       tests.confirm_folder()
 
@@ -46,12 +47,19 @@ fn until_canceled(edit watch: file_watch.TreeWatch, edit tests: Checker) {
     })
   }
 
-  // The last listing won't show a trace that came and went just before the cancel.
-  uninterrupted(
-    () => for _ in 0..max_last_batches {
-      if not notice_changes(edit watch, edit tests, glance) { break }
-    }
-  )
+  uninterrupted(() => hear_out(edit watch, edit tests))
+}
+
+// The last listing won't show a trace that came and went just before the cancel, and the watch
+// hands over a long queue of changes a batch at a time.
+fn hear_out(edit watch: file_watch.TreeWatch, edit tests: Checker) {
+  var listened = 0s
+  while listened < max_listening {
+    start = Clock.monotonic()
+    changes = tasks.limit_waits(quiet, () => watch.next()) else return
+    listened += Clock.monotonic() - start
+    for change in changes { tests.notice(change) }
+  }
 }
 
 // How long the loop can afford to wait for a change. Even when it's idle, it has the folder to
@@ -60,11 +68,9 @@ fn patience(tests: Checker) -> Duration {
   if tests.is_busy() { glance } else { chore_interval }
 }
 
-// Passes on one batch of changes, and returns whether there was one.
-fn notice_changes(edit watch: file_watch.TreeWatch, edit tests: Checker, wait: Duration) -> Bool {
-  changes = tasks.limit_waits(wait, () => watch.next()) else return false
+fn notice_changes(edit watch: file_watch.TreeWatch, edit tests: Checker, wait: Duration) {
+  changes = tasks.limit_waits(wait, () => watch.next()) else return
   uninterrupted(() => for change in changes { tests.notice(change) })
-  true
 }
 
 // A cancel makes file calls fail, and a good trace would then be reported as unreadable.
