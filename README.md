@@ -38,11 +38,11 @@ The map has one register on a line, as above. WIDTH is in bits, from 1 to 128, i
 
 Each `*.trace` file in the folder, or below it, is one test. A line is `W ADDRESS DATA ENABLES` or `R ADDRESS DATA`, and has to end in a newline. Bit 0 of ENABLES is for the least significant byte.
 
-All other numbers are hex, and may have `0x` and underscores. `#` starts a comment in both kinds of file.
+All other numbers are hex, and may have `0x` and underscores. An address has up to 64 bits, data up to 128 and ENABLES up to 16. `#` starts a comment in both kinds of file.
 
 A trace that's truncated, rewritten or replaced starts its test over from reset. NOTES.md has the finer rules.
 
-Run it on the machine that runs the simulator. Linux doesn't announce another machine's writes to a network folder, so those are only checked at the end. It keeps each trace open, so `ulimit -Hn` has to exceed the number of traces.
+Run it on the machine that runs the simulator. Linux doesn't announce another machine's writes to a network folder, so those are only checked at the end. It keeps each trace open, so `ulimit -Hn` has to exceed the number of traces, even with `--once`. A line is held in memory until it ends, however long it is.
 
 ## What's proved
 - **A write** gives each enabled byte the written byte, and leaves every other byte and register as it was. After any lines at all, read-only bits have their reset value, and no bit beyond the width is set.
@@ -50,16 +50,16 @@ Run it on the machine that runs the simulator. Linux doesn't announce another ma
 - **A map that's accepted** has the register of each line that isn't blank, and no others, and each reset value and read-only mask fits its width. That a valid map is accepted is proved for each line, and only tested for the whole file.
 - **The replay** of a run's bytes finds just the faults that src/rules.stet defines, each once and on its own line. A read is a mismatch just when it differs from the reset value with the earlier writes merged in, and the mismatch holds that register and both values. How the bytes are cut into pieces makes no difference, and a line with no newline isn't judged.
 - **A new or restarted test** has the reset values and no faults left from the old run. The replay is given the file's bytes from just where it had got to.
-- **Between restarts,** each fault that's found goes to the report once and in order, and only after the check that the file still begins with what was replayed. Once a trace has been finished without an error from the disk, none is left waiting, and half an access at its end has been counted as not checked.
+- **Between restarts,** each fault that's found goes to the report once and in order, and only after the check that the file still begins with what was replayed. A trace asks for more turns until it has been read as far as it was seen to go. Once it has been finished without an error from the disk, no fault is left waiting, and half an access at its end has been counted as not checked.
 - **The table of names** gives a file only a name that it has there. Keeping that table up to date is only tested.
 - **The verdict** is a failure just when the report was given a mismatch, and a pass just when there was a test and nothing was mismatched or counted as not checked. Each mismatch is logged once.
 
 ## What's only tested
-- Finding the traces, giving each file its own shadow and its turns, and noticing each file, link or folder that can't be checked.
-- Telling that a trace was restarted, including the check above, which compares a 64-bit checksum. Also what's logged for the lines that a restart wipes out.
+- Finding the traces, giving each file its own shadow and its turns, reading it to its end when the checker stops, and noticing each file, link or folder that can't be checked.
+- Telling that a trace was restarted, including the check above, which compares a 64-bit checksum, and is skipped if the file's size and time of change are as they were. Also what's logged for the lines that a restart wipes out.
 - The text of the log, and the exit code.
 
-The tests compare the replay with a bit-by-bit model, and the whole program with a model on a simulated machine. That draws half lines, restarts that have grown back, long traces, removals, renames, subfolders and hard links, both with a checker that keeps up and with one that's stopped meanwhile. The scripts in test/ use real files and signals, four simulators at once, an overflow of the kernel's queue of changes, and 300,000 mismatches in a row.
+The tests compare the replay with a bit-by-bit model, and the whole program with a model on a simulated machine. That draws half lines, restarts that have grown back, long traces, removals, renames, swaps, subfolders and hard links, both with a checker that keeps up and with one that's stopped meanwhile. The scripts in test/ use real files and signals, four simulators at once, a long queue of changes at the signal, an overflow of that queue, and 300,000 mismatches in a row.
 
 ## Speed
 On one machine it checked a finished trace of 820 MB and 20 million lines in 4 to 5 seconds. A trace that's still being written is read again before a fault in it is reported, so a wrong read that was added to that one took 0.3 seconds to appear. Another test's took 5 ms meanwhile. Catching up with it while it grew, with mismatches throughout, took about 6 seconds and 6 MB.
