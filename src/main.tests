@@ -420,6 +420,25 @@ test "a trace that's gone before it can be opened keeps the run from passing" wi
   })
 }
 
+test "a trace that swaps names and is replaced, before it's opened, keeps the run from passing"
+    with scenarios {
+  with_device(() => {
+    append("b.trace", "R 0 a5\n")
+    process = start_following()
+    process.signal(:stop)
+    append("a.trace", "R 0 0\n")
+    swap_names("a.trace", "b.trace")
+    simulator(() => io.save("traces/b.trace", ""))
+    if each(false, true) {
+      simulator(() => io.rename("traces/b.trace", "traces/c.trace"))
+    }
+
+    process.signal(:cont)
+    expect stop(process, 3) == "warn: incomplete tests=2 mismatches=0 unchecked=1"
+    expect process.stderr().contains(`not checked file="b.trace"`)
+  })
+}
+
 test "a watch that's slow to answer at the signal isn't taken to have no changes" with scenarios {
   with_device(() => {
     append("a.trace", "R 0 a5\n")
