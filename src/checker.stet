@@ -27,11 +27,14 @@ pub type Checker {
   arrivals: Set<Text> = Set(),
   // The traces that were moved before they could be opened, and haven't turned up, by move id.
   moved_unread: Map<Int, Move> = Map(),
+  last_unread_rename: Rename? = none,
   reported: Set<Text> = Set(),  // the names that have been reported as not checked
 }
 
 // The trace or the folder that was moved, and the traces in it that hadn't been opened.
 data Move { from: Text, unread: List<Text> }
+
+data Rename { from: Text, to: Text }
 
 const rename_grace = 1s
 
@@ -170,7 +173,10 @@ pub fn Checker.notice(edit self, change: unix.Change) {
     :created if change.was_listed => @look_at(name)  // It may have been announced already.
     :created => @notice_arrival(name)
     :moved_here => {
-      @moved_unread.swap_remove(change.move_id)
+      if @moved_unread.swap_remove(change.move_id) is some(move) {
+        @notice_unread_rename(move.from, name)
+      }
+
       if @arrivals.has(name) and @was_missed(name) { @report_gone(name) }  // It was replaced.
       @notice_arrival(name)
     }
@@ -188,6 +194,12 @@ fn Checker.notice_arrival(edit self, name: Str) {
   @forget_name(name)
   @look_at(name)
   @arrivals.add(name)
+}
+
+// A swap is announced as a rename and then its reverse, but it leaves a trace under both names.
+fn Checker.notice_unread_rename(edit self, from: Str, to: Str) {
+  if @last_unread_rename == (Rename { from: to, to: from }) { @arrivals.add(from) }
+  @last_unread_rename = Rename { from, to }
 }
 
 // `from` has been removed or moved, and `traces` have lost their names with it.
