@@ -1,15 +1,8 @@
 # Notes
 
 ## Open questions about the spec
-- The spec gives no format for the map or for a trace. Both are plain text here, with one register or one access on a line and numbers in hex. Is there a simulator whose format has to be matched?
-- "Any difference is reported exactly once" is taken to mean once for each read that differs. A register that stays wrong is reported at each read of it, and a restarted test reports its mismatches afresh. Should a repeat be left out?
 - The spec doesn't say what to do with a line that can't be replayed, such as one for an address that isn't in the map. It's reported and skipped, and the run doesn't pass. After a skipped write, right reads of that register are reported as mismatches. `W 0 xxxxxx12 1` is one, though its `x` digits are all in bytes that aren't enabled, and so is a write from a bus of over 128 bits. Should those be replayed?
-- A symbolic link to a folder elsewhere is reported, and keeps the run from passing. Should its traces be followed instead? And should `latest.trace`, a link to a trace that's checked under its own name, stop counting against the run?
-- "At once" and "a restart starts over" conflict for a long trace, since only reading it again shows that it wasn't restarted. A mismatch waits for that, so that a right read is never reported. Is that the right way round for traces of many GB?
-- A run can pass with a wrong read that the checker never saw: one that a restart wipes out first, or one in a trace that comes and goes unannounced. Should every restart, and every overflow of the kernel's queue, keep a run from passing instead?
-- A trace that's moved out, or renamed to something like `a.trace.1`, is let go after a second or two. Lines that the simulator adds later aren't checked, and if it's moved back its mismatches are reported again. Should it be followed until the checker stops? That would hold its disk space, even if it's then removed.
 - An empty trace, or one of only zero bytes, is a test that passes, though its simulator may have crashed. Should a trace with no access be `not checked`?
-- The checker exits if the folder is removed, or its path comes to lead elsewhere. Should it go on with the folder that takes its place?
 
 ## Rules that must always hold
 1. After a write, each enabled byte has the written byte, and every other byte has what it had before.
@@ -23,20 +16,23 @@
 ## Other rules
 - An access has to give a register's exact address. Addresses may count bytes or words, so the map is checked for repeated names and addresses, but not for overlap.
 - A write's data and enables beyond the register's width are ignored, as on a wider bus of up to 128 bits. A read with a bit set beyond the width is a mismatch.
-- A wrong read doesn't change the shadow.
+- The formats of the map and the traces are the plain text that README.md gives, and match no particular simulator's.
+- A wrong read doesn't change the shadow. Each read that differs is reported, so a register that stays wrong is reported at every read of it, and a restarted test reports its mismatches afresh.
 - A value with an `x` or `z` digit makes its line `not checked`.
 - The map is read once, at the start. Traces that are already in the folder are checked from their first line.
 - A last line with no newline is `not checked` when the checker stops or the file is removed. A restart just drops it.
 - The totals and the exit code cover every run that was seen, so a restart doesn't clear a mismatch. Each run counts as a test.
 - Zero bytes at the start of a trace are skipped. They're left by truncating a file that the simulator still has open.
 - A restart in place is recognized by the file being shorter than at the last look, or no longer beginning with what was read. If it has grown back before the checker looks, with the very same bytes as far as they were read, it goes on as the same run, whose mismatches have been reported already.
-- A fault in a line is reported only once the file is known still to begin with all that was replayed. For a trace that has changed, that means reading it again, at a few GB a second if it's in memory. Other traces don't wait for that.
+- A fault in a line is reported only once the file is known still to begin with all that was replayed. For a trace that has changed, that means reading it again, at a few GB a second if it's in memory. The mismatch waits for that, however long the trace is, but other traces don't.
 - Beyond 256 KB, a write that leads to no fault compares only the last 4 KB that were read. The rest is compared about a second after the simulator closes the file, and when the checker stops. A restart that only this catches is reported then, and so is any wrong read that the old run's shadow had let through.
 - Lines that a restart wipes out before they're read can't be checked. That's logged as `not checked` if the restart is recognized and the checker knew of them from an earlier look, even if they may have been the new run's. So is a line that's wiped out while its fault is being confirmed, unless the new run has the same bytes there.
 - A trace that's renamed to another `*.trace` name in the folder goes on as the same test. One that's removed or moved out is checked as far as it goes a second or two later, or is `not checked` if it was gone before it could be opened, even if another has taken its name. The checker can't tell that from a hard link that's made and removed, or removed and made again, before it looks, so those are `not checked` too. So may a trace be that was in fact checked, if it's moved to a new subfolder before it's opened, if it's renamed and renamed back before the checker looks, or if it or its folder swaps names with another. Each name is logged for such reasons only once.
+- A trace that has been let go, as one is after it's moved out or renamed to `a.trace.1`, has no later lines checked. If it comes back it's a new test, and its mismatches are reported again.
+- A restart, or an overflow of the kernel's queue of changes, doesn't in itself keep a run from passing. So a run can pass with a wrong read that the checker never saw.
 - A trace that comes and goes unannounced is never seen. That can happen in a subfolder that was made or renamed since the checker last looked, or while the kernel's queue of changes has overflowed.
 - A trace with several hard links is one test, reported under the first of its names that was seen and that it still has. A write through a link that isn't a `*.trace` in the folder isn't announced, so it waits for the trace's next change or for the checker to stop.
-- A `*.trace` that's a symbolic link, a pipe or unreadable is `not checked`, and so is a subfolder that can't be read.
+- A `*.trace` that's a symbolic link, a pipe or unreadable is `not checked`, and so is a subfolder that can't be read. That includes `latest.trace`, a link to a trace that's checked under its own name.
 - A symbolic link to a folder isn't followed. It's `not checked`, unless it leads to somewhere in the folder, whose traces are checked under their own names. So is a link whose target can't be looked at.
 - The checker's own log mustn't be a `*.trace` in the folder. It would log each of its own lines as `not checked`, without end.
-- If the folder itself is removed or moved, the checker finishes the traces that it has open, logs `file="."` as `not checked`, and exits. It does the same within about a second if FOLDER comes to lead elsewhere, as when a link is pointed at the next run or a folder above it is moved.
+- If the folder itself is removed or moved, the checker finishes the traces that it has open, logs `file="."` as `not checked`, and exits. It does the same within about a second if FOLDER comes to lead elsewhere, as when a link is pointed at the next run or a folder above it is moved. It never goes on with a folder that takes the lost one's place.
