@@ -58,6 +58,36 @@ test "what can't be checked is reported, and keeps the run from passing" with sc
   })
 }
 
+const bus_device = "CTRL 0 32 a5 ff000000\nDATA 4 32 0 0\nKEY 10 128 0 0\nDIV 20 10 0 0\n"
+
+// Checks these traces as a.trace, b.trace and so on. The log leaves out the start of each test.
+fn expect_run(traces: [Str], exit_code: Int, log: [Str]) {
+  with_device(() => {
+    write_file("device.map", bus_device)
+    for at, text in traces { write_file("traces/{"abc"[at..at + 1]}.trace", text) }
+    result = check_once()
+    expect result.stderr.lines().filter(line => not line.starts_with("info: test started")) == log
+    expect result.exit_code == exit_code
+  })
+}
+
+test "a write is replayed if the register takes none of its x or z bits" with scenarios {
+  trace = each(
+    "W 0 xxxxxx12 1\nR 0 12\nW 4 3456_ZZzz c\nR 4 34560000\n",
+    "W 0 xx112233 f\nR 0 00112233\nW 20 0xx155 3\nR 20 155\n"
+      + "W 10 ab{"x".repeat(30)} 8000\nR 10 ab{"0".repeat(30)}\n",
+  )
+  expect_run([trace], 0, ["info: passed tests=1 mismatches=0 unchecked=0"])
+}
+
+test "a read is compared with a write that had x in its other bytes" with scenarios {
+  expect_run(["W 0 xxxxxx12 1\nR 0 a5\n"], 1, [
+    `error: mismatch file="a.trace" line=2 register="CTRL"`
+      + ` expected="0x00000012" actual="0x000000a5"`,
+    "error: failed tests=1 mismatches=1 unchecked=0",
+  ])
+}
+
 test "a folder with no traces doesn't pass" with scenarios {
   with_device(() => {
     expect check_once() == CommandResult {
