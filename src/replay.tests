@@ -40,8 +40,12 @@ test "half a line waits for the rest" {
 // The model keeps each register as a list of bits, and follows the words of the spec.
 type Slot = Int where 0 <= it <= 2
 data Shape { width: register.Width, reset: U128, read_only: U128 }
-type Step = write(Slot, U128, u16) | good_read(Slot) | bad_read(Slot, flipped: Position)
+type Step = write(Slot, Write) | good_read(Slot) | bad_read(Slot, flipped: Position)
 type Position = Int where 0 <= it <= 127
+data Write { value: U128, enables: u16, undriven: Undriven, letter: u8, is_shortened: Bool }
+
+// Which of the 32 digits are x or z. `spare` keeps to those of which the register takes no bit.
+type Undriven = no_digit | digits(u32) | spare(except: u32)
 
 fn bits_of(value: U128, width: Size) -> List<Bool> {
   List.filled_by(width, at => (value.le_bytes()[at / 8] >> (at % 8)) % 2 == 1)
@@ -51,6 +55,34 @@ fn number_of(bits: [Bool]) -> U128 {
   var number = u128.zero
   for is_set in reverse bits { number = number.shl(1).bit_or(U128 { low: u64(is_set) }) }
   number
+}
+
+// Returns whether each digit is x or z, the least significant first.
+fn Undriven.places(self, is_taken: [Bool]) -> List<Bool> {
+  match self {
+    :no_digit => List.filled(32, false)
+    :digits(chosen) => bits_of(U128 { low: chosen }, 32)
+    :spare(except) => List.filled_by(32, place => {
+      (except >> place) % 2 == 0 and not is_taken[4 * place..4 * place + 4].has(true)
+    })
+  }
+}
+
+fn Write.data_word(self, is_undriven: [Bool]) -> Text {
+  letter = "xXzZ".bytes[@letter % 4]
+  var digits = @value.hex(32).into_bytes()
+  for place in 0..32 {
+    if is_undriven[place] { digits[31 - place] = letter }
+  }
+
+  // Zeros go without saying before a number, and x or z before another.
+  while @is_shortened
+      and digits.size > 1
+      and (if digits[1] == letter { digits[0] == letter } else { digits[0] == '0' }) {
+    _ = digits.remove(0)
+  }
+
+  "0x{digits.utf8_lossy()}"
 }
 
 test "it agrees with a model, however the trace is cut into pieces" (
@@ -67,13 +99,20 @@ test "it agrees with a model, however the trace is cut into pieces" (
 
   for index, next in steps {
     match next {
-      :write(slot, value, enables) => {
-        trace += "W {slot} {value.hex(1)} {enables.hex(1)}\n"
-        written = bits_of(value, 128)
+      :write(slot, write) => {
+        written = bits_of(write.value, 128)
         is_fixed = bits_of(shapes[slot].read_only, 128)
-        is_enabled = bits_of(U128 { low: enables }, 16)
+        is_enabled = bits_of(U128 { low: write.enables }, 16)
+        is_taken = List.filled_by(
+          128,
+          at => at < shapes[slot].width and is_enabled[at / 8] and not is_fixed[at],
+        )
+        is_undriven = write.undriven.places(is_taken)
+        trace += "W {slot} {write.data_word(is_undriven)} {write.enables.hex(1)}\n"
+        is_skipped = any at in 0..128 { is_taken[at] and is_undriven[at / 4] }
+        if is_skipped { expected.push("{index + 1} not checked") }
         for at in 0..shapes[slot].width {
-          if is_enabled[at / 8] and not is_fixed[at] { model[slot][at] = written[at] }
+          if is_taken[at] and not is_skipped { model[slot][at] = written[at] }
         }
       }
       :good_read(slot) => trace += "R {slot} {number_of(model[slot]).hex(1)}\n"
@@ -90,8 +129,13 @@ test "it agrees with a model, however the trace is cut into pieces" (
   var replay = Replay.at_reset(), reported = List<Text>()
   for piece in trace.bytes.chunks(Int(piece_size) + 1) {
     for finding in replay.feed(map, piece) {
-      :mismatch(found) = finding.fault else panic("every line is well formed")
-      reported.push("{finding.line_number} {found.register.name} {found.expected} {found.actual}")
+      reported.push(
+        if finding.fault is :mismatch(found) {
+          "{finding.line_number} {found.register.name} {found.expected} {found.actual}"
+        } else {
+          "{finding.line_number} not checked"
+        }
+      )
     }
   }
 
