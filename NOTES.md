@@ -1,7 +1,7 @@
 # Notes
 
 ## Open questions about the spec
-- The spec doesn't say what to do with a line that can't be replayed, such as one for an address that isn't in the map. It's reported and skipped, and the run doesn't pass. After a skipped write, right reads of that register are reported as mismatches. `W 0 xxxxxx12 1` is one, though its `x` digits are all in bytes that aren't enabled, and so is a write from a bus of over 128 bits. Should those be replayed?
+- The spec doesn't say what to do with a line that can't be replayed, such as one for an address that isn't in the map. It's reported and skipped, and the run doesn't pass. After a skipped write, right reads of that register are reported as mismatches. A write from a bus of over 128 bits is one.
 - An empty trace, or one of only zero bytes, is a test that passes, though its simulator may have crashed. Should a trace with no access be `not checked`?
 
 ## Rules that must always hold
@@ -18,7 +18,7 @@
 - A write's data and enables beyond the register's width are ignored, as on a wider bus of up to 128 bits. A read with a bit set beyond the width is a mismatch.
 - The formats of the map and the traces are the plain text that README.md gives, and match no particular simulator's.
 - A wrong read doesn't change the shadow. Each read that differs is reported, so a register that stays wrong is reported at every read of it, and a restarted test reports its mismatches afresh.
-- A value with an `x` or `z` digit makes its line `not checked`.
+- An `x` or `z` counts toward the data's 128 bits as a digit other than 0 does, so a write with one beyond them is `not checked`, even in a byte that isn't enabled.
 - The map is read once, at the start. Traces that are already in the folder are checked from their first line.
 - A last line with no newline is `not checked` when the checker stops or the file is removed. A restart just drops it.
 - The totals and the exit code cover every run that was seen, so a restart doesn't clear a mismatch. Each run counts as a test.

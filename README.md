@@ -40,6 +40,8 @@ Each `*.trace` file in the folder, or below it, is one test. A line is `W ADDRES
 
 All other numbers are hex, and may have `0x` and underscores. An address has up to 64 bits, data up to 128 and ENABLES up to 16. `#` starts a comment in both kinds of file.
 
+A digit of a write's DATA may be `x` or `z`, in either case, for four undriven bits. As in Verilog, one that's the first digit also fills every place to its left, and a leading `0x` is still the prefix. The write is replayed if each such bit is in a byte that isn't enabled, beyond the width or read-only, as in `W 0 xxxxxx12 1`. A read with such a digit is `not checked`.
+
 A trace that's truncated, rewritten or replaced starts its test over from reset. NOTES.md has the finer rules.
 
 Run it on the machine that runs the simulator. Linux doesn't announce another machine's writes to a network folder, so those are only checked at the end. It keeps each trace open, so `ulimit -Hn` has to exceed the number of traces, even with `--once`. A line is held in memory until it ends, however long it is.

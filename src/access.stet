@@ -4,7 +4,7 @@ import ./fields
 import ./register { ByteEnables }
 
 pub data Access { address: u64, value: U128, kind: Kind }
-pub type Kind = read | write(ByteEnables)
+pub type Kind = read | write(ByteEnables, undriven: U128)  // the bits of the data that are x or z
 
 pub table Problem | message: Str {
   wrong_fields    | "expected W ADDRESS DATA ENABLES or R ADDRESS DATA"
@@ -23,19 +23,33 @@ pub spec fn meaning(line: [u8]) -> Line {
   is_write = words.size == 4 and words[0] == ['W']
   if not (is_read or is_write) { return :malformed(:wrong_fields) }
 
-  var kind = Kind.read
-  if is_write {
-    number = fields.hex_value(words[3]) else return :malformed(:bad_enables)
-    enables = u16.of(number) else return :malformed(:bad_enables)
-    kind = :write(enables)
+  if is_read {
+    address = fields.hex_u64(words[1]) else return :malformed(:bad_address)
+    value = fields.hex_u128(words[2]) else return :malformed(:bad_data)
+    return :access(Access { address, value, kind: :read })
   }
 
+  number = fields.hex_value(words[3]) else return :malformed(:bad_enables)
+  enables = u16.of(number) else return :malformed(:bad_enables)
   address = fields.hex_u64(words[1]) else return :malformed(:bad_address)
-  value = fields.hex_u128(words[2]) else return :malformed(:bad_data)
-  :access(Access { address, value, kind })
+  written = fields.hex_data(words[2]) else return :malformed(:bad_data)
+  :access(Access { address, value: written.value, kind: :write(enables, written.undriven) })
 }
 
 fn parse_enables(word: [u8]) -> ByteEnables? { u16.of(try fields.parse_hex_u64(word)) }
+
+fn parse_read(address_word: [u8], data_word: [u8]) -> Line {
+  address = fields.parse_hex_u64(address_word) else return :malformed(:bad_address)
+  value = fields.parse_hex(data_word) else return :malformed(:bad_data)
+  :access(Access { address, value, kind: :read })
+}
+
+fn parse_write(address_word: [u8], data_word: [u8], enables_word: [u8]) -> Line {
+  enables = parse_enables(enables_word) else return :malformed(:bad_enables)
+  address = fields.parse_hex_u64(address_word) else return :malformed(:bad_address)
+  written = fields.parse_data(data_word) else return :malformed(:bad_data)
+  :access(Access { address, value: written.value, kind: :write(enables, written.undriven) })
+}
 
 pub fn parse(line: [u8]) -> Line {
   claim result == meaning(line)
@@ -47,13 +61,9 @@ pub fn parse(line: [u8]) -> Line {
   enables_word = words.next()
   if words.next() is not none { return :malformed(:wrong_fields) }
 
-  kind: Kind = match (operation, enables_word) {
-    (['R'], none) => :read
-    (['W'], some(word)) => :write(parse_enables(word) else return :malformed(:bad_enables))
-    else => return :malformed(:wrong_fields)
+  match (operation, enables_word) {
+    (['R'], none) => parse_read(address_word, data_word)
+    (['W'], some(word)) => parse_write(address_word, data_word, word)
+    else => :malformed(:wrong_fields)
   }
-
-  address = fields.parse_hex_u64(address_word) else return :malformed(:bad_address)
-  value = fields.parse_hex(data_word) else return :malformed(:bad_data)
-  :access(Access { address, value, kind })
 }

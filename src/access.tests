@@ -1,10 +1,11 @@
-test "an access reads back as it was printed" (access: Access) {
-  operands = "{U128 { low: access.address }.hex(1)} {access.value.hex(1)}"
-  line = match access.kind {
-    :read => "R {operands}"
-    :write(enables) => "W {operands} {enables.hex(1)}"
+test "an access reads back as it was printed" (address: u64, value: U128, enables: ByteEnables?) {
+  operands = "{U128 { low: address }.hex(1)} {value.hex(1)}"
+  (line, kind) = match enables {
+    none => ("R {operands}", Kind.read)
+    some(bytes) => ("W {operands} {bytes.hex(1)}", Kind.write(bytes, u128.zero))
   }
 
+  access = Access { address, value, kind }
   expect parse(line) == :access(access)
   expect parse("  {line}\t# at 120 ns\r") == :access(access)
 }
@@ -17,6 +18,6 @@ test "a malformed line says what's wrong with it" {
   expect parse(each("R", "R 0", "R 0 0 f", "W 0 0", "W 0 0 f 0", "X 0 0", "RR 0 0"))
     == :malformed(:wrong_fields)
   expect parse("R 1_0000_0000_0000_0000 0") == :malformed(:bad_address)
-  expect parse(each("R 0 12xx", "W 0 zz f")) == :malformed(:bad_data)
+  expect parse(each("R 0 12xx", "R 0 Z", "W 0 yy f")) == :malformed(:bad_data)
   expect parse(each("W 0 0 1_0000", "W 0 0 x")) == :malformed(:bad_enables)
 }

@@ -27,13 +27,37 @@ pub spec fn hex_value(word: [u8]) -> Int? {
   value_of_digits(digits, 16)
 }
 
-pub spec fn hex_u128(word: [u8]) -> U128? {
-  number = try hex_value(word)
-  if number >= 1 << 128 { return none }
+spec fn as_u128(number: Int) -> U128? {
+  if not (0 <= number < 1 << 128) { return none }
   U128 { high: u64(number / (1 << 64)), low: u64(number % (1 << 64)) }
 }
 
+pub spec fn hex_u128(word: [u8]) -> U128? { as_u128(try hex_value(word)) }
+
 pub spec fn hex_u64(word: [u8]) -> u64? { u64.of(try hex_value(word)) }
+
+// What a write puts on the bus. `undriven` has the bits that were x or z, which are 0 in `value`.
+pub data Data { value: U128, undriven: U128 }
+
+fn is_undriven(digit: u8) -> Bool { digit is 'x' | 'X' | 'z' | 'Z' }
+
+spec fn value_digits(digits: [u8]) -> [u8] {
+  digits.map(digit => if is_undriven(digit) { '0' } else { digit })
+}
+
+spec fn mask_digits(digits: [u8]) -> [u8] {
+  digits.map(digit => if is_undriven(digit) { 'f' } else { '0' })
+}
+
+// As in Verilog, an x or z that's the first digit also fills every place to its left.
+pub spec fn hex_data(word: [u8]) -> Data? {
+  digits = without_underscores(after_prefix(word))
+  if digits.size == 0 or any digit in value_digits(digits) { digit_of(digit) >= 16 } { return none }
+  value = try as_u128(value_of_digits(value_digits(digits), 16))
+  mask = try as_u128(value_of_digits(mask_digits(digits), 16))
+  to_the_left = u128.max_value.shl(4 * min(digits.size, 32))
+  Data { value, undriven: if is_undriven(digits[0]) { mask.bit_or(to_the_left) } else { mask } }
+}
 
 // More digits never make a number smaller.
 proof fn digits_only_add(first: [u8], rest: [u8]) {
@@ -41,6 +65,22 @@ proof fn digits_only_add(first: [u8], rest: [u8]) {
   claim value_of_digits(first + rest, 16) >= value_of_digits(first, 16)
 
   if rest.size > 0 { digits_only_add(first, rest[..rest.size - 1]) }
+}
+
+proof fn data_digits_only_add(done: [u8], digit: u8, rest: [u8]) {
+  spec next = done + [digit]
+  claim value_digits(next) == value_digits(done) + [if is_undriven(digit) { '0' } else { digit }]
+  claim value_digits(next + rest) == value_digits(next) + value_digits(rest)
+  claim value_of_digits(value_digits(next), 16)
+    == value_of_digits(value_digits(done), 16) * 16
+      + if is_undriven(digit) { 0 } else { digit_of(digit) }
+  claim value_of_digits(mask_digits(next), 16)
+    == value_of_digits(mask_digits(done), 16) * 16 + if is_undriven(digit) { 15 } else { 0 }
+  claim value_of_digits(value_digits(next + rest), 16) >= value_of_digits(value_digits(next), 16)
+  claim value_of_digits(mask_digits(next + rest), 16) >= value_of_digits(mask_digits(next), 16)
+
+  digits_only_add(value_digits(next), value_digits(rest))
+  digits_only_add(mask_digits(next), mask_digits(rest))
 }
 
 // Returns none if the number has no room for another digit.
@@ -56,13 +96,18 @@ inline fn with_digit(number: U128, digit: u64) -> U128? {
   }
 }
 
+fn without_prefix(word: [u8]) -> [u8] {
+  claim result == after_prefix(word)
+
+  word.strip_prefix("0x") else word.strip_prefix("0X") else word
+}
+
 // Reads hex digits, with an optional 0x before them and underscores among them. Returns none for
 // anything else, or for a number of more than 128 bits.
 pub fn parse_hex(word: [u8]) -> U128? {
   claim result == hex_u128(word)
 
-  digits = word.strip_prefix("0x") else word.strip_prefix("0X") else word
-  prove digits == after_prefix(word)
+  digits = without_prefix(word)
   var value = u128.zero, has_digit = false
   for at, character in digits {
     spec done = without_underscores(digits[..at])
@@ -88,4 +133,41 @@ pub fn parse_hex_u64(word: [u8]) -> u64? {
 
   value = try parse_hex(word)
   if value.high == 0 { value.low } else { none }
+}
+
+// Like `parse_hex`, but a digit may also be x or z.
+pub fn parse_data(word: [u8]) -> Data? {
+  claim result == hex_data(word)
+
+  digits = without_prefix(word)
+  var value = u128.zero, mask = u128.zero, places = 0, is_filled = false
+  for at, character in digits {
+    spec done = without_underscores(digits[..at])
+
+    invariant places == done.size and is_filled == (places > 0 and is_undriven(done[0]))
+    invariant value.value() == value_of_digits(value_digits(done), 16)
+    invariant mask.value() == value_of_digits(mask_digits(done), 16)
+    invariant every seen in value_digits(done) { digit_of(seen) < 16 }
+
+    if character == '_' { continue }
+    spec next = done + [character]
+    spec rest = without_underscores(digits[at + 1..])
+    prove without_underscores(digits[..at + 1]) == next
+    prove without_underscores(digits) == next + rest
+    proof data_digits_only_add(done, character, rest)
+    if is_undriven(character) {
+      if places == 0 { is_filled = true }
+      value = try with_digit(value, 0)
+      mask = try with_digit(mask, 0xf)
+    } else {
+      value = try with_digit(value, u64(try character.to_digit(16)))
+      mask = try with_digit(mask, 0)
+    }
+
+    places += 1
+  }
+
+  if places == 0 { return none }
+  if is_filled { mask = mask.bit_or(u128.max_value.shl(4 * min(places, 32))) }
+  Data { value, undriven: mask }
 }

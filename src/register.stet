@@ -56,6 +56,36 @@ pub fn is_within_width(value: U128, width: Width) -> Bool {
   value.bit_and(width_mask(width)) == value
 }
 
+// Whether a write with these enables can change the bit at this position.
+pub spec fn is_taken(register: Register, enables: ByteEnables, position: Int) -> Bool {
+  0 <= position < register.width
+    and not bit(register.read_only, position)
+    and ((enables >> (position / 8)) & 1) == 1
+}
+
+fn Register.writable_bits(self) -> U128 { width_mask(@width).bit_and(@read_only.bit_not()) }
+
+// Returns the bits that a write with these enables can change.
+pub fn Register.taken_bits(self, enables: ByteEnables) -> U128 {
+  claim every position in 0..128 { bit(result, position) == is_taken(self, enables, position) }
+
+  @writable_bits().bit_and(enabled_bits(enables))
+}
+
+fn overlap(one: U128, other: U128) -> Bool {
+  claim result == any position in 0..128 { bit(one, position) and bit(other, position) }
+
+  one.bit_and(other) != u128.zero
+}
+
+// Whether a write with these enables can change any of these bits.
+pub fn Register.takes_any(self, bits: U128, enables: ByteEnables) -> Bool {
+  claim result
+    == any position in 0..128 { bit(bits, position) and is_taken(self, enables, position) }
+
+  bits != u128.zero and overlap(bits, @taken_bits(enables))
+}
+
 // The spec's rule for a write, a bit at a time.
 pub spec fn is_merge(
   register: Register,
@@ -95,6 +125,5 @@ pub fn Register.after_write(self, before: U128, written: U128, enables: ByteEnab
     result == written
   }
 
-  writable = width_mask(@width).bit_and(@read_only.bit_not())
-  select(writable, select(enabled_bits(enables), written, before), @reset)
+  select(@writable_bits(), select(enabled_bits(enables), written, before), @reset)
 }

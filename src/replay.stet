@@ -9,7 +9,13 @@ import ./rules { LineFault }
 import ./shadow { Shadow }
 
 pub data Mismatch { register: Register, expected: U128, actual: U128 }
-pub type Fault = mismatch(Mismatch) | unknown_address(u64) | malformed(access.Problem)
+
+pub type Fault =
+  | mismatch(Mismatch)
+  | unknown_address(u64)
+  | malformed(access.Problem)
+  | undriven_bit
+
 pub data Finding { line_number: Int, fault: Fault }
 
 pub type Replay {
@@ -60,10 +66,12 @@ fn step(edit current: Shadow, map: RegisterMap, line: access.Line) -> Fault? {
     }
   }
 
-  // A write is merged into its own register. No other line changes the shadow.
+  // A write is merged into its own register, unless that would take an x or z from it. No other
+  // line changes the shadow.
   claim if line is :access(seen)
-      and seen.kind is :write(enables)
-      and map.by_address.get(seen.address) is some(target) {
+      and seen.kind is :write(enables, undriven)
+      and map.by_address.get(seen.address) is some(target)
+      and not target.takes_any(undriven, enables) {
     result is none
       and register.is_merge(
         target,
@@ -92,7 +100,10 @@ fn step(edit current: Shadow, map: RegisterMap, line: access.Line) -> Fault? {
 
   entry = map.by_address.get(event.address) else return :unknown_address(event.address)
   match event.kind {
-    :write(mask) => current.write(entry, event.value, mask)
+    :write(mask, floating) => {
+      if entry.takes_any(floating, mask) { return :undriven_bit }
+      current.write(entry, event.value, mask)
+    }
     :read => {
       expected = current.value(entry)
       if event.value != expected {

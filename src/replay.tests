@@ -9,6 +9,7 @@ fn faults_in(trace: Str) -> List<(Int, Text)> {
         :mismatch(found) => "{found.register.name} {found.expected.hex(1)} {found.actual.hex(1)}"
         :unknown_address(address) => "unknown {address}"
         :malformed(problem) => "{problem}"
+        :undriven_bit => "undriven"
       },
     )
   )
@@ -29,6 +30,11 @@ test "a bit that's read beyond the register's width is a mismatch" {
 test "a line that can't be replayed is a fault, and the rest go on" {
   expect faults_in("W 1 0 f\nW 0 0\nR 0 a5\nR 4 0\n")
     == [(1, "unknown 1"), (2, "wrong_fields"), (4, "STATUS 80 0")]
+}
+
+test "a write is skipped if the register would take even one x or z bit from it" {
+  expect faults_in(each("W 0 0000x012 3\n", "W 0 z12 9\n", "W 4 0x0x 1\n")) == [(1, "undriven")]
+  expect faults_in(each("W 0 0000x012 d\n", "W 0 0z12 9\n", "W 4 x0 ffff\n")).is_empty()
 }
 
 test "half a line waits for the rest" {

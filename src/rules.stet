@@ -24,12 +24,14 @@ pub spec fn half_line(trace: [u8]) -> [u8] {
 }
 
 // What a register holds after these lines: its reset value, with each write to it merged in turn.
+// A write is skipped if the register would take an x or z from it.
 pub spec fn value_after(lines: [List<u8>], target: Register) -> U128 {
   last = lines.last() else return target.reset
   before = value_after(lines[..lines.size - 1], target)
   if access.meaning(last) is :access(seen)
-      and seen.kind is :write(enables)
-      and seen.address == target.address {
+      and seen.kind is :write(enables, undriven)
+      and seen.address == target.address
+      and not target.takes_any(undriven, enables) {
     target.after_write(before, seen.value, enables)
   } else {
     before
@@ -46,6 +48,8 @@ pub spec fn fault_in(map: RegisterMap, earlier: [List<u8>], line: Line) -> Fault
       expected = value_after(earlier, target)
       if seen.kind is :read and seen.value != expected {
         :mismatch(Mismatch { register: target, expected, actual: seen.value })
+      } else if seen.kind is :write(enables, undriven) and target.takes_any(undriven, enables) {
+        :undriven_bit
       } else {
         none
       }
