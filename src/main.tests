@@ -88,6 +88,48 @@ test "a read is compared with a write that had x in its other bytes" with scenar
   ])
 }
 
+const bad_data = `reason="the data isn't a hex number of up to 128 bits"`
+const undriven_bit = `reason="a bit that's written is x or z"`
+
+test "reads of what a skipped write may have changed are no mismatches" with scenarios {
+  traces: List<Str> = [
+    "W 4 0000xx00 2\nR 4 3400\nR 4 5600\n",
+    "W 4 x 2\nR 4 ff00\n",
+    "W 4 1{"0".repeat(61)}12 0000000f\nR 4 12\n",
+  ]
+  expect_run(traces, 3, [
+    `warn: not checked file="a.trace" line=1 ` + undriven_bit,
+    `warn: not checked file="b.trace" line=1 ` + undriven_bit,
+    `warn: not checked file="c.trace" line=1 ` + bad_data,
+    "warn: incomplete tests=3 mismatches=0 unchecked=3",
+  ])
+}
+
+test "a mismatch shows the unknown bits as they were read" with scenarios {
+  expect_run(["W 4 11223344 f\nW 4 0000xx00 2\nR 4 11229945\n"], 1, [
+    `warn: not checked file="a.trace" line=2 ` + undriven_bit,
+    `error: mismatch file="a.trace" line=3 register="DATA"`
+      + ` expected="0x11229944" actual="0x11229945"`,
+    "error: failed tests=1 mismatches=1 unchecked=1",
+  ])
+}
+
+test "enables that can't be read leave that test's writable bits unknown until they're written"
+    with scenarios {
+  skipped = "W 0 1 xx\nR 0 00abcdef\nW 0 77 1\nR 0 00123477\nR 0 00123478\nR 0 01123477\n"
+  expect_run([skipped, "R 0 00abcdef\n"], 1, [
+    `warn: not checked file="a.trace" line=1`
+      + ` reason="the byte enables aren't a hex number of up to 16 bits"`,
+    `error: mismatch file="a.trace" line=5 register="CTRL"`
+      + ` expected="0x00123477" actual="0x00123478"`,
+    `error: mismatch file="a.trace" line=6 register="CTRL"`
+      + ` expected="0x00123477" actual="0x01123477"`,
+    `error: mismatch file="b.trace" line=1 register="CTRL"`
+      + ` expected="0x000000a5" actual="0x00abcdef"`,
+    "error: failed tests=2 mismatches=3 unchecked=1",
+  ])
+}
+
 test "a folder with no traces doesn't pass" with scenarios {
   with_device(() => {
     expect check_once() == CommandResult {
@@ -323,6 +365,17 @@ test "a truncated trace starts over from reset, and no other test does" with sce
     expect mismatches(process) == ["a.trace:2", "a.trace:2"]
     expect process.stderr().count(`info: test restarted file="a.trace"`) == 1
     expect stop(process, 1) == "error: failed tests=3 mismatches=2 unchecked=0"
+  })
+}
+
+test "a restart makes every bit known again, and the run still doesn't pass" with scenarios {
+  (read, exit_code) = each(("a5", 3), ("12", 1))
+  with_device(() => {
+    append("a.trace", "W 0 xx 1\nR 0 12\n")
+    process = start_following()
+    expect mismatches(process).is_empty()
+    rewrite("a.trace", "R 0 {read}\n")
+    expect stop(process, exit_code).ends_with("unchecked=1")
   })
 }
 
