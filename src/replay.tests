@@ -43,12 +43,36 @@ test "half a line waits for the rest" {
   expect replay.feed(device(), "5\n# the end").is_empty() and not replay.is_mid_line()
 }
 
-// The model keeps each register as a list of bits, and follows the words of the spec.
+// The model keeps each register as a list of bits, with none for one that's unknown, and follows
+// the words of the spec.
 type Slot = Int where 0 <= it <= 2
 data Shape { width: register.Width, reset: U128, read_only: U128 }
-type Step = write(Slot, Write) | good_read(Slot) | bad_read(Slot, flipped: Position)
+
+type Step =
+  | write(Slot, Write)
+  | good_read(Slot, device: U128)
+  | bad_read(Slot, device: U128, flipped: Position)
+
 type Position = Int where 0 <= it <= 127
-data Write { value: U128, enables: u16, undriven: Undriven, letter: u8, is_shortened: Bool }
+
+data Write {
+  value: U128,
+  enables: u16,
+  undriven: Undriven,
+  letter: u8,
+  is_shortened: Bool,
+  damage: Damage?,
+}
+
+type Damage =
+  | wide_data
+  | garbled_data
+  | wide_enables
+  | undriven_enables
+  | bad_address
+  | no_register
+  | extra_field
+  | read
 
 // Which of the 32 digits are x or z. `spare` keeps to those of which the register takes no bit.
 type Undriven = no_digit | digits(u32) | spare(except: u32)
@@ -91,16 +115,38 @@ fn Write.data_word(self, is_undriven: [Bool]) -> Text {
   "0x{digits.utf8_lossy()}"
 }
 
+fn Write.line(self, slot: Slot, is_undriven: [Bool]) -> Text {
+  (word, enables) = (@data_word(is_undriven), @enables.hex(4))
+  match @damage {
+    none => "W {slot} {word} {enables}\n"
+    some(:wide_data) => "W {slot} 1{@value.hex(63)} 0000{enables}\n"
+    some(:garbled_data) => "W {slot} {word}? {enables}\n"
+    some(:wide_enables) => "W {slot} {word} 1{enables}\n"
+    some(:undriven_enables) => "W {slot} {word} {enables}x\n"
+    some(:bad_address) => "W {slot}z {word}? {enables}\n"
+    some(:no_register) => "W 3 {word}? {enables}\n"
+    some(:extra_field) => "W {slot} {word} {enables} 0\n"
+    some(:read) => "R {slot} {word}z\n"
+  }
+}
+
+// What a device that's working reads back. Nobody can tell what it holds in an unknown bit.
+fn reading(bits: [Bool?], device: U128) -> U128 {
+  held = bits_of(device, bits.size)
+  number_of(List.filled_by(bits.size, at => bits[at] else held[at]))
+}
+
 test "it agrees with a model, however the trace is cut into pieces" (
   shapes: [Shape; 3],
   steps: List<Step>,
   piece_size: u8,
 ) {
-  var map_text = "", trace = "", model = List<List<Bool>>(), expected = List<Text>()
+  var map_text = "", trace = "", model = List<List<Bool?>>(), expected = List<Text>()
   for slot, shape in shapes {
-    model.push(bits_of(shape.reset, shape.width))
+    reset = bits_of(shape.reset, shape.width)
+    model.push(reset.map(is_set => some(is_set)))
     fixed = number_of(bits_of(shape.read_only, shape.width))
-    map_text += "R{slot} {slot} {shape.width} {number_of(model[slot]).hex(1)} {fixed.hex(1)}\n"
+    map_text += "R{slot} {slot} {shape.width} {number_of(reset).hex(1)} {fixed.hex(1)}\n"
   }
 
   for index, next in steps {
@@ -111,22 +157,30 @@ test "it agrees with a model, however the trace is cut into pieces" (
         is_enabled = bits_of(U128 { low: write.enables }, 16)
         is_taken = List.filled_by(
           128,
-          at => at < shapes[slot].width and is_enabled[at / 8] and not is_fixed[at],
+          at => at < shapes[slot].width
+            and (is_enabled[at / 8] or write.damage is some(:wide_enables | :undriven_enables))
+            and not is_fixed[at],
         )
         is_undriven = write.undriven.places(is_taken)
-        trace += "W {slot} {write.data_word(is_undriven)} {write.enables.hex(1)}\n"
-        is_skipped = any at in 0..128 { is_taken[at] and is_undriven[at / 4] }
+        trace += write.line(slot, is_undriven)
+        is_skipped = write.damage is not none
+          or any at in 0..128 { is_taken[at] and is_undriven[at / 4] }
         if is_skipped { expected.push("{index + 1} not checked") }
+        if write.damage is some(:bad_address | :no_register | :extra_field | :read) { continue }
         for at in 0..shapes[slot].width {
-          if is_taken[at] and not is_skipped { model[slot][at] = written[at] }
+          if is_taken[at] {
+            model[slot][at] = if is_skipped { none } else { written[at] }
+          }
         }
       }
-      :good_read(slot) => trace += "R {slot} {number_of(model[slot]).hex(1)}\n"
-      :bad_read(slot, flipped) => {
-        right = number_of(model[slot])
+      :good_read(slot, device) => trace += "R {slot} {reading(model[slot], device).hex(1)}\n"
+      :bad_read(slot, device, flipped) => {
+        right = reading(model[slot], device)
         wrong = right.bit_xor(U128 { low: 1 }.shl(flipped))
         trace += "R {slot} {wrong.hex(1)}\n"
-        expected.push("{index + 1} R{slot} {right} {wrong}")
+        if flipped >= shapes[slot].width or model[slot][flipped] is not none {
+          expected.push("{index + 1} R{slot} {right} {wrong}")
+        }
       }
     }
   }
