@@ -1,23 +1,24 @@
 # Notes
 
 ## Open questions about the spec
-- The spec doesn't say what to do with a line that can't be replayed, such as one for an address that isn't in the map. It's reported and skipped, and the run doesn't pass. After a skipped write, right reads of that register are reported as mismatches. A write from a bus of over 128 bits is one.
 - An empty trace, or one of only zero bytes, is a test that passes, though its simulator may have crashed. Should a trace with no access be `not checked`?
 
 ## Rules that must always hold
-1. After a write, each enabled byte has the written byte, and every other byte has what it had before.
-2. A read-only bit has its reset value, whatever is written.
-3. A read that differs from the shadow is reported exactly once, with its file, line, register and both values. A read that agrees is never reported.
+1. After a write that's replayed, each enabled byte has the written byte, and every other byte has what it had before.
+2. A read-only bit has its reset value, and is known, whatever is written or skipped.
+3. A read is a mismatch just when it differs from the shadow in a bit that's known. It's reported exactly once, with its file, line, register and both values.
 4. Each test starts from the reset values, and one test's writes never affect another test.
-5. A trace that's truncated or restarted starts its test over from reset.
+5. A trace that's truncated or restarted starts its test over from reset, with every bit known.
 6. A line that's only half written is never judged, and how the simulator's writes are cut up makes no difference.
-7. A run never passes if something that the checker saw went unchecked.
+7. A run never passes if something that the checker saw went unchecked, or if a bit became unknown.
 
 ## Other rules
 - An access has to give a register's exact address. Addresses may count bytes or words, so the map is checked for repeated names and addresses, but not for overlap.
 - A write's data and enables beyond the register's width are ignored, as on a wider bus of up to 128 bits. A read with a bit set beyond the width is a mismatch.
 - The formats of the map and the traces are the plain text that README.md gives, and match no particular simulator's.
 - A wrong read doesn't change the shadow. Each read that differs is reported, so a register that stays wrong is reported at every read of it, and a restarted test reports its mismatches afresh.
+- A line that can't be replayed, such as one for an address that isn't in the map, is `not checked`, and the rest go on.
+- One `x` or `z` in a bit that's written makes all the writable bits of the enabled bytes unknown, even those that were driven. Enables of more than 16 bits count as enables that can't be read.
 - An `x` or `z` counts toward the data's 128 bits as a digit other than 0 does, so a write with one beyond them is `not checked`, even in a byte that isn't enabled.
 - The map is read once, at the start. Traces that are already in the folder are checked from their first line.
 - A last line with no newline is `not checked` when the checker stops or the file is removed. A restart just drops it.

@@ -42,6 +42,10 @@ All other numbers are hex, and may have `0x` and underscores. An address has up 
 
 A digit of a write's DATA may be `x` or `z`, in either case, for four undriven bits. As in Verilog, one that's the first digit also fills every place to its left, and a leading `0x` is still the prefix. The write is replayed if each such bit is in a byte that isn't enabled, beyond the width or read-only, as in `W 0 xxxxxx12 1`. A read with such a digit is `not checked`.
 
+A write whose data or enables can't be used is `not checked`, and the bits that it may have changed become unknown in that test. Those are the writable bits of its enabled bytes, or all of the register's writable bits if the enables can't be read. A later write that's replayed makes the bytes that it enables known again, but a read doesn't. A read is compared on all the other bits, and in a mismatch `expected` shows the unknown bits as they were read.
+
+That takes a `W` line of four fields, to an address in the map. Any other line that's skipped changes nothing, so if it was meant as a write, right reads after it may be reported as mismatches.
+
 A trace that's truncated, rewritten or replaced starts its test over from reset. NOTES.md has the finer rules.
 
 Run it on the machine that runs the simulator. Linux doesn't announce another machine's writes to a network folder, so those are only checked at the end. It keeps each trace open, so `ulimit -Hn` has to exceed the number of traces, even with `--once`. A line is held in memory until it ends, however long it is.

@@ -13,7 +13,14 @@ pub table Problem | message: Str {
   bad_enables     | "the byte enables aren't a hex number of up to 16 bits"
 }
 
-pub type Line = blank | access(Access) | malformed(Problem)
+// A write whose data or enables can't be read. If it's the enables, any byte may have been written.
+pub data BadWrite { address: u64, enables: ByteEnables, problem: Problem }
+
+const every_byte: ByteEnables = 0xffff
+
+pub type Line = blank | access(Access) | bad_write(BadWrite) | malformed(Problem)
+
+spec fn enables_in(word: [u8]) -> ByteEnables? { u16.of(try fields.hex_value(word)) }
 
 // The grammar of a line. Of several problems, the enables' comes first, and then the address's.
 pub spec fn meaning(line: [u8]) -> Line {
@@ -29,10 +36,14 @@ pub spec fn meaning(line: [u8]) -> Line {
     return :access(Access { address, value, kind: :read })
   }
 
-  number = fields.hex_value(words[3]) else return :malformed(:bad_enables)
-  enables = u16.of(number) else return :malformed(:bad_enables)
+  enables = enables_in(words[3]) else {
+    address = fields.hex_u64(words[1]) else return :malformed(:bad_enables)
+    return :bad_write(BadWrite { address, enables: 0xffff, problem: :bad_enables })
+  }
+
   address = fields.hex_u64(words[1]) else return :malformed(:bad_address)
-  written = fields.hex_data(words[2]) else return :malformed(:bad_data)
+  written = fields.hex_data(words[2])
+    else return :bad_write(BadWrite { address, enables, problem: :bad_data })
   :access(Access { address, value: written.value, kind: :write(enables, written.undriven) })
 }
 
@@ -45,9 +56,14 @@ fn parse_read(address_word: [u8], data_word: [u8]) -> Line {
 }
 
 fn parse_write(address_word: [u8], data_word: [u8], enables_word: [u8]) -> Line {
-  enables = parse_enables(enables_word) else return :malformed(:bad_enables)
+  enables = parse_enables(enables_word) else {
+    address = fields.parse_hex_u64(address_word) else return :malformed(:bad_enables)
+    return :bad_write(BadWrite { address, enables: every_byte, problem: :bad_enables })
+  }
+
   address = fields.parse_hex_u64(address_word) else return :malformed(:bad_address)
-  written = fields.parse_data(data_word) else return :malformed(:bad_data)
+  written = fields.parse_data(data_word)
+    else return :bad_write(BadWrite { address, enables, problem: :bad_data })
   :access(Access { address, value: written.value, kind: :write(enables, written.undriven) })
 }
 

@@ -32,8 +32,18 @@ fn enabled_bits(enables: ByteEnables) -> U128 {
 }
 
 // Takes the bits that `mask` has from `chosen`, and the rest from `other`.
-fn select(mask: U128, chosen: U128, other: U128) -> U128 {
+pub fn select(mask: U128, chosen: U128, other: U128) -> U128 {
+  claim every position in 0..128 {
+    bit(result, position) == bit(if bit(mask, position) { chosen } else { other }, position)
+  }
+
   chosen.bit_and(mask).bit_or(other.bit_and(mask.bit_not()))
+}
+
+pub proof fn select_differs(mask: U128, chosen: U128, other: U128) {
+  claim (select(mask, chosen, other) != chosen) == any position in 0..128 {
+    not bit(mask, position) and bit(chosen, position) != bit(other, position)
+  }
 }
 
 pub spec fn bit(value: U128, position: Int) -> Bool {

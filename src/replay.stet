@@ -6,7 +6,7 @@ import ./access
 import ./register { Register }
 import ./register_map { RegisterMap }
 import ./rules { LineFault }
-import ./shadow { Shadow }
+import ./shadow { Contents, Shadow }
 
 pub data Mismatch { register: Register, expected: U128, actual: U128 }
 
@@ -30,7 +30,10 @@ pub type Replay {
 
 // Whether each register of the map holds what these lines leave in it.
 spec fn is_shadow_of(current: Shadow, map: RegisterMap, lines: [List<u8>]) -> Bool {
-  every _, target in map.by_address { current.value(target) == rules.value_after(lines, target) }
+  every _, target in map.by_address {
+    current.contents(target).value == rules.value_after(lines, target)
+      and current.contents(target).unknown == rules.unknown_after(lines, target)
+  }
 }
 
 // This is true at reset, and stays so as long as `feed` is given the same map.
@@ -43,7 +46,10 @@ pub spec fn numbered(findings: [Finding]) -> [LineFault] {
 }
 
 pub fn Replay.at_reset() -> Replay {
-  claim every target: Register { result.shadow.value(target) == target.reset }
+  claim every target: Register {
+    result.shadow.contents(target) == Contents { value: target.reset, unknown: u128.zero }
+  }
+
   claim result.lines_done == 0 and result.partial_line.is_empty()
   claim result.fed.is_empty() and every map: RegisterMap { result.follows(map) }
 
@@ -52,22 +58,23 @@ pub fn Replay.at_reset() -> Replay {
 
 // Applies one line to the shadow, and returns what's wrong with the line, if anything.
 fn step(edit current: Shadow, map: RegisterMap, line: access.Line) -> Fault? {
-  // A read is a fault just when it differs from the shadow, and the fault has both values.
+  // A read is a fault just when it differs from what the shadow expects, and the fault has both
+  // values.
   claim if line is :access(seen)
       and seen.kind is :read
       and map.by_address.get(seen.address) is some(target) {
-    if seen.value == (old current).value(target) {
+    if seen.value == (old current).expected(target, seen.value) {
       result is none
     } else {
       result is some(:mismatch(found))
         and found.register == target
-        and found.expected == (old current).value(target)
+        and found.expected == (old current).expected(target, seen.value)
         and found.actual == seen.value
     }
   }
 
   // A write is merged into its own register, unless that would take an x or z from it. No other
-  // line changes the shadow.
+  // line changes a value.
   claim if line is :access(seen)
       and seen.kind is :write(enables, undriven)
       and map.by_address.get(seen.address) is some(target)
@@ -75,15 +82,24 @@ fn step(edit current: Shadow, map: RegisterMap, line: access.Line) -> Fault? {
     result is none
       and register.is_merge(
         target,
-        (old current).value(target),
+        (old current).contents(target).value,
         seen.value,
         enables,
-        current.value(target),
+        current.contents(target).value,
       )
       and every other: Register {
-        if other.address != seen.address { current.value(other) == (old current).value(other) }
+        if other.address != seen.address {
+          current.contents(other) == (old current).contents(other)
+        }
       }
   } else {
+    every _, target in map.by_address {
+      current.contents(target).value == (old current).contents(target).value
+    }
+  }
+
+  // Only a write changes the shadow at all.
+  claim if not (line is :bad_write(_) or (line is :access(seen) and seen.kind is :write(_, _))) {
     identical(current, old current)
   }
 
@@ -95,17 +111,28 @@ fn step(edit current: Shadow, map: RegisterMap, line: access.Line) -> Fault? {
   event = match line {
     :blank => return none
     :malformed(problem) => return :malformed(problem)
+    :bad_write(bad) => {
+      if map.by_address.get(bad.address) is some(aimed_at) {
+        current.skip_write(aimed_at, bad.enables)
+      }
+
+      return :malformed(bad.problem)
+    }
     :access(parsed) => parsed
   }
 
   entry = map.by_address.get(event.address) else return :unknown_address(event.address)
   match event.kind {
     :write(mask, floating) => {
-      if entry.takes_any(floating, mask) { return :undriven_bit }
+      if entry.takes_any(floating, mask) {
+        current.skip_write(entry, mask)
+        return :undriven_bit
+      }
+
       current.write(entry, event.value, mask)
     }
     :read => {
-      expected = current.value(entry)
+      expected = current.expected(entry, event.value)
       if event.value != expected {
         return :mismatch(Mismatch { register: entry, expected, actual: event.value })
       }

@@ -1,8 +1,8 @@
 // What a whole trace means, and what's wrong in it. Only claims use this, and Replay is proved to
 // agree with it.
 import u128 { U128 }
-import ./access { Line }
-import ./register { Register }
+import ./access { Access, Line }
+import ./register { Register, bit }
 import ./register_map { RegisterMap }
 import ./replay { Fault, Mismatch }
 
@@ -38,14 +38,37 @@ pub spec fn value_after(lines: [List<u8>], target: Register) -> U128 {
   }
 }
 
+// The bits that a skipped write may have changed, and that no write has been merged into since.
+pub spec fn unknown_after(lines: [List<u8>], target: Register) -> U128 {
+  last = lines.last() else return u128.zero
+  before = unknown_after(lines[..lines.size - 1], target)
+  line = access.meaning(last)
+  if line is :bad_write(bad) and bad.address == target.address {
+    before.bit_or(target.taken_bits(bad.enables))
+  } else if line is :access(seen)
+      and seen.kind is :write(enables, undriven)
+      and seen.address == target.address {
+    taken = target.taken_bits(enables)
+    if target.takes_any(undriven, enables) {
+      before.bit_or(taken)
+    } else {
+      before.bit_and(taken.bit_not())
+    }
+  } else {
+    before
+  }
+}
+
 // What's wrong with a line that follows the `earlier` ones.
 pub spec fn fault_in(map: RegisterMap, earlier: [List<u8>], line: Line) -> Fault? {
   match line {
     :blank => none
     :malformed(problem) => :malformed(problem)
+    :bad_write(bad) => :malformed(bad.problem)
     :access(seen) => {
       target = map.by_address.get(seen.address) else return :unknown_address(seen.address)
-      expected = value_after(earlier, target)
+      expected =
+        register.select(unknown_after(earlier, target), seen.value, value_after(earlier, target))
       if seen.kind is :read and seen.value != expected {
         :mismatch(Mismatch { register: target, expected, actual: seen.value })
       } else if seen.kind is :write(enables, undriven) and target.takes_any(undriven, enables) {
@@ -73,4 +96,47 @@ pub proof fn fixed_bits_never_change(lines: [List<u8>], target: Register) {
   claim value_after(lines, target).bit_and(target.read_only)
     == target.reset.bit_and(target.read_only)
   claim register.fits(value_after(lines, target), target.width)
+}
+
+// However many writes are skipped, a read-only bit is still checked, and so is one beyond the
+// width.
+pub proof fn fixed_bits_stay_known(lines: [List<u8>], target: Register) {
+  claim unknown_after(lines, target).bit_and(target.read_only) == u128.zero
+  claim register.fits(unknown_after(lines, target), target.width)
+}
+
+// No unknown bit raises a false alarm, and none hides a difference in another.
+pub proof fn just_known_bits_are_compared(
+  map: RegisterMap,
+  earlier: [List<u8>],
+  target: Register,
+  actual: U128,
+) {
+  require map.by_address.get(target.address) == target
+
+  spec line = Line.access(Access { address: target.address, value: actual, kind: :read })
+  claim (fault_in(map, earlier, line) is some(:mismatch(_))) == any position in 0..128 {
+    not bit(unknown_after(earlier, target), position)
+      and bit(actual, position) != bit(value_after(earlier, target), position)
+  }
+
+  register.select_differs(unknown_after(earlier, target), actual, value_after(earlier, target))
+}
+
+// If a bit was unknown at any point, a line counts as not checked, even if the bit is known again.
+pub proof fn unknown_bits_never_pass(
+  map: RegisterMap,
+  lines: [List<u8>],
+  count: Int,
+  target: Register,
+) {
+  require map.by_address.get(target.address) == target, 0 <= count <= lines.size
+  decreases lines.size
+  claim if unknown_after(lines[..count], target) != u128.zero {
+    any found in faults_in(map, lines) { found.fault is not :mismatch(_) }
+  }
+
+  if lines.size > 0 {
+    unknown_bits_never_pass(map, lines[..lines.size - 1], min(count, lines.size - 1), target)
+  }
 }

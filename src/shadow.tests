@@ -7,8 +7,8 @@ fn register_at(address: u64) -> Register {
 test "writes build on the reset value, and leave other registers alone" {
   var shadow = Shadow.at_reset()
   shadow.write(register_at(0), small(0xaaaa), 0b01)
-  expect shadow.value(register_at(0)) == small(0x12aa)
+  expect shadow.contents(register_at(0)).value == small(0x12aa)
   shadow.write(register_at(0), small(0xbbbb), 0b10)
-  expect shadow.value(register_at(0)) == small(0xbbaa)
-  expect shadow.value(register_at(2)) == small(0x1234)
+  expect shadow.contents(register_at(0)).value == small(0xbbaa)
+  expect shadow.contents(register_at(2)).value == small(0x1234)
 }
