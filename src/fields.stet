@@ -83,6 +83,21 @@ proof fn data_digits_only_add(done: [u8], digit: u8, rest: [u8]) {
   digits_only_add(mask_digits(next), mask_digits(rest))
 }
 
+proof fn plain_digits_have_no_mask(digits: [u8]) {
+  decreases digits.size
+  claim if every digit in digits { digit_of(digit) < 16 } {
+    value_digits(digits) == digits and value_of_digits(mask_digits(digits), 16) == 0
+  }
+
+  if digits.size > 0 { plain_digits_have_no_mask(digits[..digits.size - 1]) }
+}
+
+proof fn plain_hex_is_driven(word: [u8]) {
+  claim if hex_u128(word) is some(value) { hex_data(word) == Data { value, undriven: u128.zero } }
+
+  plain_digits_have_no_mask(without_underscores(after_prefix(word)))
+}
+
 // Returns none if the number has no room for another digit.
 inline fn with_digit(number: U128, digit: u64) -> U128? {
   proved require digit < 16
@@ -138,6 +153,10 @@ pub fn parse_hex_u64(word: [u8]) -> u64? {
 // Like `parse_hex`, but a digit may also be x or z.
 pub fn parse_data(word: [u8]) -> Data? {
   claim result == hex_data(word)
+
+  // Most data is plain hex, which is quicker to read.
+  proof plain_hex_is_driven(word)
+  if parse_hex(word) is some(plain) { return Data { value: plain, undriven: u128.zero } }
 
   digits = without_prefix(word)
   var value = u128.zero, mask = u128.zero, places = 0, is_filled = false

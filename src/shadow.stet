@@ -39,9 +39,14 @@ pub fn Shadow.write(edit self, target: Register, value: U128, enables: ByteEnabl
   }
 
   before = @contents(target)
+  var unknown = before.unknown
+  if unknown != u128.zero {
+    unknown = unknown.bit_and(target.taken_bits(enables).bit_not())
+  }
+
   @written[target.address] = Contents {
     value: target.after_write(before.value, value, enables),
-    unknown: before.unknown.bit_and(target.taken_bits(enables).bit_not()),
+    unknown,
   }
 }
 
