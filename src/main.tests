@@ -130,6 +130,28 @@ test "enables that can't be read leave that test's writable bits unknown until t
   ])
 }
 
+const no_access = `reason="it has no access"`
+
+test "a trace with no access is a test that doesn't pass" with scenarios {
+  expect_run(["R 0 a5\n", "", each("# seed 7\n\n", " \r\n# no end", "\0\0", "\0\0# seed 7\n")], 3, [
+    `warn: not checked file="b.trace" ` + no_access,
+    `warn: not checked file="c.trace" ` + no_access,
+    "warn: incomplete tests=3 mismatches=0 unchecked=2",
+  ])
+}
+
+test "a trace whose only line can't be checked isn't also called empty" with scenarios {
+  (trace, reason) = each(
+    ("R 8 0\n", "no register is at 0x8"),
+    ("R 0 a", "the line has no end"),
+    ("boom\n", "expected W ADDRESS DATA ENABLES or R ADDRESS DATA"),
+  )
+  expect_run([trace], 3, [
+    `warn: not checked file="a.trace" line=1 reason=` + "\"{reason}\"",
+    "warn: incomplete tests=1 mismatches=0 unchecked=1",
+  ])
+}
+
 test "a folder with no traces doesn't pass" with scenarios {
   with_device(() => {
     expect check_once() == CommandResult {
@@ -376,6 +398,29 @@ test "a restart makes every bit known again, and the run still doesn't pass" wit
     expect mismatches(process).is_empty()
     rewrite("a.trace", "R 0 {read}\n")
     expect stop(process, exit_code).ends_with("unchecked=1")
+  })
+}
+
+test "an empty trace is reported once it's let go, and only for its last run" with scenarios {
+  with_device(() => {
+    append("late.trace", "# seed 7\n")
+    append("crashed.trace", "R 0 a5\n")
+    process = start_following()
+    rewrite("late.trace", "")
+    rewrite("crashed.trace", "")
+    scenarios.wait(1m)
+    append("late.trace", "R 0 a5\n")
+    expect not process.stderr().contains("warn")
+
+    warning = `warn: not checked file="crashed.trace" ` + no_access
+    if each(false, true) {
+      simulator(() => io.remove("traces/crashed.trace"))
+      scenarios.wait(3s)
+      expect process.stderr().contains(warning)
+    }
+
+    expect stop(process, 3) == "warn: incomplete tests=4 mismatches=0 unchecked=1"
+    expect process.stderr().contains(warning)
   })
 }
 
