@@ -661,10 +661,12 @@ test "whatever the simulator does, just the wrong reads are reported" (steps: St
       expect logged_mismatches(process) == simulation.wrong
     }
 
-    (wrong, unfinished) = (simulation.wrong.size, simulation.unfinished_lines())
-    exit_code = if wrong > 0 { 1 } else if unfinished > 0 { 3 } else { 0 }
+    wrong = simulation.wrong.size
+    unchecked = simulation.unfinished_lines() + simulation.empty_traces()
+    exit_code = if wrong > 0 { 1 } else if unchecked > 0 { 3 } else { 0 }
     expect stop(process, exit_code)
-      .ends_with("tests={simulation.runs} mismatches={wrong} unchecked={unfinished}")
+      .ends_with("tests={simulation.runs} mismatches={wrong} unchecked={unchecked}")
+    expect process.stderr().count(no_access) == simulation.empty_traces()
   })
 }
 
@@ -703,7 +705,10 @@ test "however far behind it falls, it reports no right read and hides no wrong o
 
     is_complete = process.stderr().ends_with("unchecked=0\n")
     expect exit_code == if logged.size > 0 { 1 } else if is_complete { 0 } else { 3 }
-    if is_complete {
+    if exit_code == 0 { expect simulation.empty_traces() == 0 }
+
+    // An empty trace is no excuse for missing a wrong read in another.
+    if process.stderr().ends_with("unchecked={process.stderr().count(no_access)}\n") {
       lasting = simulation.lasting_wrong()
       for read in lasting {
         expect logged.count(other => other.is_like(read))

@@ -78,6 +78,10 @@ data Trace {
 
 fn Trace.name(self) -> Text { @folder + @base }
 
+fn Trace.is_empty(self) -> Bool {
+  @exists and @cut_line is none and @lines.all(line => line is :long_comment)
+}
+
 pub type Simulation {
   traces: List<Trace> = [Trace { base: "a.trace" }, Trace { base: "b.trace" }],
   steps_done: Int = 0,
@@ -85,6 +89,7 @@ pub type Simulation {
   pub readonly wrong: List<WrongRead> = [],
   wrong_in_removed: List<WrongRead> = [],
   cut_in_removed: Int = 0,
+  empty_removed: Int = 0,
 }
 
 pub fn Simulation.new() -> Simulation {
@@ -100,6 +105,11 @@ pub fn Simulation.lasting_wrong(self) -> List<WrongRead> {
 
 pub fn Simulation.unfinished_lines(self) -> Int {
   @cut_in_removed + @traces.count(trace => trace.cut_line is not none)
+}
+
+// The files whose last run has no access.
+pub fn Simulation.empty_traces(self) -> Int {
+  @empty_removed + @traces.count(trace => trace.is_empty())
 }
 
 fn Simulation.create(edit self, slot: Slot) {
@@ -158,6 +168,7 @@ fn Simulation.restart(edit self, slot: Slot, lines: [Line]) {
 fn Simulation.lose_file(edit self, slot: Slot) {
   @wrong_in_removed += @traces[slot].wrong
   @cut_in_removed += Int(@traces[slot].cut_line is not none)
+  @empty_removed += Int(@traces[slot].is_empty())
   @end_run(slot)
 }
 
