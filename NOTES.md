@@ -1,7 +1,7 @@
 # Notes
 
 ## Open questions about the spec
-- An empty trace, or one of only zero bytes, is a test that passes, though its simulator may have crashed. Should a trace with no access be `not checked`?
+None.
 
 ## Rules that must always hold
 1. After a write that's replayed, each enabled byte has the written byte, and every other byte has what it had before.
@@ -10,7 +10,7 @@
 4. Each test starts from the reset values, and one test's writes never affect another test.
 5. A trace that's truncated or restarted starts its test over from reset, with every bit known.
 6. A line that's only half written is never judged, and how the simulator's writes are cut up makes no difference.
-7. A run never passes if something that the checker saw went unchecked, or if a bit became unknown.
+7. A run never passes if something that the checker saw went unchecked, if a bit became unknown, or if a trace ended with no access.
 
 ## Other rules
 - An access has to give a register's exact address. Addresses may count bytes or words, so the map is checked for repeated names and addresses, but not for overlap.
@@ -22,6 +22,7 @@
 - An `x` or `z` counts toward the data's 128 bits as a digit other than 0 does, so a write with one beyond them is `not checked`, even in a byte that isn't enabled.
 - The map is read once, at the start. Traces that are already in the folder are checked from their first line.
 - A last line with no newline is `not checked` when the checker stops or the file is removed. A restart just drops it.
+- An empty trace is logged with its file and no line, and only when the checker stops or lets the file go. Only the file's last run matters, so an empty run that's restarted isn't logged, but an empty file that another replaces is. It still counts as a test.
 - The totals and the exit code cover every run that was seen, so a restart doesn't clear a mismatch. Each run counts as a test.
 - Zero bytes at the start of a trace are skipped. They're left by truncating a file that the simulator still has open.
 - A restart in place is recognized by the file being shorter than at the last look, or no longer beginning with what was read. If it has grown back before the checker looks, with the very same bytes as far as they were read, it goes on as the same run, whose mismatches have been reported already.

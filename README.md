@@ -46,7 +46,7 @@ A write whose data or enables can't be used is `not checked`, and the bits that 
 
 That takes a `W` line of four fields, to an address in the map. Any other line that's skipped changes nothing, so if it was meant as a write, right reads after it may be reported as mismatches.
 
-A trace that's truncated, rewritten or replaced starts its test over from reset. NOTES.md has the finer rules.
+A trace that's truncated, rewritten or replaced starts its test over from reset. One that ends with nothing but blank lines, comments or leading zero bytes is `not checked`, since its simulator may have crashed. NOTES.md has the finer rules.
 
 Run it on the machine that runs the simulator. Linux doesn't announce another machine's writes to a network folder, so those are only checked at the end. It keeps each trace open, so `ulimit -Hn` has to exceed the number of traces, even with `--once`. A line is held in memory until it ends, however long it is.
 

@@ -556,7 +556,7 @@ test "a trace that swaps names and is replaced, before it's opened, keeps the ru
     process.signal(:stop)
     append("a.trace", "R 0 0\n")
     swap_names("a.trace", "b.trace")
-    simulator(() => io.save("traces/b.trace", ""))
+    simulator(() => io.save("traces/b.trace", "R 0 a5\n"))
     if each(false, true) {
       simulator(() => io.rename("traces/b.trace", "traces/c.trace"))
     }

@@ -21,12 +21,14 @@ pub data Finding { line_number: Int, fault: Fault }
 pub type Replay {
   shadow: Shadow,
   pub readonly lines_done: Int,
+  are_lines_blank: Bool = true,  // whether every line that's done was blank or a comment
   // The start of a line whose newline hasn't arrived. It can't be judged yet, since `R 0 12` may
   // become `R 0 1234`.
   partial_line: List<u8>,
   pub readonly fed: ProofOnly<List<u8>>,  // all the pieces so far, joined
 }
   claim @lines_done == rules.whole_lines(@fed).size and @partial_line == rules.half_line(@fed)
+  claim @are_lines_blank == rules.all_blank(rules.whole_lines(@fed))
 
 // Whether each register of the map holds what these lines leave in it.
 spec fn is_shadow_of(current: Shadow, map: RegisterMap, lines: [List<u8>]) -> Bool {
@@ -147,15 +149,17 @@ inline fn replay_line(
   edit current: Shadow,
   map: RegisterMap,
   earlier: ProofOnly<List<List<u8>>>,
-  line: [u8],
+  line: ProofOnly<List<u8>>,
+  parsed: access.Line,
 ) -> Fault? {
+  proved require parsed == access.meaning(line)
   claim if is_shadow_of(old current, map, earlier) {
     is_shadow_of(current, map, earlier + [line])
       and result == rules.fault_in(map, earlier, access.meaning(line))
   }
 
   prove (earlier + [line])[..earlier.size] == earlier
-  step(edit current, map, access.parse(line))
+  step(edit current, map, parsed)
 }
 
 // Replays each line that `piece` completes, and returns the faults in them.
@@ -189,6 +193,7 @@ pub fn Replay.feed(edit self, map: RegisterMap, piece: [u8]) -> List<Finding> {
   while piece[start..].find('\n') is some(length) {
     invariant parts == done + (@partial_line + piece[start..]).parts('\n')
     invariant @lines_done == done.size and not @partial_line.has('\n')
+    invariant @are_lines_blank == rules.all_blank(done)
     invariant if was_following {
       is_shadow_of(@shadow, map, done)
         and rules.faults_in(map, done) == rules.faults_in(map, before) + numbered(findings)
@@ -202,7 +207,9 @@ pub fn Replay.feed(edit self, map: RegisterMap, piece: [u8]) -> List<Finding> {
     prove (done + [line])[..done.size] == done
     @partial_line.extend(piece[start..start + length])
     @lines_done += 1
-    if replay_line(edit @shadow, map, proof_only(done), @partial_line) is some(fault) {
+    parsed = access.parse(@partial_line)
+    if parsed is not :blank { @are_lines_blank = false }
+    if replay_line(edit @shadow, map, proof_only(done), proof_only(line), parsed) is some(fault) {
       findings.push(Finding { line_number: @lines_done, fault })
     }
 
@@ -223,6 +230,13 @@ pub fn Replay.is_mid_line(self) -> Bool {
   claim result == (access.meaning(rules.half_line(@fed)) is not :blank)
 
   access.parse(@partial_line) is not :blank
+}
+
+// Whether the trace so far has nothing but blank lines, comments and leading zero bytes.
+pub fn Replay.is_empty(self) -> Bool {
+  claim result == rules.all_blank(rules.whole_lines(@fed) + [rules.half_line(@fed)])
+
+  @are_lines_blank and not @is_mid_line()
 }
 
 // Rule 6, for the prover. Only the joined pieces appear in the answer, and of those only the whole

@@ -23,6 +23,10 @@ pub spec fn half_line(trace: [u8]) -> [u8] {
   parts[parts.size - 1]
 }
 
+pub spec fn all_blank(lines: [List<u8>]) -> Bool {
+  every line in lines { access.meaning(line) is :blank }
+}
+
 // What a register holds after these lines: its reset value, with each write to it merged in turn.
 // A write is skipped if the register would take an x or z from it.
 pub spec fn value_after(lines: [List<u8>], target: Register) -> U128 {
@@ -139,4 +143,14 @@ pub proof fn unknown_bits_never_pass(
   if lines.size > 0 {
     unknown_bits_never_pass(map, lines[..lines.size - 1], min(count, lines.size - 1), target)
   }
+}
+
+// A trace with no access is either blank, which is reported at its end, or has a line that counts
+// as not checked.
+pub proof fn no_access_never_passes(map: RegisterMap, lines: [List<u8>]) {
+  require every line in lines { access.meaning(line) is not :access(_) }
+  decreases lines.size
+  claim all_blank(lines) or any found in faults_in(map, lines) { found.fault is not :mismatch(_) }
+
+  if lines.size > 0 { no_access_never_passes(map, lines[..lines.size - 1]) }
 }

@@ -230,9 +230,11 @@ fn TraceFile.release(edit self, count: Size, edit findings: Report) {
 
 // Checks all that has landed, for the last time. It doesn't chase a simulator that's still writing.
 pub fn TraceFile.finish(edit self, map: RegisterMap, edit findings: Report) {
-  // No fault is left unreported, and half a line keeps the run from passing.
+  // No fault is left unreported, and half a line or an empty trace keeps the run from passing.
   claim if succeeds { @held.is_empty() }
-  claim if succeeds and @replay.is_mid_line() { findings.unchecked > old findings.unchecked }
+  claim if succeeds and (@replay.is_mid_line() or @replay.is_empty()) {
+    findings.unchecked > old findings.unchecked
+  }
 
   // Unless the test is restarted, the report gets the faults that were held, and then those found.
   claim if succeeds and TraceFile.restart never called {
@@ -257,4 +259,6 @@ pub fn TraceFile.finish(edit self, map: RegisterMap, edit findings: Report) {
   if @replay.is_mid_line() {
     findings.unchecked_line(@name, @replay.lines_done + 1, "the line has no end")
   }
+
+  if @replay.is_empty() { findings.unchecked_file(@name, "it has no access") }
 }

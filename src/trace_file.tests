@@ -26,6 +26,7 @@ fn TraceFile.catch_up(edit self, edit findings: Report) {
 fn padding() -> Text { "# {".".repeat(250_000)}\n".repeat(10) }
 
 const restarted = `info: test restarted file="a.trace"`
+const no_access = `warn: not checked file="a.trace" reason="it has no access"`
 
 test "lines that a restart wipes out before they're read are reported as unchecked" {
   write("R 0 000\n".repeat(piece_bytes / 8 + 1))
@@ -37,6 +38,7 @@ test "lines that a restart wipes out before they're read are reported as uncheck
   expect Log.lines == [
     `warn: not checked file="a.trace" line=32769 reason="it was restarted before the rest was read"`,
     restarted,
+    no_access,
   ]
 }
 
@@ -48,12 +50,13 @@ test "a trace that's truncated ahead of what was read has lost the lines that we
 
   io.open_to_write("a.trace").resize(if has_had_turn { piece_bytes + 8 } else { 0 })
   trace.finish(device(), edit findings)
-  expect Log.lines == [
+  expect Log.lines[..2] == [
     `warn: not checked file="a.trace" line=`
       + (if has_had_turn { "32769" } else { "1" })
       + ` reason="it was restarted before the rest was read"`,
     restarted,
   ]
+  expect Log.lines[2..].join("\n") == if has_had_turn { "" } else { no_access }
 }
 
 test "a fault that's found during an audit waits for the next" {
@@ -75,13 +78,15 @@ test "a fault that a restart wipes out during its audit is reported as unchecked
   io.open_to_write("a.trace").add("R 0 1\n")
   expect trace.advance(device(), edit findings)
 
-  write(each("", "{padding()}R 0 0\n"))
+  is_emptied = each(true, false)
+  write(if is_emptied { "" } else { "{padding()}R 0 0\n" })
   trace.finish(device(), edit findings)
-  expect Log.lines == [
+  expect Log.lines[..2] == [
     `warn: not checked file="a.trace" line=11`
       + ` reason="it was restarted before a fault in the line was confirmed"`,
     restarted,
   ]
+  expect Log.lines[2..].join("\n") == if is_emptied { no_access } else { "" }
 }
 
 test "a rewrite that keeps the size and the time of the last write isn't taken for no change" {
@@ -146,8 +151,10 @@ test "a wrong read that was there when the checker looked never goes unmentioned
   trace.finish(device(), edit findings)
   seen.extend(in_file)
   missed = seen.filter(value => not Log.lines.any(line => line.contains("0x{value.hex(8)}")))
-  expect missed.is_empty() or findings.unchecked > 0
+  empty = Int(in_file.is_empty())
+  expect Log.lines.count(line => line == no_access) == empty
+  expect missed.is_empty() or findings.unchecked > empty
   if not events.any(event => event is :cut_and_turn(_)) {
-    expect findings.mismatches == written and findings.unchecked == 0
+    expect findings.mismatches == written and findings.unchecked == empty
   }
 }
