@@ -233,17 +233,31 @@ test "a trace in a new subfolder is followed" with scenarios {
 }
 
 fn link(name: Str, target: Path) {
-  simulator(() => file_details.make_symlink(target, "traces/{name}"))
+  simulator(() => file_details.make_symlink(target, simulation.path_of(name)))
 }
 
-test "a link to a folder elsewhere keeps the run from passing" with scenarios {
+const leads_out = `reason="it's a link that leads out of the folder"`
+
+test "a link that leads out keeps the run from passing, whatever it leads to" with scenarios {
+  name = each("run2", "run2.trace")
+  target: Path = each(
+    "../elsewhere",
+    "../elsewhere/b.trace",
+    "../device.map",
+    "../nowhere",
+    "../private/run2",
+    "..",
+    "/",
+    "run1/../../elsewhere",
+  )
   with_device(() => {
-    append("a.trace", "R 0 a5\n")
+    write_file("traces/run1/a.trace", "R 0 a5\n")
     write_file("elsewhere/b.trace", "R 0 0\n")
+    simulator(() => file_details.make_folder("private", 0))
     process = start_following()
-    link("run2", "../elsewhere")
+    link(name, target)
     pause()
-    warning = `warn: not checked file="run2" reason="it's a link to a folder elsewhere"`
+    warning = "warn: not checked file=\"{name}\" {leads_out}"
     expect process.stderr().contains(warning)
     expect stop(process, 3) == "warn: incomplete tests=1 mismatches=0 unchecked=1"
 
@@ -252,13 +266,14 @@ test "a link to a folder elsewhere keeps the run from passing" with scenarios {
   })
 }
 
-test "a link whose folder appears later is reported at the end" with scenarios {
+test "a link that comes to lead out by way of another is reported at the end" with scenarios {
   with_device(() => {
     append("a.trace", "R 0 a5\n")
-    link("run2", "../elsewhere")
+    link("latest", "run2/dma")
     process = start_following()
-    write_file("elsewhere/b.trace", "R 0 0\n")
-    expect stop(process, 3) == "warn: incomplete tests=1 mismatches=0 unchecked=1"
+    link("run2", "../elsewhere")
+    expect stop(process, 3) == "warn: incomplete tests=1 mismatches=0 unchecked=2"
+    expect process.stderr().contains(`file="latest" ` + leads_out)
   })
 }
 
@@ -266,30 +281,32 @@ test "a subfolder or a link that can't be looked into keeps the run from passing
   with_device(() => {
     append("a.trace", "R 0 a5\n")
     process = start_following()
-    if each(false, true) {
-      simulator(() => file_details.make_folder("traces/run2", 0))
-    } else {
-      simulator(() => file_details.make_folder("private", 0))
-      link("run2", "../private/run2")
-    }
-
+    simulator(() => file_details.make_folder("traces/private", 0))
+    link("run2", "private/run2")
+    link("loop", "loop")
     pause()
-    warning = `warn: not checked file="run2" reason="access is denied"`
-    expect process.stderr().contains(warning)
-    expect stop(process, 3) == "warn: incomplete tests=1 mismatches=0 unchecked=1"
+    warnings = [
+      `warn: not checked file="private" reason="access is denied"`,
+      `warn: not checked file="run2" reason="access is denied"`,
+      `warn: not checked file="loop" reason="the path or the operation is invalid"`,
+    ]
+    expect warnings.all(warning => process.stderr().contains(warning))
+    expect stop(process, 3) == "warn: incomplete tests=1 mismatches=0 unchecked=3"
 
     result = check_once()
-    expect result.exit_code == 3 and result.stderr.contains(warning)
+    expect result.exit_code == 3 and warnings.all(warning => result.stderr.contains(warning))
   })
 }
 
-test "a link that hides no trace is left alone" with scenarios {
+test "a link that leads to somewhere in the folder is left alone" with scenarios {
   with_device(() => {
     write_file("traces/run1/a.trace", "R 0 a5\n")
     link("latest", "run1")
     link("top", ".")
-    link("firmware.hex", "../device.map")
-    link("broken", "../nowhere")
+    link("run1/log", "../sim.log")
+    link("again", "../traces/latest/log")
+    link("broken", "nowhere")
+    link("below_a_file", "sim.log/nowhere")
     expect stop(start_following(), 0) == "info: passed tests=1 mismatches=0 unchecked=0"
   })
 }

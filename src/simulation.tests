@@ -9,7 +9,7 @@ pub fn simulator(action: fn() fails io.Error) {
   main_host().run_function(() => action() catch e { panic("{e}") })
 }
 
-fn path_of(name: Str) -> Path {
+pub fn path_of(name: Str) -> Path {
   folder: Path = "traces"
   folder.inside(name) else panic("the name is a relative path")
 }

@@ -64,16 +64,28 @@ await 'not checked file="link.trace"'
 kill -TERM $checker
 expect_end 3 'warn: incomplete tests=1 mismatches=0 unchecked=2'
 
-echo "a link to a folder elsewhere is reported, and no other link is"
+echo "each link that leads out is reported, and nothing else is logged"
 start
 mkdir elsewhere traces/run1
 printf 'R 0 0\n' > elsewhere/hidden.trace
-ln -s ../device.map traces/firmware.hex
 ln -s "$PWD/traces/run1" traces/latest
+ln -s "$PWD/traces/../traces" traces/top
+ln -s ../device.map traces/firmware.hex
+ln -s "$PWD/traces_old" traces/old
 ln -s ../elsewhere traces/run2
-await 'not checked file="run2"'
+for name in firmware.hex old run2; do
+  await "not checked file=\"$name\" reason=\"it's a link that leads out of the folder\""
+done
 kill -TERM $checker
-expect_end 3 'warn: incomplete tests=1 mismatches=0 unchecked=1'
+expect_end 3 'warn: incomplete tests=1 mismatches=0 unchecked=3'
+test "$(wc -l < log)" = 5
+
+echo "a link may name the folder as the command line does"
+mkdir real
+printf 'R 0 a5\n' > real/a.trace
+ln -s real alias
+ln -s "$PWD/alias/a.trace" real/first
+"$PROGRAM" --once device.map "$PWD/alias"
 
 echo "a restart is seen though the checker slept through it"
 start
