@@ -2,7 +2,5 @@ stet 55 sha384:26ddffcae810c9e652173bd82c143449b901fbec22662ef3d37be99e9c436ea6b
 
 // All that this program may access. If its code needs more, stet check says what to add.
 limits src/main.stet
-  // Traces are opened only below FOLDER, but it takes a look outside to learn whether a link there
-  // leads to a folder.
-  may read anything
-  only src/links may use Path.any_links
+  may read args
+  nobody may use other opt-outs
