@@ -4,7 +4,7 @@ set -eu
 
 awk 'BEGIN { for (n = 0; n < 10000; n++) printf "R%d %x 128 0 0\n", n, n * 16 }' > device.map
 mkdir traces
-: > traces/first.trace
+echo 'R 0 0' > traces/first.trace
 : > log
 "$PROGRAM" device.map traces 2> log &
 checker=$!
