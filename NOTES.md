@@ -11,6 +11,7 @@ None.
 5. A trace that's truncated or restarted starts its test over from reset, with every bit known.
 6. A line that's only half written is never judged, and how the simulator's writes are cut up makes no difference.
 7. A run never passes if something that the checker saw went unchecked, if a bit became unknown, or if a trace ended with no access.
+8. The checker reads nothing but its map and its folder.
 
 ## Other rules
 - An access has to give a register's exact address. Addresses may count bytes or words, so the map is checked for repeated names and addresses, but not for overlap.
@@ -35,6 +36,7 @@ None.
 - A trace that comes and goes unannounced is never seen. That can happen in a subfolder that was made or renamed since the checker last looked, or while the kernel's queue of changes has overflowed.
 - A trace with several hard links is one test, reported under the first of its names that was seen and that it still has. A write through a link that isn't a `*.trace` in the folder isn't announced, so it waits for the trace's next change or for the checker to stop.
 - A `*.trace` that's a symbolic link, a pipe or unreadable is `not checked`, and so is a subfolder that can't be read. That includes `latest.trace`, a link to a trace that's checked under its own name.
-- A symbolic link to a folder isn't followed. It's `not checked`, unless it leads to somewhere in the folder, whose traces are checked under their own names. So is a link whose target can't be looked at.
+- No symbolic link is followed to a trace. One that leads out of the folder is `not checked`, whatever it leads to, even the map or nothing, and so is one that leads to such a link. One that leads to somewhere in the folder, whose traces are checked under their own names, is left alone unless it's a `*.trace`, forms a loop or can't be looked into.
+- A link may get back into the folder by its real path, as `../traces/run1` does, or by FOLDER as it was given, if that's an absolute path. Any other way through what's outside counts as leading out, since the checker doesn't look there.
 - The checker's own log mustn't be a `*.trace` in the folder. It would log each of its own lines as `not checked`, without end.
 - If the folder itself is removed or moved, the checker finishes the traces that it has open, logs `file="."` as `not checked`, and exits. It does the same within about a second if FOLDER comes to lead elsewhere, as when a link is pointed at the next run or a folder above it is moved. It never goes on with a folder that takes the lost one's place.

@@ -48,6 +48,8 @@ That takes a `W` line of four fields, to an address in the map. Any other line t
 
 A trace that's truncated, rewritten or replaced starts its test over from reset. One that ends with nothing but blank lines, comments or leading zero bytes is `not checked`, since its simulator may have crashed. NOTES.md has the finer rules.
 
+It reads nothing but the map and the folder. So any symbolic link that leads out of the folder is `not checked`, whatever it leads to.
+
 Run it on the machine that runs the simulator. Linux doesn't announce another machine's writes to a network folder, so those are only checked at the end. It keeps each trace open, so `ulimit -Hn` has to exceed the number of traces, even with `--once`. A line is held in memory until it ends, however long it is.
 
 ## What's proved

@@ -88,7 +88,7 @@ fn Checker.scan(edit self) {
     if entry.stat.kind != :folder and is_trace(entry.name) {
       @look_at(entry.name)
     } else if entry.stat.kind == :link {
-      @look_for_linked_folder(entry.name)
+      @look_at_link(entry.name)
     }
   }
 }
@@ -105,17 +105,18 @@ fn Checker.report_gone(edit self, name: Str) {
   @report_once(name, "it was gone before it could be opened")
 }
 
-fn Checker.look_for_linked_folder(edit self, name: Str) {
-  is_linked = links.leads_to_outside_folder(@folder, name) catch e {
-    return @report_unreadable(name, e.reason)
+fn Checker.look_at_link(edit self, name: Str) {
+  leads_out = links.leads_out(@folder, name) catch e { return @report_unreadable(name, e.reason) }
+  if leads_out {
+    @report_once(name, "it's a link that leads out of the folder")
   }
-
-  if is_linked { @report_once(name, "it's a link to a folder elsewhere") }
 }
 
 // Finds out which file has this name now, starts its test if it's new, and gives it a turn.
 fn Checker.look_at(edit self, name: Str) {
   (file, details) = open_trace(@folder, name) catch e {
+    if e.reason is :link { @look_at_link(name) }  // If it leads out, that's the reason to give.
+
     // If it's missing, a later change will say whether it was removed or renamed.
     if e.reason is :missing { @arrivals.add(name) } else { @report_unreadable(name, e.reason) }
     return
@@ -168,7 +169,7 @@ pub fn Checker.notice(edit self, change: unix.Change) {
       for old_name in move.unread { @look_at("{name}{old_name.trim_prefix(move.from)}") }
     }
     _ if change.is_folder => {}
-    :created | :moved_here if not is_trace(name) => @look_for_linked_folder(name)
+    :created | :moved_here if not is_trace(name) => @look_at_link(name)
     _ if not is_trace(name) => {}
     :created if change.was_listed => @look_at(name)  // It may have been announced already.
     :created => @notice_arrival(name)
