@@ -132,9 +132,7 @@ pub fn parse_hex(word: [u8]) -> U128? {
 
     if character == '_' { continue }
     spec rest = without_underscores(digits[at + 1..])
-    prove without_underscores(digits[..at + 1]) == done + [character]
     prove without_underscores(digits) == done + [character] + rest
-    prove value_of_digits(done + [character], 16) == value.value() * 16 + digit_of(character)
     proof digits_only_add(done + [character], rest)
     value = try with_digit(value, u64(try character.to_digit(16)))
     has_digit = true
@@ -171,7 +169,6 @@ pub fn parse_data(word: [u8]) -> Data? {
     if character == '_' { continue }
     spec next = done + [character]
     spec rest = without_underscores(digits[at + 1..])
-    prove without_underscores(digits[..at + 1]) == next
     prove without_underscores(digits) == next + rest
     proof data_digits_only_add(done, character, rest)
     if is_undriven(character) {
