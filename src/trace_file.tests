@@ -89,6 +89,23 @@ test "a fault that a restart wipes out during its audit is reported as unchecked
   expect Log.lines[2..].join("\n") == if is_emptied { no_access } else { "" }
 }
 
+// Lands a line in two parts, and restarts the trace while the line's fault is being confirmed.
+fn restart_during_audit(line: Str, cut: Size, new_line: Str) -> Report {
+  write(padding() + line[..cut])
+  var trace = open_trace(), findings = Report.new()
+  trace.catch_up(edit findings)
+  io.open_to_write("a.trace").add(line[cut..])
+  expect trace.advance(device(), edit findings)
+
+  write(padding() + new_line)
+  trace.finish(device(), edit findings)
+  findings
+}
+
+test "a skipped write isn't forgotten because the new run's line has the same end" {
+  expect restart_during_audit("W 0 xx 1\n", 6, "W 0 12 1\n").conclude() == :incomplete
+}
+
 test "a rewrite that keeps the size and the time of the last write isn't taken for no change" {
   write("W 0 1 f\n{padding()}R 0 1\n")
   modified = io.open("a.trace").stat().modified
