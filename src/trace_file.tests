@@ -97,13 +97,26 @@ fn restart_during_audit(line: Str, cut: Size, new_line: Str) -> Report {
   io.open_to_write("a.trace").add(line[cut..])
   expect trace.advance(device(), edit findings)
 
-  write(padding() + new_line)
+  write(padding().replace(".\n", "!\n") + new_line)
   trace.finish(device(), edit findings)
   findings
 }
 
 test "a skipped write isn't forgotten because the new run's line has the same end" {
   expect restart_during_audit("W 0 xx 1\n", 6, "W 0 12 1\n").conclude() == :incomplete
+}
+
+test "wherever a line was cut, a fault that a restart wipes out is reported as unchecked" {
+  (line, mended) =
+    each(("W 0 x 1\n", "W 0 0 1\n"), ("R 0 100\n", "R 0 000\n"), ("R 8 000\n", "R 0 000\n"))
+  cut = each(0..8)
+  findings = restart_during_audit(line, cut, mended)
+  expect findings.mismatches == 0 and findings.unchecked == 1
+}
+
+test "a line that a restart leaves as it was is just judged again, wherever it was cut" {
+  findings = restart_during_audit("R 0 100\n", each(0..8), "R 0 100\n")
+  expect findings.tests == 1 and findings.mismatches == 1 and findings.unchecked == 0
 }
 
 test "a rewrite that keeps the size and the time of the last write isn't taken for no change" {
