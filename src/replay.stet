@@ -24,7 +24,7 @@ pub type Replay {
   are_lines_blank: Bool = true,  // whether every line that's done was blank or a comment
   // The start of a line whose newline hasn't arrived. It can't be judged yet, since `R 0 12` may
   // become `R 0 1234`.
-  partial_line: List<u8>,
+  pub readonly partial_line: List<u8>,
   pub readonly fed: ProofOnly<List<u8>>,  // all the pieces so far, joined
 }
   claim @lines_done == rules.whole_lines(@fed).size and @partial_line == rules.half_line(@fed)

@@ -15,7 +15,10 @@ import ./report { Report }
 const piece_bytes = 256 * 1024
 const max_held = 100_000  // With this many faults held, the replay waits for the audit.
 
-data Held { finding: Finding, piece: Span }
+// The piece that ended a line, and the part of the piece's first line that came before it.
+data Source { lead_in: Span, piece: Span }
+
+data Held { finding: Finding, source: Source }
 
 data Audit {
   comparison: Comparison,
@@ -65,8 +68,9 @@ fn TraceFile.restart(edit self, edit findings: Report) {
 
   // A held line that's still in the file will be judged again. Nothing says which run another was
   // in.
-  for group in @held.chunks_by(held => held.piece) {
-    if group[0].piece.is_in(@file) { continue }
+  for group in @held.chunks_by(held => held.source) {
+    source = group[0].source
+    if source.lead_in.is_in(@file) and source.piece.is_in(@file) { continue }
     for held in group {
       reason = "it was restarted before a fault in the line was confirmed"
       findings.unchecked_line(@name, held.finding.line_number, reason)
@@ -149,10 +153,14 @@ fn TraceFile.replay_piece(edit self, map: RegisterMap, edit findings: Report) ->
   @seen_size = size
   piece = next else return true  // The file shrank just before the read.
   @replayed.add(piece)
+
+  // A very long line mustn't be hashed again for each of its pieces.
+  begun = if piece.has('\n') { @replay.partial_line[..] } else { [] }
+  lead_in = Span.of(at - begun.size, begun)
   found = @replay.feed(map, piece)
   if not found.is_empty() {
-    span = Span.of(at, piece)
-    for finding in take found { @held.push(Held { finding, piece: span }) }
+    source = Source { lead_in, piece: Span.of(at, piece) }
+    for finding in take found { @held.push(Held { finding, source }) }
   }
 
   @is_behind()
