@@ -39,7 +39,7 @@ pub spec fn hex_u64(word: [u8]) -> u64? { u64.of(try hex_value(word)) }
 // What a write puts on the bus. `undriven` has the bits that were x or z, which are 0 in `value`.
 pub data Data { value: U128, undriven: U128 }
 
-fn is_undriven(digit: u8) -> Bool { digit is 'x' | 'X' | 'z' | 'Z' }
+spec fn is_undriven(digit: u8) -> Bool { digit is 'x' | 'X' | 'z' | 'Z' }
 
 spec fn value_digits(digits: [u8]) -> [u8] {
   digits.map(digit => if is_undriven(digit) { '0' } else { digit })
@@ -67,6 +67,7 @@ proof fn digits_only_add(first: [u8], rest: [u8]) {
   if rest.size > 0 { digits_only_add(first, rest[..rest.size - 1]) }
 }
 
+// What one more digit does to the value and the mask, and that the rest only add to them.
 proof fn data_digits_only_add(done: [u8], digit: u8, rest: [u8]) {
   spec next = done + [digit]
   claim value_digits(next) == value_digits(done) + [if is_undriven(digit) { '0' } else { digit }]
@@ -171,7 +172,7 @@ pub fn parse_data(word: [u8]) -> Data? {
     spec rest = without_underscores(digits[at + 1..])
     prove without_underscores(digits) == next + rest
     proof data_digits_only_add(done, character, rest)
-    if is_undriven(character) {
+    if character is 'x' | 'X' | 'z' | 'Z' {
       if places == 0 { is_filled = true }
       value = try with_digit(value, 0)
       mask = try with_digit(mask, 0xf)
