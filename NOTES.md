@@ -4,26 +4,34 @@
 None.
 
 ## Rules that must always hold
-1. After a write that's replayed, each enabled byte has the written byte, and every other byte has what it had before.
+1. After a write that's replayed, each plain bit of an enabled byte has the written bit, each `w1c` bit there that's written as 1 is a known 0, and every other bit has what it had before. A plain bit is one that's in none of its register's masks.
 2. A read-only bit has its reset value, and is known, whatever is written or skipped.
-3. A read is a mismatch just when it differs from the shadow in a bit that's known. It's reported exactly once, with its file, line, register and both values.
+3. A read is a mismatch just when it has a wrong bit. That's a `wo` bit that reads 1, an `hw` flag that reads 0 while the shadow holds a known 1, or any other bit without `hw` that's known and differs from the shadow. It's reported exactly once, with its file, line, register and both values, which differ in just the wrong bits.
 4. Each test starts from the reset values, and one test's writes never affect another test.
 5. A trace that's truncated or restarted starts its test over from reset, with every bit known.
 6. A line that's only half written is never judged, and how the simulator's writes are cut up makes no difference.
-7. A run never passes if something that the checker saw went unchecked, if a bit became unknown, or if a trace ended with no access.
+7. A run never passes if something that the checker saw went unchecked, if a bit became unknown, or if a trace ended with no access. `SET` and `RESET` aren't accesses.
 8. The checker reads nothing but its map and its folder.
+9. A write never sets a flag, which is a `w1c` or `rc` bit. Only a plain bit, or a `w1c` bit that held 1, ever becomes unknown.
+10. A read of a register clears its `rc` bits once it's compared, even if it's a mismatch or its data can't be used.
+11. `RESET` puts every register of its test back to its reset value, with every bit known. What was reported stands.
+12. A device that does just what its map says never gets a mismatch from a complete trace with no skipped line, whenever its `hw` bits change.
+13. Maps and traces that use none of `w1c`, `rc`, `wo`, `hw`, `SET` and `RESET` get the same mismatches, totals and exit code as they did before those were added.
 
 ## Other rules
 - An access has to give a register's exact address. Addresses may count bytes or words, so the map is checked for repeated names and addresses, but not for overlap.
 - A write's data and enables beyond the register's width are ignored, as on a wider bus of up to 128 bits. A read with a bit set beyond the width is a mismatch.
 - The formats of the map and the traces are the plain text that README.md gives, and match no particular simulator's.
-- A wrong read doesn't change the shadow. Each read that differs is reported, so a register that stays wrong is reported at every read of it, and a restarted test reports its mismatches afresh.
+- A wrong read changes nothing in the shadow but the `rc` bits that it clears. Each read that differs is reported, so a register that stays wrong is reported at every read of it, and a restarted test reports its mismatches afresh.
 - A line that can't be replayed, such as one for an address that isn't in the map, is `not checked`, and the rest go on.
-- One `x` or `z` in a bit that's written makes all the writable bits of the enabled bytes unknown, even those that were driven. Enables of more than 16 bits count as enables that can't be read.
+- The map's keys are in lower case, and `SET` and `RESET` in upper case. A key may have a mask of 0, and still can't be repeated.
+- Lines take effect in the order of the trace. If the hardware sets a flag in the same cycle as an access clears it, the one that wins has to be logged last.
+- One `x` or `z` in a bit that's written makes the whole write a skipped one, so even the bits that were driven become unknown, and so does a `w1c` bit that held 1 and was written as 0. Enables of more than 16 bits count as enables that can't be read.
+- A read with an `x` or `z` is `not checked` even if that's only in bits that aren't compared, and so is a write whose data can't be read even if the register would take none of it.
 - An `x` or `z` counts toward the data's 128 bits as a digit other than 0 does, so a write with one beyond them is `not checked`, even in a byte that isn't enabled.
 - The map is read once, at the start. Traces that are already in the folder are checked from their first line.
 - A last line with no newline is `not checked` when the checker stops or the file is removed. A restart just drops it.
-- An empty trace is logged with its file and no line, and only when the checker stops or lets the file go. Only the file's last run matters, so an empty run that's restarted isn't logged, but an empty file that another replaces is. It still counts as a test.
+- An empty trace is logged with its file and no line, and only when the checker stops or lets the file go. Only the file's last run matters, so an empty run that's restarted isn't logged, but an empty file that another replaces is. It still counts as a test. A trace with a line that's `not checked`, such as a bad `SET`, isn't also logged as empty.
 - The totals and the exit code cover every run that was seen, so a restart doesn't clear a mismatch. Each run counts as a test.
 - Zero bytes at the start of a trace are skipped. They're left by truncating a file that the simulator still has open.
 - A restart in place is recognized by the file being shorter than at the last look, or no longer beginning with what was read. If it has grown back before the checker looks, with the very same bytes as far as they were read, it goes on as the same run, whose mismatches have been reported already.
