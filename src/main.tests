@@ -173,6 +173,22 @@ test "a bad map or a missing folder stops it from starting" with scenarios {
   })
 }
 
+test "a line with wrong masks says what to change" with scenarios {
+  (masks, reason) = each(
+    ("ffffffff hw=3", "no bit may be in both READ_ONLY and hw, so take 0x3 out of one"),
+    ("0 wo=f0 rc=3c", "no bit may be in both rc and wo, so take 0x30 out of one"),
+    ("0 rc=1 rc=2", "rc is given twice, so put all its bits in one mask"),
+    ("0 w1c=1_0000_0000", "the w1c mask has to be a hex number that fits the width"),
+    ("0 sticky", "remove sticky, or change it to w1c=MASK, rc=MASK, wo=MASK or hw=MASK"),
+  )
+  with_device(() => {
+    write_file("device.map", "CTRL 0 32 0 ffffff00 wo=1\nSTATUS 4 32 1 {masks}\n")
+    write_file("traces/a.trace", "R 0 0\n")
+    expect check_once()
+      == CommandResult { exit_code: 2, stderr: "regcheck: device.map: line 2: {reason}\n" }
+  })
+}
+
 // Gives the checker time to react, though far less than a person would notice.
 fn pause() { scenarios.wait(50ms) }
 

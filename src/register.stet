@@ -11,7 +11,12 @@ pub data Register {
   address: u64,
   width: Width,
   reset: U128,
-  read_only: U128,  // the bits that no write changes
+  read_only: U128,        // the bits that keep their reset value
+  w1c: U128 = u128.zero,  // the flags that writing 1 clears
+  rc: U128 = u128.zero,   // the flags that a read clears
+  wo: U128 = u128.zero,   // the bits that always read as 0
+  // the bits that the hardware may change at any time, or only set if they're flags
+  hw: U128 = u128.zero,
 }
 
 // Returns the number whose lowest `width` bits are set.
@@ -64,6 +69,21 @@ pub fn is_within_width(value: U128, width: Width) -> Bool {
   claim result == fits(value, width)
 
   value.bit_and(width_mask(width)) == value
+}
+
+// Whether the values fit the width, and no bit has two masks that contradict each other.
+pub spec fn is_valid(register: Register) -> Bool {
+  Register { width, reset, read_only, w1c, rc, wo, hw, .. } = register
+  fits(reset, width)
+    and fits(read_only, width)
+    and fits(w1c, width)
+    and fits(rc, width)
+    and fits(wo, width)
+    and fits(hw, width)
+    and every at in 0..128 {
+      Int(bit(read_only, at)) + Int(bit(w1c, at)) + Int(bit(rc, at)) + Int(bit(wo, at)) <= 1
+        and not (bit(hw, at) and (bit(read_only, at) or bit(wo, at)))
+    }
 }
 
 // Whether a write with these enables can change the bit at this position.
