@@ -45,10 +45,8 @@ pub fn select(mask: U128, chosen: U128, other: U128) -> U128 {
   chosen.bit_and(mask).bit_or(other.bit_and(mask.bit_not()))
 }
 
-pub proof fn select_differs(mask: U128, chosen: U128, other: U128) {
-  claim (select(mask, chosen, other) != chosen) == any position in 0..128 {
-    not bit(mask, position) and bit(chosen, position) != bit(other, position)
-  }
+pub proof fn differs_in_a_bit(one: U128, other: U128) {
+  claim (one != other) == any position in 0..128 { bit(one, position) != bit(other, position) }
 }
 
 pub spec fn bit(value: U128, position: Int) -> Bool {

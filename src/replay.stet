@@ -3,10 +3,11 @@ part proofs/replay
 
 import u128 { U128 }
 import ./access
+import ./contents { Contents }
 import ./register { Register }
 import ./register_map { RegisterMap }
 import ./rules { LineFault }
-import ./shadow { Contents, Shadow }
+import ./shadow { Shadow }
 
 pub data Mismatch { register: Register, expected: U128, actual: U128 }
 
@@ -33,8 +34,7 @@ pub type Replay {
 // Whether each register of the map holds what these lines leave in it.
 spec fn is_shadow_of(current: Shadow, map: RegisterMap, lines: [List<u8>]) -> Bool {
   every _, target in map.by_address {
-    current.contents(target).value == rules.value_after(lines, target)
-      and current.contents(target).unknown == rules.unknown_after(lines, target)
+    current.contents(target) == rules.contents_after(lines, target)
   }
 }
 
@@ -65,12 +65,12 @@ fn step(edit current: Shadow, map: RegisterMap, line: access.Line) -> Fault? {
   claim if line is :access(seen)
       and seen.kind is :read
       and map.by_address.get(seen.address) is some(target) {
-    if seen.value == (old current).expected(target, seen.value) {
+    if seen.value == (old current).contents(target).expected(target, seen.value) {
       result is none
     } else {
       result is some(:mismatch(found))
         and found.register == target
-        and found.expected == (old current).expected(target, seen.value)
+        and found.expected == (old current).contents(target).expected(target, seen.value)
         and found.actual == seen.value
     }
   }
@@ -134,7 +134,7 @@ fn step(edit current: Shadow, map: RegisterMap, line: access.Line) -> Fault? {
       current.write(entry, event.value, mask)
     }
     :read => {
-      expected = current.expected(entry, event.value)
+      expected = current.contents(entry).expected(entry, event.value)
       if event.value != expected {
         return :mismatch(Mismatch { register: entry, expected, actual: event.value })
       }

@@ -2,7 +2,8 @@
 // agree with it.
 import u128 { U128 }
 import ./access { Access, Line }
-import ./register { Register, bit }
+import ./contents { Contents }
+import ./register { Register }
 import ./register_map { RegisterMap }
 import ./replay { Fault, Mismatch }
 
@@ -27,40 +28,26 @@ pub spec fn all_blank(lines: [List<u8>]) -> Bool {
   every line in lines { access.meaning(line) is :blank }
 }
 
-// What a register holds after these lines: its reset value, with each write to it merged in turn.
-// A write is skipped if the register would take an x or z from it.
-pub spec fn value_after(lines: [List<u8>], target: Register) -> U128 {
-  last = lines.last() else return target.reset
-  before = value_after(lines[..lines.size - 1], target)
-  if access.meaning(last) is :access(seen)
-      and seen.kind is :write(enables, undriven)
-      and seen.address == target.address
-      and not target.takes_any(undriven, enables) {
-    target.after_write(before, seen.value, enables)
-  } else {
-    before
+// What one line does to a register. A write is skipped if the register would take an x or z from
+// it.
+pub spec fn after_line(target: Register, before: Contents, line: Line) -> Contents {
+  match line {
+    :bad_write(bad) if bad.address == target.address =>
+      before.after_skipped_write(target, bad.enables)
+    :access(seen) if seen.address == target.address => match seen.kind {
+      :write(enables, undriven) if target.takes_any(undriven, enables) =>
+        before.after_skipped_write(target, enables)
+      :write(enables, _) => before.after_write(target, seen.value, enables)
+      :read => before
+    }
+    else => before
   }
 }
 
-// The bits that a skipped write may have changed, and that no write has been merged into since.
-pub spec fn unknown_after(lines: [List<u8>], target: Register) -> U128 {
-  last = lines.last() else return u128.zero
-  before = unknown_after(lines[..lines.size - 1], target)
-  line = access.meaning(last)
-  if line is :bad_write(bad) and bad.address == target.address {
-    before.bit_or(target.taken_bits(bad.enables))
-  } else if line is :access(seen)
-      and seen.kind is :write(enables, undriven)
-      and seen.address == target.address {
-    taken = target.taken_bits(enables)
-    if target.takes_any(undriven, enables) {
-      before.bit_or(taken)
-    } else {
-      before.bit_and(taken.bit_not())
-    }
-  } else {
-    before
-  }
+// What a register holds after these lines: its reset value, with each line applied in turn.
+pub spec fn contents_after(lines: [List<u8>], target: Register) -> Contents {
+  last = lines.last() else return Contents.at_reset(target)
+  after_line(target, contents_after(lines[..lines.size - 1], target), access.meaning(last))
 }
 
 // What's wrong with a line that follows the `earlier` ones.
@@ -71,8 +58,7 @@ pub spec fn fault_in(map: RegisterMap, earlier: [List<u8>], line: Line) -> Fault
     :bad_write(bad) => :malformed(bad.problem)
     :access(seen) => {
       target = map.by_address.get(seen.address) else return :unknown_address(seen.address)
-      expected =
-        register.select(unknown_after(earlier, target), seen.value, value_after(earlier, target))
+      expected = contents_after(earlier, target).expected(target, seen.value)
       if seen.kind is :read and seen.value != expected {
         :mismatch(Mismatch { register: target, expected, actual: seen.value })
       } else if seen.kind is :write(enables, undriven) and target.takes_any(undriven, enables) {
@@ -97,16 +83,16 @@ pub spec fn faults_in(map: RegisterMap, lines: [List<u8>]) -> [LineFault] {
 // What an engineer would check first, without looking at the rule for a merge.
 pub proof fn fixed_bits_never_change(lines: [List<u8>], target: Register) {
   require register.fits(target.reset, target.width)
-  claim value_after(lines, target).bit_and(target.read_only)
+  claim contents_after(lines, target).value.bit_and(target.read_only)
     == target.reset.bit_and(target.read_only)
-  claim register.fits(value_after(lines, target), target.width)
+  claim register.fits(contents_after(lines, target).value, target.width)
 }
 
 // However many writes are skipped, a read-only bit is still checked, and so is one beyond the
 // width.
 pub proof fn fixed_bits_stay_known(lines: [List<u8>], target: Register) {
-  claim unknown_after(lines, target).bit_and(target.read_only) == u128.zero
-  claim register.fits(unknown_after(lines, target), target.width)
+  claim contents_after(lines, target).unknown.bit_and(target.read_only) == u128.zero
+  claim register.fits(contents_after(lines, target).unknown, target.width)
 }
 
 // No unknown bit raises a false alarm, and none hides a difference in another.
@@ -120,11 +106,10 @@ pub proof fn just_known_bits_are_compared(
 
   spec line = Line.access(Access { address: target.address, value: actual, kind: :read })
   claim (fault_in(map, earlier, line) is some(:mismatch(_))) == any position in 0..128 {
-    not bit(unknown_after(earlier, target), position)
-      and bit(actual, position) != bit(value_after(earlier, target), position)
+    contents.is_wrong(target, contents_after(earlier, target), actual, position)
   }
 
-  register.select_differs(unknown_after(earlier, target), actual, value_after(earlier, target))
+  register.differs_in_a_bit(contents_after(earlier, target).expected(target, actual), actual)
 }
 
 // If a bit was unknown at any point, a line counts as not checked, even if the bit is known again.
@@ -136,7 +121,7 @@ pub proof fn unknown_bits_never_pass(
 ) {
   require map.by_address.get(target.address) == target, 0 <= count <= lines.size
   decreases lines.size
-  claim if unknown_after(lines[..count], target) != u128.zero {
+  claim if contents_after(lines[..count], target).unknown != u128.zero {
     any found in faults_in(map, lines) { found.fault is not :mismatch(_) }
   }
 

@@ -1,9 +1,7 @@
 // One test's copy of the device's registers.
 import u128 { U128 }
+import ./contents { Contents }
 import ./register { ByteEnables, Register }
-
-// `unknown` has the bits that a skipped write may have changed. `value` says nothing of those.
-pub data Contents { value: U128, unknown: U128 }
 
 // It holds only the registers that were written, so a large map costs nothing for each test.
 pub type Shadow { written: Map<u64, Contents> }
@@ -17,13 +15,7 @@ pub fn Shadow.at_reset() -> Shadow {
 }
 
 pub fn Shadow.contents(self, target: Register) -> Contents {
-  @written.get(target.address) else Contents { value: target.reset, unknown: u128.zero }
-}
-
-// Returns what a read of the register has to return. Its unknown bits are taken as they were read.
-pub fn Shadow.expected(self, target: Register, actual: U128) -> U128 {
-  held = @contents(target)
-  register.select(held.unknown, actual, held.value)
+  @written.get(target.address) else Contents.at_reset(target)
 }
 
 pub fn Shadow.write(edit self, target: Register, value: U128, enables: ByteEnables) {
@@ -38,23 +30,9 @@ pub fn Shadow.write(edit self, target: Register, value: U128, enables: ByteEnabl
     if other.address != target.address { @contents(other) == (old self).contents(other) }
   }
 
-  before = @contents(target)
-  var unknown = before.unknown
-  if unknown != u128.zero {
-    unknown = unknown.bit_and(target.taken_bits(enables).bit_not())
-  }
-
-  @written[target.address] = Contents {
-    value: target.after_write(before.value, value, enables),
-    unknown,
-  }
+  @written[target.address] = @contents(target).after_write(target, value, enables)
 }
 
-// Makes unknown the bits that a write with these enables may have changed.
 pub fn Shadow.skip_write(edit self, target: Register, enables: ByteEnables) {
-  before = @contents(target)
-  @written[target.address] = Contents {
-    ..before,
-    unknown: before.unknown.bit_or(target.taken_bits(enables)),
-  }
+  @written[target.address] = @contents(target).after_skipped_write(target, enables)
 }

@@ -1,0 +1,57 @@
+// What the shadow holds for one register, and what each line of a trace does to that.
+import u128 { U128 }
+import ./register { ByteEnables, Register, bit, is_taken }
+
+// `unknown` has the bits that a skipped write may have changed. `value` says nothing of those.
+pub data Contents { value: U128, unknown: U128 }
+
+pub fn Contents.at_reset(target: Register) -> Contents {
+  claim result.value == target.reset and result.unknown == u128.zero
+
+  Contents { value: target.reset, unknown: u128.zero }
+}
+
+// Whether this bit of a read is wrong.
+pub spec fn is_wrong(_target: Register, held: Contents, actual: U128, position: Int) -> Bool {
+  not bit(held.unknown, position) and bit(actual, position) != bit(held.value, position)
+}
+
+// Returns what a read has to return, which is `actual` with its wrong bits put right.
+pub fn Contents.expected(self, target: Register, actual: U128) -> U128 {
+  claim every position in 0..128 {
+    (bit(result, position) != bit(actual, position)) == is_wrong(target, self, actual, position)
+  }
+
+  register.select(@unknown, actual, @value)
+}
+
+pub fn Contents.after_write(
+  self,
+  target: Register,
+  written: U128,
+  enables: ByteEnables,
+) -> Contents {
+  claim register.is_merge(target, @value, written, enables, result.value)
+  claim every position in 0..128 {
+    bit(result.unknown, position)
+      == (bit(@unknown, position) and not is_taken(target, enables, position))
+  }
+
+  var unknown = @unknown
+  if unknown != u128.zero {
+    unknown = unknown.bit_and(target.taken_bits(enables).bit_not())
+  }
+
+  Contents { value: target.after_write(@value, written, enables), unknown }
+}
+
+// Makes unknown the bits that a write with these enables may have changed.
+pub fn Contents.after_skipped_write(self, target: Register, enables: ByteEnables) -> Contents {
+  claim result.value == @value
+  claim every position in 0..128 {
+    bit(result.unknown, position)
+      == (bit(@unknown, position) or is_taken(target, enables, position))
+  }
+
+  Contents { value: @value, unknown: @unknown.bit_or(target.taken_bits(enables)) }
+}
