@@ -1,8 +1,9 @@
 // What the shadow holds for one register, and what each line of a trace does to that.
 import u128 { U128 }
-import ./register { ByteEnables, Register, bit, is_taken }
+import ./register { ByteEnables, Register, bit, is_flag, is_taken, without }
 
-// `unknown` has the bits that a skipped write may have changed. `value` says nothing of those.
+// `unknown` has the bits that a skipped write may have changed. `value` says nothing of those,
+// or of the bits that are write-only or only `hw`.
 pub data Contents { value: U128, unknown: U128 }
 
 pub fn Contents.at_reset(target: Register) -> Contents {
@@ -12,8 +13,14 @@ pub fn Contents.at_reset(target: Register) -> Contents {
 }
 
 // Whether this bit of a read is wrong.
-pub spec fn is_wrong(_target: Register, held: Contents, actual: U128, position: Int) -> Bool {
-  not bit(held.unknown, position) and bit(actual, position) != bit(held.value, position)
+pub spec fn is_wrong(target: Register, held: Contents, actual: U128, position: Int) -> Bool {
+  if bit(target.wo, position) {
+    bit(actual, position)
+  } else if bit(target.hw, position) and not is_flag(target, position) {
+    false
+  } else {
+    not bit(held.unknown, position) and bit(actual, position) != bit(held.value, position)
+  }
 }
 
 // Returns what a read has to return, which is `actual` with its wrong bits put right.
@@ -22,7 +29,7 @@ pub fn Contents.expected(self, target: Register, actual: U128) -> U128 {
     (bit(result, position) != bit(actual, position)) == is_wrong(target, self, actual, position)
   }
 
-  register.select(@unknown, actual, @value)
+  without(register.select(@unknown.bit_or(target.status_bits()), actual, @value), target.wo)
 }
 
 pub fn Contents.after_write(
@@ -38,9 +45,7 @@ pub fn Contents.after_write(
   }
 
   var unknown = @unknown
-  if unknown != u128.zero {
-    unknown = unknown.bit_and(target.taken_bits(enables).bit_not())
-  }
+  if unknown != u128.zero { unknown = without(unknown, target.taken_bits(enables)) }
 
   Contents { value: target.after_write(@value, written, enables), unknown }
 }

@@ -36,6 +36,8 @@ fn enabled_bits(enables: ByteEnables) -> U128 {
   U128 { high: half_mask(u8(enables >> 8)), low: half_mask(u8(enables & 0xff)) }
 }
 
+pub fn without(bits: U128, removed: U128) -> U128 { bits.bit_and(removed.bit_not()) }
+
 // Takes the bits that `mask` has from `chosen`, and the rest from `other`.
 pub fn select(mask: U128, chosen: U128, other: U128) -> U128 {
   claim every position in 0..128 {
@@ -84,14 +86,28 @@ pub spec fn is_valid(register: Register) -> Bool {
     }
 }
 
-// Whether a write with these enables can change the bit at this position.
+pub spec fn is_flag(register: Register, position: Int) -> Bool {
+  bit(register.w1c, position) or bit(register.rc, position)
+}
+
+// Whether a write with these enables can change the bit at this position, as far as a read can
+// tell.
 pub spec fn is_taken(register: Register, enables: ByteEnables, position: Int) -> Bool {
   0 <= position < register.width
     and not bit(register.read_only, position)
+    and not bit(register.wo, position)
+    and not (bit(register.hw, position) and not is_flag(register, position))
     and ((enables >> (position / 8)) & 1) == 1
 }
 
-fn Register.writable_bits(self) -> U128 { width_mask(@width).bit_and(@read_only.bit_not()) }
+pub fn Register.flags(self) -> U128 { @w1c.bit_or(@rc) }
+
+// The bits that the hardware changes at will.
+pub fn Register.status_bits(self) -> U128 { without(@hw, @flags()) }
+
+fn Register.changeable_bits(self) -> U128 { without(width_mask(@width), @read_only) }
+
+fn Register.writable_bits(self) -> U128 { without(@changeable_bits(), @wo.bit_or(@status_bits())) }
 
 // Returns the bits that a write with these enables can change.
 pub fn Register.taken_bits(self, enables: ByteEnables) -> U128 {
@@ -126,7 +142,7 @@ pub spec fn is_merge(
     bit(after, position)
       == if position >= register.width or bit(register.read_only, position) {
         bit(register.reset, position)
-      } else if ((enables >> (position / 8)) & 1) == 1 {
+      } else if is_taken(register, enables, position) {
         bit(written, position)
       } else {
         bit(before, position)
@@ -147,11 +163,11 @@ pub fn Register.after_write(self, before: U128, written: U128, enables: ByteEnab
 
   // A write of every byte to an ordinary register reads back as it was written.
   claim if enables == 0xffff
-      and @read_only == u128.zero
+      and [@read_only, @w1c, @rc, @wo, @hw].all(mask => mask == u128.zero)
       and fits(@reset, @width)
       and fits(written, @width) {
     result == written
   }
 
-  select(@writable_bits(), select(enabled_bits(enables), written, before), @reset)
+  select(@changeable_bits(), select(@taken_bits(enables), written, before), @reset)
 }

@@ -1,8 +1,8 @@
 fn device() -> RegisterMap { register_map.parse("CTRL 0 32 a5 0\nSTATUS 4 8 80 f0\n") }
 
-fn faults_in(trace: Str) -> List<(Int, Text)> {
+fn faults_in(trace: Str, map: RegisterMap = device()) -> List<(Int, Text)> {
   var replay = Replay.at_reset()
-  replay.feed(device(), trace).map(
+  replay.feed(map, trace).map(
     finding => (
       finding.line_number,
       match finding.fault {
@@ -37,6 +37,32 @@ test "a write is skipped if the register would take even one x or z bit from it"
   expect faults_in(each("W 0 0000x012 d\n", "W 0 0z12 9\n", "W 4 x0 ffff\n")).is_empty()
 }
 
+// A register of 16 bits, whose upper byte is plain.
+fn with_masks(reset: Str, masks: Str) -> RegisterMap {
+  register_map.parse("A 0 16 {reset} 0 {masks}")
+}
+
+test "a write-only bit reads as 0, whatever its reset value and whatever was written" {
+  map = with_masks("f0", "wo=ff")
+  expect faults_in("R 0 0\nR 0 f0\nW 0 1241 3\nR 0 1200\nR 0 1241\n", map)
+    == [(2, "A 0 f0"), (5, "A 1200 1241")]
+}
+
+test "a bit that's only hw is never compared, and a mismatch shows it as it was read" {
+  expect faults_in("R 0 0\nR 0 ff\nW 0 1 1\nR 0 2\nR 0 142\n", with_masks("1", "hw=ff"))
+    == [(5, "A 42 142")]
+}
+
+test "an x or z is harmless in a bit that's write-only or only hw" {
+  expect faults_in("W 0 12xz 3\nR 0 1200\nR 0 0\n", with_masks("0", each("wo=ff", "hw=ff")))
+    == [(3, "A 1200 0")]
+}
+
+test "a skipped write doesn't excuse a write-only bit that reads as 1" {
+  expect faults_in("W 0 xx00 3\nR 0 1201\n", with_masks("0", "wo=ff"))
+    == [(1, "undriven"), (2, "A 1200 1201")]
+}
+
 test "half a line waits for the rest" {
   var replay = Replay.at_reset()
   expect replay.feed(device(), "R 0 a").is_empty() and replay.is_mid_line()
@@ -46,7 +72,12 @@ test "half a line waits for the rest" {
 // The model keeps each register as a list of bits, with none for one that's unknown, and follows
 // the words of the spec.
 type Slot = Int where 0 <= it <= 2
-data Shape { width: register.Width, reset: U128, read_only: U128 }
+type Kind = plain | read_only | wo | hw
+
+// Each of `others` gives its kind to the bits of its mask, whatever they were before.
+data Shape { width: register.Width, reset: U128, read_only: U128, others: List<(Kind, U128)> }
+
+data Bit { kind: Kind, held: Bool? }
 
 type Step =
   | write(Slot, Write)
@@ -130,10 +161,53 @@ fn Write.line(self, slot: Slot, is_undriven: [Bool]) -> Text {
   }
 }
 
+fn Shape.at_reset(self) -> List<Bit> {
+  var bits = bits_of(@reset, @width).map(is_set => Bit { kind: :plain, held: is_set })
+  for (kind, mask) in [(Kind.read_only, @read_only)] + @others {
+    for at, is_set in bits_of(mask, @width) {
+      if is_set { bits[at].kind = kind }
+    }
+  }
+
+  bits
+}
+
+fn Shape.map_line(self, slot: Int) -> Text {
+  bits = @at_reset()
+  reset = number_of(bits_of(@reset, @width))
+  fixed = number_of(bits.map(bit => bit.kind is :read_only))
+  var line = "R{slot} {slot} {@width} {reset.hex(1)} {fixed.hex(1)}"
+  for (key, mask) in [
+    ("wo", number_of(bits.map(bit => bit.kind is :wo))),
+    ("hw", number_of(bits.map(bit => bit.kind is :hw))),
+  ] {
+    if mask != u128.zero { line += " {key}={mask.hex(1)}" }
+  }
+
+  line + "\n"
+}
+
+// Whether an x or z that's written to it keeps the write from being checked.
+fn Bit.needs_driving(self) -> Bool { @kind is :plain }
+
+// `written` is none if the write was skipped.
+fn Bit.write(edit self, written: Bool?) {
+  if @kind is :plain { @held = written }
+}
+
+// Returns none if either value is right.
+fn Bit.must_read(self) -> Bool? {
+  match @kind {
+    :plain | :read_only => @held
+    :wo => false
+    :hw => none
+  }
+}
+
 // What a device that's working reads back. Nobody can tell what it holds in an unknown bit.
-fn reading(bits: [Bool?], device: U128) -> U128 {
+fn reading(bits: [Bit], device: U128) -> U128 {
   held = bits_of(device, bits.size)
-  number_of(List.filled_by(bits.size, at => bits[at] else held[at]))
+  number_of(List.filled_by(bits.size, at => bits[at].must_read() else held[at]))
 }
 
 test "it agrees with a model, however the trace is cut into pieces" (
@@ -141,25 +215,20 @@ test "it agrees with a model, however the trace is cut into pieces" (
   steps: List<Step>,
   piece_size: u8,
 ) {
-  var map_text = "", trace = "", model = List<List<Bool?>>(), expected = List<Text>()
-  for slot, shape in shapes {
-    reset = bits_of(shape.reset, shape.width)
-    model.push(reset.map(is_set => some(is_set)))
-    fixed = number_of(bits_of(shape.read_only, shape.width))
-    map_text += "R{slot} {slot} {shape.width} {number_of(reset).hex(1)} {fixed.hex(1)}\n"
-  }
+  var map_text = "", trace = "", expected = List<Text>()
+  var model = shapes.map(shape => shape.at_reset())
+  for slot, shape in shapes { map_text += shape.map_line(slot) }
 
   for index, next in steps {
     match next {
       :write(slot, write) => {
         written = bits_of(write.value, 128)
-        is_fixed = bits_of(shapes[slot].read_only, 128)
         is_enabled = bits_of(U128 { low: write.enables }, 16)
         is_taken = List.filled_by(
           128,
           at => at < shapes[slot].width
             and (is_enabled[at / 8] or write.damage is some(:wide_enables | :undriven_enables))
-            and not is_fixed[at],
+            and model[slot][at].needs_driving(),
         )
         is_undriven = write.undriven.places(is_taken)
         trace += write.line(slot, is_undriven)
@@ -169,7 +238,7 @@ test "it agrees with a model, however the trace is cut into pieces" (
         if write.damage is some(:bad_address | :no_register | :extra_field | :read) { continue }
         for at in 0..shapes[slot].width {
           if is_taken[at] {
-            model[slot][at] = if is_skipped { none } else { written[at] }
+            model[slot][at].write(if is_skipped { none } else { written[at] })
           }
         }
       }
@@ -178,7 +247,7 @@ test "it agrees with a model, however the trace is cut into pieces" (
         right = reading(model[slot], device)
         wrong = right.bit_xor(U128 { low: 1 }.shl(flipped))
         trace += "R {slot} {wrong.hex(1)}\n"
-        if flipped >= shapes[slot].width or model[slot][flipped] is not none {
+        if flipped >= shapes[slot].width or model[slot][flipped].must_read() is not none {
           expected.push("{index + 1} R{slot} {right} {wrong}")
         }
       }
