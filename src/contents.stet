@@ -39,24 +39,38 @@ pub fn Contents.after_write(
   enables: ByteEnables,
 ) -> Contents {
   claim register.is_merge(target, @value, written, enables, result.value)
+
+  // A bit that's written is known, but writing 0 to a w1c bit leaves it as it was.
   claim every position in 0..128 {
     bit(result.unknown, position)
-      == (bit(@unknown, position) and not is_taken(target, enables, position))
+      == if not is_taken(target, enables, position) {
+        bit(@unknown, position)
+      } else {
+        bit(target.w1c, position) and not bit(written, position) and bit(@unknown, position)
+      }
   }
 
   var unknown = @unknown
-  if unknown != u128.zero { unknown = without(unknown, target.taken_bits(enables)) }
+  if unknown != u128.zero {
+    unknown = without(unknown, without(target.taken_bits(enables), without(target.w1c, written)))
+  }
 
   Contents { value: target.after_write(@value, written, enables), unknown }
 }
 
-// Makes unknown the bits that a write with these enables may have changed.
+// Makes unknown the bits that a write with these enables may have changed. It can't have set a
+// flag.
 pub fn Contents.after_skipped_write(self, target: Register, enables: ByteEnables) -> Contents {
   claim result.value == @value
   claim every position in 0..128 {
     bit(result.unknown, position)
-      == (bit(@unknown, position) or is_taken(target, enables, position))
+      == if not is_taken(target, enables, position) {
+        bit(@unknown, position)
+      } else {
+        not bit(target.w1c, position) or bit(@value, position) or bit(@unknown, position)
+      }
   }
 
-  Contents { value: @value, unknown: @unknown.bit_or(target.taken_bits(enables)) }
+  doubtful = without(target.taken_bits(enables), without(target.w1c, @value))
+  Contents { value: @value, unknown: @unknown.bit_or(doubtful) }
 }

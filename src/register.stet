@@ -142,10 +142,12 @@ pub spec fn is_merge(
     bit(after, position)
       == if position >= register.width or bit(register.read_only, position) {
         bit(register.reset, position)
-      } else if is_taken(register, enables, position) {
-        bit(written, position)
-      } else {
+      } else if not is_taken(register, enables, position) {
         bit(before, position)
+      } else if bit(register.w1c, position) {
+        bit(before, position) and not bit(written, position)
+      } else {
+        bit(written, position)
       }
   }
 }
@@ -158,6 +160,9 @@ pub fn Register.after_write(self, before: U128, written: U128, enables: ByteEnab
   // No write disturbs a read-only bit.
   claim result.bit_and(@read_only) == @reset.bit_and(@read_only)
 
+  // No write sets a flag.
+  claim if is_valid(self) { without(result, before).bit_and(@flags()) == u128.zero }
+
   // No write makes a value that the register couldn't return.
   claim if fits(@reset, @width) { fits(result, @width) }
 
@@ -169,5 +174,6 @@ pub fn Register.after_write(self, before: U128, written: U128, enables: ByteEnab
     result == written
   }
 
-  select(@changeable_bits(), select(@taken_bits(enables), written, before), @reset)
+  changed = select(@w1c, without(before, written), written)
+  select(@changeable_bits(), select(@taken_bits(enables), changed, before), @reset)
 }

@@ -63,6 +63,24 @@ test "a skipped write doesn't excuse a write-only bit that reads as 1" {
     == [(1, "undriven"), (2, "A 1200 1201")]
 }
 
+test "writing 1 in an enabled byte clears a w1c flag, and nothing that's written sets one" {
+  map = with_masks("f", "w1c=ff")
+  expect faults_in("W 0 12ff 2\nR 0 120f\nW 0 35 1\nR 0 120a\nR 0 120a\nR 0 1235\n", map)
+    == [(6, "A 120a 1235")]
+}
+
+test "a skipped write makes a w1c flag unknown only if it held 1" {
+  (skipped, fault) =
+    each(("W 0 x0 1", "undriven"), ("W 0 ? 1", "bad_data"), ("W 0 0 ?", "bad_enables"))
+  expect faults_in("{skipped}\nR 0 3\nR 0 0\nR 0 2\nR 0 5\n", with_masks("3", "w1c=ff"))
+    == [(1, fault), (5, "A 1 5")]
+}
+
+test "writing 1 makes an unknown w1c flag a known 0, and writing 0 leaves it unknown" {
+  expect faults_in("W 0 x 1\nW 0 1 1\nR 0 2\nR 0 0\nR 0 3\n", with_masks("3", "w1c=ff"))
+    == [(1, "undriven"), (5, "A 2 3")]
+}
+
 test "half a line waits for the rest" {
   var replay = Replay.at_reset()
   expect replay.feed(device(), "R 0 a").is_empty() and replay.is_mid_line()
@@ -72,7 +90,7 @@ test "half a line waits for the rest" {
 // The model keeps each register as a list of bits, with none for one that's unknown, and follows
 // the words of the spec.
 type Slot = Int where 0 <= it <= 2
-type Kind = plain | read_only | wo | hw
+type Kind = plain | read_only | w1c | wo | hw
 
 // Each of `others` gives its kind to the bits of its mask, whatever they were before.
 data Shape { width: register.Width, reset: U128, read_only: U128, others: List<(Kind, U128)> }
@@ -178,6 +196,7 @@ fn Shape.map_line(self, slot: Int) -> Text {
   fixed = number_of(bits.map(bit => bit.kind is :read_only))
   var line = "R{slot} {slot} {@width} {reset.hex(1)} {fixed.hex(1)}"
   for (key, mask) in [
+    ("w1c", number_of(bits.map(bit => bit.kind is :w1c))),
     ("wo", number_of(bits.map(bit => bit.kind is :wo))),
     ("hw", number_of(bits.map(bit => bit.kind is :hw))),
   ] {
@@ -188,17 +207,22 @@ fn Shape.map_line(self, slot: Int) -> Text {
 }
 
 // Whether an x or z that's written to it keeps the write from being checked.
-fn Bit.needs_driving(self) -> Bool { @kind is :plain }
+fn Bit.needs_driving(self) -> Bool { @kind is :plain | :w1c }
 
 // `written` is none if the write was skipped.
 fn Bit.write(edit self, written: Bool?) {
-  if @kind is :plain { @held = written }
+  match (@kind, written) {
+    (:plain, _) => @held = written
+    (:w1c, some(true)) => @held = false
+    (:w1c, none) if @held == true => @held = none
+    else => {}
+  }
 }
 
 // Returns none if either value is right.
 fn Bit.must_read(self) -> Bool? {
   match @kind {
-    :plain | :read_only => @held
+    :plain | :read_only | :w1c => @held
     :wo => false
     :hw => none
   }
