@@ -18,7 +18,12 @@ pub data BadWrite { address: u64, enables: ByteEnables, problem: Problem }
 
 const every_byte: ByteEnables = 0xffff
 
-pub type Line = blank | access(Access) | bad_write(BadWrite) | malformed(Problem)
+pub type Line =
+  | blank
+  | access(Access)
+  | bad_write(BadWrite)
+  | bad_read(address: u64)  // Its data can't be read, but the device saw it all the same.
+  | malformed(Problem)
 
 spec fn enables_in(word: [u8]) -> ByteEnables? { u16.of(try fields.hex_value(word)) }
 
@@ -32,7 +37,7 @@ pub spec fn meaning(line: [u8]) -> Line {
 
   if is_read {
     address = fields.hex_u64(words[1]) else return :malformed(:bad_address)
-    value = fields.hex_u128(words[2]) else return :malformed(:bad_data)
+    value = fields.hex_u128(words[2]) else return :bad_read(address)
     return :access(Access { address, value, kind: :read })
   }
 
@@ -51,7 +56,7 @@ fn parse_enables(word: [u8]) -> ByteEnables? { u16.of(try fields.parse_hex_u64(w
 
 fn parse_read(address_word: [u8], data_word: [u8]) -> Line {
   address = fields.parse_hex_u64(address_word) else return :malformed(:bad_address)
-  value = fields.parse_hex(data_word) else return :malformed(:bad_data)
+  value = fields.parse_hex(data_word) else return :bad_read(address)
   :access(Access { address, value, kind: :read })
 }
 

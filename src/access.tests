@@ -18,7 +18,7 @@ test "a malformed line says what's wrong with it" {
   expect parse(each("R", "R 0", "R 0 0 f", "W 0 0", "W 0 0 f 0", "X 0 0", "RR 0 0"))
     == :malformed(:wrong_fields)
   expect parse("R 1_0000_0000_0000_0000 0") == :malformed(:bad_address)
-  expect parse(each("R 0 12xx", "R 0 Z")) == :malformed(:bad_data)
+  expect parse("R x Z") == :malformed(:bad_address)
   expect parse("W x yy f") == :malformed(:bad_address)
   expect parse("W x 0 x") == :malformed(:bad_enables)
 }
@@ -27,4 +27,8 @@ test "a write whose data or enables can't be read says which bytes it may have c
   expect parse("W 4 yy 6") == :bad_write(BadWrite { address: 4, enables: 6, problem: :bad_data })
   expect parse(each("W 4 0 1_0000", "W 4 0 x", "W 4 yy x"))
     == :bad_write(BadWrite { address: 4, enables: 0xffff, problem: :bad_enables })
+}
+
+test "a read whose data can't be used says which register was read" {
+  expect parse(each("R 4 12xx", "R 4 Z", "R 4 ?", "R 4 1{"0".repeat(32)}")) == :bad_read(4)
 }

@@ -74,3 +74,13 @@ pub fn Contents.after_skipped_write(self, target: Register, enables: ByteEnables
   doubtful = without(target.taken_bits(enables), without(target.w1c, @value))
   Contents { value: @value, unknown: @unknown.bit_or(doubtful) }
 }
+
+pub fn Contents.after_read(self, target: Register) -> Contents {
+  claim every position in 0..128 {
+    bit(result.value, position) == (bit(@value, position) and not bit(target.rc, position))
+  }
+
+  claim result.unknown == @unknown
+
+  Contents { value: without(@value, target.rc), unknown: @unknown }
+}

@@ -95,8 +95,9 @@ pub spec fn is_flag(register: Register, position: Int) -> Bool {
 pub spec fn is_taken(register: Register, enables: ByteEnables, position: Int) -> Bool {
   0 <= position < register.width
     and not bit(register.read_only, position)
+    and not bit(register.rc, position)
     and not bit(register.wo, position)
-    and not (bit(register.hw, position) and not is_flag(register, position))
+    and (bit(register.w1c, position) or not bit(register.hw, position))
     and ((enables >> (position / 8)) & 1) == 1
 }
 
@@ -107,7 +108,9 @@ pub fn Register.status_bits(self) -> U128 { without(@hw, @flags()) }
 
 fn Register.changeable_bits(self) -> U128 { without(width_mask(@width), @read_only) }
 
-fn Register.writable_bits(self) -> U128 { without(@changeable_bits(), @wo.bit_or(@status_bits())) }
+fn Register.writable_bits(self) -> U128 {
+  without(@changeable_bits(), @rc.bit_or(@wo).bit_or(without(@hw, @w1c)))
+}
 
 // Returns the bits that a write with these enables can change.
 pub fn Register.taken_bits(self, enables: ByteEnables) -> U128 {

@@ -76,7 +76,7 @@ fn step(edit current: Shadow, map: RegisterMap, line: access.Line) -> Fault? {
   }
 
   // A write is merged into its own register, unless that would take an x or z from it. No other
-  // line changes a value.
+  // line changes a value, except in its flags.
   claim if line is :access(seen)
       and seen.kind is :write(enables, undriven)
       and map.by_address.get(seen.address) is some(target)
@@ -96,13 +96,19 @@ fn step(edit current: Shadow, map: RegisterMap, line: access.Line) -> Fault? {
       }
   } else {
     every _, target in map.by_address {
-      current.contents(target).value == (old current).contents(target).value
+      register.without(current.contents(target).value, target.flags())
+        == register.without((old current).contents(target).value, target.flags())
     }
   }
 
-  // Only a write changes the shadow at all.
-  claim if not (line is :bad_write(_) or (line is :access(seen) and seen.kind is :write(_, _))) {
-    identical(current, old current)
+  // A blank or malformed line doesn't change the shadow at all, and nor does a read with no flags.
+  claim if line is :blank | :malformed(_) { identical(current, old current) }
+  claim every address: u64 {
+    if (line == :bad_read(address)
+          or (line is :access(seen) and seen.kind is :read and seen.address == address))
+        and not (map.by_address.get(address) is some(target) and target.flags() != u128.zero) {
+      identical(current, old current)
+    }
   }
 
   // No line passes without being checked, unless it's blank.
@@ -120,6 +126,10 @@ fn step(edit current: Shadow, map: RegisterMap, line: access.Line) -> Fault? {
 
       return :malformed(bad.problem)
     }
+    :bad_read(read_at) => {
+      if map.by_address.get(read_at) is some(aimed_at) { current.read(aimed_at) }
+      return :malformed(:bad_data)
+    }
     :access(parsed) => parsed
   }
 
@@ -135,6 +145,7 @@ fn step(edit current: Shadow, map: RegisterMap, line: access.Line) -> Fault? {
     }
     :read => {
       expected = current.contents(entry).expected(entry, event.value)
+      current.read(entry)
       if event.value != expected {
         return :mismatch(Mismatch { register: entry, expected, actual: event.value })
       }

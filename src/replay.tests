@@ -53,9 +53,11 @@ test "a bit that's only hw is never compared, and a mismatch shows it as it was 
     == [(5, "A 42 142")]
 }
 
-test "an x or z is harmless in a bit that's write-only or only hw" {
-  expect faults_in("W 0 12xz 3\nR 0 1200\nR 0 0\n", with_masks("0", each("wo=ff", "hw=ff")))
-    == [(3, "A 1200 0")]
+test "an x or z is harmless in a bit that's rc, write-only or only hw" {
+  expect faults_in(
+    "W 0 12xz 3\nR 0 1200\nR 0 0\n",
+    with_masks("0", each("rc=ff", "wo=ff", "hw=ff")),
+  ) == [(3, "A 1200 0")]
 }
 
 test "a skipped write doesn't excuse a write-only bit that reads as 1" {
@@ -81,6 +83,27 @@ test "writing 1 makes an unknown w1c flag a known 0, and writing 0 leaves it unk
     == [(1, "undriven"), (5, "A 2 3")]
 }
 
+test "writes leave an rc flag, even skipped ones, and a read is compared before it clears it" {
+  map = with_masks("3", "rc=ff")
+  expect faults_in("W 0 {each("0", "ff", "xx")} 1\nR 0 3\nR 0 0\nR 0 3\n", map) == [(4, "A 0 3")]
+  expect faults_in("W 0 ? 1\nR 0 0\n", map) == [(1, "bad_data"), (2, "A 3 0")]
+}
+
+test "a read clears an rc flag even if it's a mismatch, or its data can't be used" {
+  (read, fault) = each(("R 0 1", "A 3 1"), ("R 0 103", "A 3 103"), ("R 0 xx", "bad_data"))
+  expect faults_in("{read}\nR 0 0\n", with_masks("3", "rc=ff")) == [(1, fault)]
+}
+
+test "no other line that's skipped clears an rc flag" {
+  (line, fault) = each(
+    ("R 0", "wrong_fields"),
+    ("R 0 3 f", "wrong_fields"),
+    ("R x 3", "bad_address"),
+    ("R 4 xx", "bad_data"),
+  )
+  expect faults_in("{line}\nR 0 3\n", with_masks("3", "rc=ff")) == [(1, fault)]
+}
+
 test "half a line waits for the rest" {
   var replay = Replay.at_reset()
   expect replay.feed(device(), "R 0 a").is_empty() and replay.is_mid_line()
@@ -90,7 +113,7 @@ test "half a line waits for the rest" {
 // The model keeps each register as a list of bits, with none for one that's unknown, and follows
 // the words of the spec.
 type Slot = Int where 0 <= it <= 2
-type Kind = plain | read_only | w1c | wo | hw
+type Kind = plain | read_only | w1c | rc | wo | hw
 
 // Each of `others` gives its kind to the bits of its mask, whatever they were before.
 data Shape { width: register.Width, reset: U128, read_only: U128, others: List<(Kind, U128)> }
@@ -197,6 +220,7 @@ fn Shape.map_line(self, slot: Int) -> Text {
   var line = "R{slot} {slot} {@width} {reset.hex(1)} {fixed.hex(1)}"
   for (key, mask) in [
     ("w1c", number_of(bits.map(bit => bit.kind is :w1c))),
+    ("rc", number_of(bits.map(bit => bit.kind is :rc))),
     ("wo", number_of(bits.map(bit => bit.kind is :wo))),
     ("hw", number_of(bits.map(bit => bit.kind is :hw))),
   ] {
@@ -219,10 +243,14 @@ fn Bit.write(edit self, written: Bool?) {
   }
 }
 
+fn Bit.read(edit self) {
+  if @kind is :rc { @held = false }
+}
+
 // Returns none if either value is right.
 fn Bit.must_read(self) -> Bool? {
   match @kind {
-    :plain | :read_only | :w1c => @held
+    :plain | :read_only | :w1c | :rc => @held
     :wo => false
     :hw => none
   }
@@ -259,6 +287,10 @@ test "it agrees with a model, however the trace is cut into pieces" (
         is_skipped = write.damage is not none
           or any at in 0..128 { is_taken[at] and is_undriven[at / 4] }
         if is_skipped { expected.push("{index + 1} not checked") }
+        if write.damage is some(:read) {
+          for edit bit in model[slot] { bit.read() }
+        }
+
         if write.damage is some(:bad_address | :no_register | :extra_field | :read) { continue }
         for at in 0..shapes[slot].width {
           if is_taken[at] {
@@ -266,7 +298,10 @@ test "it agrees with a model, however the trace is cut into pieces" (
           }
         }
       }
-      :good_read(slot, device) => trace += "R {slot} {reading(model[slot], device).hex(1)}\n"
+      :good_read(slot, device) => {
+        trace += "R {slot} {reading(model[slot], device).hex(1)}\n"
+        for edit bit in model[slot] { bit.read() }
+      }
       :bad_read(slot, device, flipped) => {
         right = reading(model[slot], device)
         wrong = right.bit_xor(U128 { low: 1 }.shl(flipped))
@@ -274,6 +309,8 @@ test "it agrees with a model, however the trace is cut into pieces" (
         if flipped >= shapes[slot].width or model[slot][flipped].must_read() is not none {
           expected.push("{index + 1} R{slot} {right} {wrong}")
         }
+
+        for edit bit in model[slot] { bit.read() }
       }
     }
   }

@@ -34,11 +34,12 @@ pub spec fn after_line(target: Register, before: Contents, line: Line) -> Conten
   match line {
     :bad_write(bad) if bad.address == target.address =>
       before.after_skipped_write(target, bad.enables)
+    :bad_read(address) if address == target.address => before.after_read(target)
     :access(seen) if seen.address == target.address => match seen.kind {
       :write(enables, undriven) if target.takes_any(undriven, enables) =>
         before.after_skipped_write(target, enables)
       :write(enables, _) => before.after_write(target, seen.value, enables)
-      :read => before
+      :read => before.after_read(target)
     }
     else => before
   }
@@ -56,6 +57,7 @@ pub spec fn fault_in(map: RegisterMap, earlier: [List<u8>], line: Line) -> Fault
     :blank => none
     :malformed(problem) => :malformed(problem)
     :bad_write(bad) => :malformed(bad.problem)
+    :bad_read(_) => :malformed(:bad_data)
     :access(seen) => {
       target = map.by_address.get(seen.address) else return :unknown_address(seen.address)
       expected = contents_after(earlier, target).expected(target, seen.value)
@@ -82,7 +84,7 @@ pub spec fn faults_in(map: RegisterMap, lines: [List<u8>]) -> [LineFault] {
 
 // What an engineer would check first, without looking at the rule for a merge.
 pub proof fn fixed_bits_never_change(lines: [List<u8>], target: Register) {
-  require register.fits(target.reset, target.width)
+  require register.is_valid(target)
   claim contents_after(lines, target).value.bit_and(target.read_only)
     == target.reset.bit_and(target.read_only)
   claim register.fits(contents_after(lines, target).value, target.width)

@@ -3,19 +3,19 @@ import u128 { U128 }
 import ./contents { Contents }
 import ./register { ByteEnables, Register }
 
-// It holds only the registers that were written, so a large map costs nothing for each test.
-pub type Shadow { written: Map<u64, Contents> }
+// It holds only the registers that may have changed, so a large map costs nothing for each test.
+pub type Shadow { changed: Map<u64, Contents> }
 
 pub fn Shadow.at_reset() -> Shadow {
   claim every target: Register {
     result.contents(target) == Contents { value: target.reset, unknown: u128.zero }
   }
 
-  Shadow { written: Map() }
+  Shadow { changed: Map() }
 }
 
 pub fn Shadow.contents(self, target: Register) -> Contents {
-  @written.get(target.address) else Contents.at_reset(target)
+  @changed.get(target.address) else Contents.at_reset(target)
 }
 
 pub fn Shadow.write(edit self, target: Register, value: U128, enables: ByteEnables) {
@@ -30,9 +30,14 @@ pub fn Shadow.write(edit self, target: Register, value: U128, enables: ByteEnabl
     if other.address != target.address { @contents(other) == (old self).contents(other) }
   }
 
-  @written[target.address] = @contents(target).after_write(target, value, enables)
+  @changed[target.address] = @contents(target).after_write(target, value, enables)
 }
 
 pub fn Shadow.skip_write(edit self, target: Register, enables: ByteEnables) {
-  @written[target.address] = @contents(target).after_skipped_write(target, enables)
+  @changed[target.address] = @contents(target).after_skipped_write(target, enables)
+}
+
+pub fn Shadow.read(edit self, target: Register) {
+  if target.flags() == u128.zero { return }
+  @changed[target.address] = @contents(target).after_read(target)
 }
