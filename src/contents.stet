@@ -12,12 +12,21 @@ pub fn Contents.at_reset(target: Register) -> Contents {
   Contents { value: target.reset, unknown: u128.zero }
 }
 
+pub spec fn holds_one(held: Contents, position: Int) -> Bool {
+  bit(held.value, position) and not bit(held.unknown, position)
+}
+
+pub spec fn is_same_at(one: Contents, other: Contents, position: Int) -> Bool {
+  bit(one.value, position) == bit(other.value, position)
+    and bit(one.unknown, position) == bit(other.unknown, position)
+}
+
 // Whether this bit of a read is wrong.
 pub spec fn is_wrong(target: Register, held: Contents, actual: U128, position: Int) -> Bool {
   if bit(target.wo, position) {
     bit(actual, position)
-  } else if bit(target.hw, position) and not is_flag(target, position) {
-    false
+  } else if bit(target.hw, position) {
+    is_flag(target, position) and holds_one(held, position) and not bit(actual, position)
   } else {
     not bit(held.unknown, position) and bit(actual, position) != bit(held.value, position)
   }
@@ -29,7 +38,8 @@ pub fn Contents.expected(self, target: Register, actual: U128) -> U128 {
     (bit(result, position) != bit(actual, position)) == is_wrong(target, self, actual, position)
   }
 
-  without(register.select(@unknown.bit_or(target.status_bits()), actual, @value), target.wo)
+  as_read = @unknown.bit_or(target.status_bits()).bit_or(target.hw.bit_and(actual))
+  without(register.select(as_read, actual, @value), target.wo)
 }
 
 pub fn Contents.after_write(
@@ -75,12 +85,33 @@ pub fn Contents.after_skipped_write(self, target: Register, enables: ByteEnables
   Contents { value: @value, unknown: @unknown.bit_or(doubtful) }
 }
 
-pub fn Contents.after_read(self, target: Register) -> Contents {
+// Puts a known 1 in these flags.
+pub fn Contents.after_set(self, flags: U128) -> Contents {
+  Contents { value: @value.bit_or(flags), unknown: without(@unknown, flags) }
+}
+
+// `passed` is the read's data, or none if it was a mismatch or couldn't be used.
+pub fn Contents.after_read(self, target: Register, passed: U128?) -> Contents {
   claim every position in 0..128 {
-    bit(result.value, position) == (bit(@value, position) and not bit(target.rc, position))
+    if bit(target.rc, position) {
+      not bit(result.value, position)
+    } else if bit(target.w1c, position)
+        and bit(target.hw, position)
+        and passed is some(actual)
+        and bit(actual, position) {
+      holds_one(result, position)
+    } else {
+      is_same_at(self, result, position)
+    }
   }
 
-  claim result.unknown == @unknown
+  claim without(result.unknown, @unknown) == u128.zero
 
-  Contents { value: without(@value, target.rc), unknown: @unknown }
+  shown = if passed is some(data) {
+    @after_set(data.bit_and(target.hw).bit_and(target.w1c))
+  } else {
+    self
+  }
+
+  Contents { ..shown, value: without(shown.value, target.rc) }
 }

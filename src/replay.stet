@@ -127,7 +127,7 @@ fn step(edit current: Shadow, map: RegisterMap, line: access.Line) -> Fault? {
       return :malformed(bad.problem)
     }
     :bad_read(read_at) => {
-      if map.by_address.get(read_at) is some(aimed_at) { current.read(aimed_at) }
+      if map.by_address.get(read_at) is some(aimed_at) { current.read(aimed_at, none) }
       return :malformed(:bad_data)
     }
     :access(parsed) => parsed
@@ -145,10 +145,12 @@ fn step(edit current: Shadow, map: RegisterMap, line: access.Line) -> Fault? {
     }
     :read => {
       expected = current.contents(entry).expected(entry, event.value)
-      current.read(entry)
       if event.value != expected {
+        current.read(entry, none)
         return :mismatch(Mismatch { register: entry, expected, actual: event.value })
       }
+
+      current.read(entry, event.value)
     }
   }
 

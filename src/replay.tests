@@ -104,6 +104,24 @@ test "no other line that's skipped clears an rc flag" {
   expect faults_in("{line}\nR 0 3\n", with_masks("3", "rc=ff")) == [(1, fault)]
 }
 
+test "an hw flag may read 1 at any time, and then has to until it's cleared" {
+  expect faults_in("R 0 0\nR 0 3\nR 0 6\nW 0 1 1\nR 0 2\nR 0 3\n", with_masks("0", "w1c=ff hw=ff"))
+    == [(3, "A 7 6")]
+}
+
+test "a read that's a mismatch in any bit shows nothing of an hw flag" {
+  expect faults_in("R 0 101\nR 0 0\n", with_masks("0", "w1c=ff hw=ff")) == [(1, "A 1 101")]
+}
+
+test "the read that shows an hw rc flag also clears it" {
+  expect faults_in("R 0 2\nR 0 4\nR 0 0\n", with_masks("1", "rc=ff hw=ff")) == [(1, "A 3 2")]
+}
+
+test "reading 1 makes an unknown flag known only if it's hw" {
+  expect faults_in("W 0 x 1\nR 0 0\nR 0 3\nR 0 0\n", with_masks("3", "w1c=3 hw=1"))
+    == [(1, "undriven"), (4, "A 1 0")]
+}
+
 test "half a line waits for the rest" {
   var replay = Replay.at_reset()
   expect replay.feed(device(), "R 0 a").is_empty() and replay.is_mid_line()
@@ -113,7 +131,7 @@ test "half a line waits for the rest" {
 // The model keeps each register as a list of bits, with none for one that's unknown, and follows
 // the words of the spec.
 type Slot = Int where 0 <= it <= 2
-type Kind = plain | read_only | w1c | rc | wo | hw
+type Kind = plain | read_only | w1c | rc | wo | hw | hw_w1c | hw_rc
 
 // Each of `others` gives its kind to the bits of its mask, whatever they were before.
 data Shape { width: register.Width, reset: U128, read_only: U128, others: List<(Kind, U128)> }
@@ -219,10 +237,10 @@ fn Shape.map_line(self, slot: Int) -> Text {
   fixed = number_of(bits.map(bit => bit.kind is :read_only))
   var line = "R{slot} {slot} {@width} {reset.hex(1)} {fixed.hex(1)}"
   for (key, mask) in [
-    ("w1c", number_of(bits.map(bit => bit.kind is :w1c))),
-    ("rc", number_of(bits.map(bit => bit.kind is :rc))),
+    ("w1c", number_of(bits.map(bit => bit.kind is :w1c | :hw_w1c))),
+    ("rc", number_of(bits.map(bit => bit.kind is :rc | :hw_rc))),
     ("wo", number_of(bits.map(bit => bit.kind is :wo))),
-    ("hw", number_of(bits.map(bit => bit.kind is :hw))),
+    ("hw", number_of(bits.map(bit => bit.kind is :hw | :hw_w1c | :hw_rc))),
   ] {
     if mask != u128.zero { line += " {key}={mask.hex(1)}" }
   }
@@ -231,20 +249,24 @@ fn Shape.map_line(self, slot: Int) -> Text {
 }
 
 // Whether an x or z that's written to it keeps the write from being checked.
-fn Bit.needs_driving(self) -> Bool { @kind is :plain | :w1c }
+fn Bit.needs_driving(self) -> Bool { @kind is :plain | :w1c | :hw_w1c }
 
 // `written` is none if the write was skipped.
 fn Bit.write(edit self, written: Bool?) {
   match (@kind, written) {
     (:plain, _) => @held = written
-    (:w1c, some(true)) => @held = false
-    (:w1c, none) if @held == true => @held = none
+    (:w1c | :hw_w1c, some(true)) => @held = false
+    (:w1c | :hw_w1c, none) if @held == true => @held = none
     else => {}
   }
 }
 
-fn Bit.read(edit self) {
-  if @kind is :rc { @held = false }
+// `passed` is the read's data, if it passed.
+fn read_register(edit bits: List<Bit>, passed: U128?) {
+  for at, is_set in bits_of(passed else u128.zero, bits.size) {
+    if is_set and bits[at].kind is :hw_w1c | :hw_rc { bits[at].held = true }
+    if bits[at].kind is :rc | :hw_rc { bits[at].held = false }
+  }
 }
 
 // Returns none if either value is right.
@@ -253,6 +275,7 @@ fn Bit.must_read(self) -> Bool? {
     :plain | :read_only | :w1c | :rc => @held
     :wo => false
     :hw => none
+    :hw_w1c | :hw_rc => if @held == true { true } else { none }
   }
 }
 
@@ -287,10 +310,7 @@ test "it agrees with a model, however the trace is cut into pieces" (
         is_skipped = write.damage is not none
           or any at in 0..128 { is_taken[at] and is_undriven[at / 4] }
         if is_skipped { expected.push("{index + 1} not checked") }
-        if write.damage is some(:read) {
-          for edit bit in model[slot] { bit.read() }
-        }
-
+        if write.damage is some(:read) { read_register(edit model[slot], none) }
         if write.damage is some(:bad_address | :no_register | :extra_field | :read) { continue }
         for at in 0..shapes[slot].width {
           if is_taken[at] {
@@ -299,8 +319,9 @@ test "it agrees with a model, however the trace is cut into pieces" (
         }
       }
       :good_read(slot, device) => {
-        trace += "R {slot} {reading(model[slot], device).hex(1)}\n"
-        for edit bit in model[slot] { bit.read() }
+        right = reading(model[slot], device)
+        trace += "R {slot} {right.hex(1)}\n"
+        read_register(edit model[slot], right)
       }
       :bad_read(slot, device, flipped) => {
         right = reading(model[slot], device)
@@ -308,9 +329,10 @@ test "it agrees with a model, however the trace is cut into pieces" (
         trace += "R {slot} {wrong.hex(1)}\n"
         if flipped >= shapes[slot].width or model[slot][flipped].must_read() is not none {
           expected.push("{index + 1} R{slot} {right} {wrong}")
+          read_register(edit model[slot], none)
+        } else {
+          read_register(edit model[slot], wrong)
         }
-
-        for edit bit in model[slot] { bit.read() }
       }
     }
   }

@@ -34,12 +34,14 @@ pub spec fn after_line(target: Register, before: Contents, line: Line) -> Conten
   match line {
     :bad_write(bad) if bad.address == target.address =>
       before.after_skipped_write(target, bad.enables)
-    :bad_read(address) if address == target.address => before.after_read(target)
+    :bad_read(address) if address == target.address => before.after_read(target, none)
     :access(seen) if seen.address == target.address => match seen.kind {
       :write(enables, undriven) if target.takes_any(undriven, enables) =>
         before.after_skipped_write(target, enables)
       :write(enables, _) => before.after_write(target, seen.value, enables)
-      :read => before.after_read(target)
+      :read if seen.value == before.expected(target, seen.value) =>
+        before.after_read(target, seen.value)
+      :read => before.after_read(target, none)
     }
     else => before
   }

@@ -37,7 +37,7 @@ pub fn Shadow.skip_write(edit self, target: Register, enables: ByteEnables) {
   @changed[target.address] = @contents(target).after_skipped_write(target, enables)
 }
 
-pub fn Shadow.read(edit self, target: Register) {
+pub fn Shadow.read(edit self, target: Register, passed: U128?) {
   if target.flags() == u128.zero { return }
-  @changed[target.address] = @contents(target).after_read(target)
+  @changed[target.address] = @contents(target).after_read(target, passed)
 }
