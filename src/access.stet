@@ -1,4 +1,4 @@
-// One line of a trace: `W ADDRESS DATA ENABLES` or `R ADDRESS DATA`.
+// One line of a trace: `W ADDRESS DATA ENABLES`, `R ADDRESS DATA` or `RESET`.
 import u128 { U128 }
 import ./fields
 import ./register { ByteEnables }
@@ -7,7 +7,7 @@ pub data Access { address: u64, value: U128, kind: Kind }
 pub type Kind = read | write(ByteEnables, undriven: U128)  // the bits of the data that are x or z
 
 pub table Problem | message: Str {
-  wrong_fields    | "expected W ADDRESS DATA ENABLES or R ADDRESS DATA"
+  wrong_fields    | "expected W ADDRESS DATA ENABLES, R ADDRESS DATA or RESET"
   bad_address     | "the address isn't a hex number of up to 64 bits"
   bad_data        | "the data isn't a hex number of up to 128 bits"
   bad_enables     | "the byte enables aren't a hex number of up to 16 bits"
@@ -21,6 +21,7 @@ const every_byte: ByteEnables = 0xffff
 pub type Line =
   | blank
   | access(Access)
+  | reset
   | bad_write(BadWrite)
   | bad_read(address: u64)  // Its data can't be read, but the device saw it all the same.
   | malformed(Problem)
@@ -31,6 +32,7 @@ spec fn enables_in(word: [u8]) -> ByteEnables? { u16.of(try fields.hex_value(wor
 pub spec fn meaning(line: [u8]) -> Line {
   words = fields.before_comment(line).word_list()
   if words.size == 0 { return :blank }
+  if words.size == 1 and words[0] == ['R', 'E', 'S', 'E', 'T'] { return :reset }
   is_read = words.size == 3 and words[0] == ['R']
   is_write = words.size == 4 and words[0] == ['W']
   if not (is_read or is_write) { return :malformed(:wrong_fields) }
@@ -77,7 +79,8 @@ pub fn parse(line: [u8]) -> Line {
 
   var words = fields.without_comment(line).words()
   operation = words.next() else return :blank
-  address_word = words.next() else return :malformed(:wrong_fields)
+  address_word = words.next()
+    else return if operation == "RESET" { :reset } else { :malformed(:wrong_fields) }
   data_word = words.next() else return :malformed(:wrong_fields)
   enables_word = words.next()
   if words.next() is not none { return :malformed(:wrong_fields) }

@@ -14,6 +14,12 @@ test "a comment or an empty line is no access" {
   expect parse(each("", " \t\r", "# R 0 0")) == :blank
 }
 
+test "RESET has no other field" {
+  expect parse(each("RESET", " RESET  # warm\r", "RESET#")) == :reset
+  expect parse(each("RESET 0", "RESET 0 0", "RESET 0 0 f", "reset", "RESETS"))
+    == :malformed(:wrong_fields)
+}
+
 test "a malformed line says what's wrong with it" {
   expect parse(each("R", "R 0", "R 0 0 f", "W 0 0", "W 0 0 f 0", "X 0 0", "RR 0 0"))
     == :malformed(:wrong_fields)

@@ -140,11 +140,21 @@ test "a trace with no access is a test that doesn't pass" with scenarios {
   ])
 }
 
+test "RESET logs nothing, is no access, and leaves what was reported" with scenarios {
+  expect_run(["W 4 1 f\nRESET\nR 4 0\nRESET\n", "R 4 1\nRESET\nR 4 0\n", "RESET\n"], 1, [
+    `error: mismatch file="b.trace" line=1 register="DATA"`
+      + ` expected="0x00000000" actual="0x00000001"`,
+    `warn: not checked file="c.trace" ` + no_access,
+    "error: failed tests=3 mismatches=1 unchecked=1",
+  ])
+}
+
 test "a trace whose only line can't be checked isn't also called empty" with scenarios {
   (trace, reason) = each(
     ("R 8 0\n", "no register is at 0x8"),
     ("R 0 a", "the line has no end"),
-    ("boom\n", "expected W ADDRESS DATA ENABLES or R ADDRESS DATA"),
+    ("boom\n", "expected W ADDRESS DATA ENABLES, R ADDRESS DATA or RESET"),
+    ("RESET", "the line has no end"),
   )
   expect_run([trace], 3, [
     `warn: not checked file="a.trace" line=1 reason=` + "\"{reason}\"",
@@ -431,6 +441,20 @@ test "a restart makes every bit known again, and the run still doesn't pass" wit
     expect mismatches(process).is_empty()
     rewrite("a.trace", "R 0 {read}\n")
     expect stop(process, exit_code).ends_with("unchecked=1")
+  })
+}
+
+test "a RESET in one test disturbs no other" with scenarios {
+  with_device(() => {
+    append("a.trace", "W 0 1 f\n")
+    append("b.trace", "W 0 2 f\n")
+    process = start_following()
+    append("a.trace", "RES")
+    pause()
+    append("a.trace", "ET\nR 0 a5\n")
+    pause()
+    append("b.trace", "R 0 2\n")
+    expect stop(process, 0) == "info: passed tests=2 mismatches=0 unchecked=0"
   })
 }
 

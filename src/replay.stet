@@ -22,14 +22,14 @@ pub data Finding { line_number: Int, fault: Fault }
 pub type Replay {
   shadow: Shadow,
   pub readonly lines_done: Int,
-  are_lines_blank: Bool = true,  // whether every line that's done was blank or a comment
+  are_lines_idle: Bool = true,  // whether every line that's done was a good one, and no access
   // The start of a line whose newline hasn't arrived. It can't be judged yet, since `R 0 12` may
   // become `R 0 1234`.
   pub readonly partial_line: List<u8>,
   pub readonly fed: ProofOnly<List<u8>>,  // all the pieces so far, joined
 }
   claim @lines_done == rules.whole_lines(@fed).size and @partial_line == rules.half_line(@fed)
-  claim @are_lines_blank == rules.all_blank(rules.whole_lines(@fed))
+  claim @are_lines_idle == rules.all_idle(rules.whole_lines(@fed))
 
 // Whether each register of the map holds what these lines leave in it.
 spec fn is_shadow_of(current: Shadow, map: RegisterMap, lines: [List<u8>]) -> Bool {
@@ -76,7 +76,7 @@ fn step(edit current: Shadow, map: RegisterMap, line: access.Line) -> Fault? {
   }
 
   // A write is merged into its own register, unless that would take an x or z from it. No other
-  // line changes a value, except in its flags.
+  // line but a reset changes a value, except in its flags.
   claim if line is :access(seen)
       and seen.kind is :write(enables, undriven)
       and map.by_address.get(seen.address) is some(target)
@@ -94,6 +94,10 @@ fn step(edit current: Shadow, map: RegisterMap, line: access.Line) -> Fault? {
           current.contents(other) == (old current).contents(other)
         }
       }
+  } else if line is :reset {
+    result is none and every target: Register {
+      current.contents(target) == Contents { value: target.reset, unknown: u128.zero }
+    }
   } else {
     every _, target in map.by_address {
       register.without(current.contents(target).value, target.flags())
@@ -111,13 +115,17 @@ fn step(edit current: Shadow, map: RegisterMap, line: access.Line) -> Fault? {
     }
   }
 
-  // No line passes without being checked, unless it's blank.
+  // No line passes without being checked, unless it's blank or a reset.
   claim if result is none {
-    line is :blank or (line is :access(seen) and map.by_address.has(seen.address))
+    line is :blank | :reset or (line is :access(seen) and map.by_address.has(seen.address))
   }
 
   event = match line {
     :blank => return none
+    :reset => {
+      current = Shadow.at_reset()
+      return none
+    }
     :malformed(problem) => return :malformed(problem)
     :bad_write(bad) => {
       if map.by_address.get(bad.address) is some(aimed_at) {
@@ -206,7 +214,7 @@ pub fn Replay.feed(edit self, map: RegisterMap, piece: [u8]) -> List<Finding> {
   while piece[start..].find('\n') is some(length) {
     invariant parts == done + (@partial_line + piece[start..]).parts('\n')
     invariant @lines_done == done.size and not @partial_line.has('\n')
-    invariant @are_lines_blank == rules.all_blank(done)
+    invariant @are_lines_idle == rules.all_idle(done)
     invariant if was_following {
       is_shadow_of(@shadow, map, done)
         and rules.faults_in(map, done) == rules.faults_in(map, before) + numbered(findings)
@@ -221,7 +229,7 @@ pub fn Replay.feed(edit self, map: RegisterMap, piece: [u8]) -> List<Finding> {
     @partial_line.extend(piece[start..start + length])
     @lines_done += 1
     parsed = access.parse(@partial_line)
-    if parsed is not :blank { @are_lines_blank = false }
+    if parsed is not :blank | :reset { @are_lines_idle = false }
     if replay_line(edit @shadow, map, proof_only(done), proof_only(line), parsed) is some(fault) {
       findings.push(Finding { line_number: @lines_done, fault })
     }
@@ -238,18 +246,19 @@ pub fn Replay.feed(edit self, map: RegisterMap, piece: [u8]) -> List<Finding> {
   findings
 }
 
-// Whether the trace so far ends in part of an access.
+// Whether the trace so far ends in part of a line that isn't blank.
 pub fn Replay.is_mid_line(self) -> Bool {
   claim result == (access.meaning(rules.half_line(@fed)) is not :blank)
 
   access.parse(@partial_line) is not :blank
 }
 
-// Whether the trace so far has nothing but blank lines, comments and leading zero bytes.
+// Whether the trace so far has nothing but blank lines, comments, leading zero bytes and resets.
 pub fn Replay.is_empty(self) -> Bool {
-  claim result == rules.all_blank(rules.whole_lines(@fed) + [rules.half_line(@fed)])
+  claim result
+    == (rules.all_idle(rules.whole_lines(@fed)) and access.meaning(rules.half_line(@fed)) is :blank)
 
-  @are_lines_blank and not @is_mid_line()
+  @are_lines_idle and not @is_mid_line()
 }
 
 // Rule 6, for the prover. Only the joined pieces appear in the answer, and of those only the whole

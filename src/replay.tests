@@ -122,6 +122,15 @@ test "reading 1 makes an unknown flag known only if it's hw" {
     == [(1, "undriven"), (4, "A 1 0")]
 }
 
+test "RESET puts back every register's reset value, with every bit known, and line numbers go on" {
+  expect faults_in("W 0 xx 1\nW 4 f 1\nR 0 83\nRESET\nR 0 83\nR 4 8f\nR 0 a5\n")
+    == [(1, "undriven"), (5, "CTRL a5 83"), (6, "STATUS 80 8f")]
+}
+
+test "a RESET with another field resets nothing" {
+  expect faults_in("W 0 1 f\nRESET 0\nR 0 1\n") == [(2, "wrong_fields")]
+}
+
 test "half a line waits for the rest" {
   var replay = Replay.at_reset()
   expect replay.feed(device(), "R 0 a").is_empty() and replay.is_mid_line()
@@ -142,6 +151,7 @@ type Step =
   | write(Slot, Write)
   | good_read(Slot, device: U128)
   | bad_read(Slot, device: U128, flipped: Position)
+  | reset
 
 type Position = Int where 0 <= it <= 127
 
@@ -317,6 +327,10 @@ test "it agrees with a model, however the trace is cut into pieces" (
             model[slot][at].write(if is_skipped { none } else { written[at] })
           }
         }
+      }
+      :reset => {
+        trace += "RESET\n"
+        model = shapes.map(shape => shape.at_reset())
       }
       :good_read(slot, device) => {
         right = reading(model[slot], device)

@@ -24,14 +24,16 @@ pub spec fn half_line(trace: [u8]) -> [u8] {
   parts[parts.size - 1]
 }
 
-pub spec fn all_blank(lines: [List<u8>]) -> Bool {
-  every line in lines { access.meaning(line) is :blank }
+// Whether each line is a good one that isn't an access.
+pub spec fn all_idle(lines: [List<u8>]) -> Bool {
+  every line in lines { access.meaning(line) is :blank | :reset }
 }
 
 // What one line does to a register. A write is skipped if the register would take an x or z from
 // it.
 pub spec fn after_line(target: Register, before: Contents, line: Line) -> Contents {
   match line {
+    :reset => Contents.at_reset(target)
     :bad_write(bad) if bad.address == target.address =>
       before.after_skipped_write(target, bad.enables)
     :bad_read(address) if address == target.address => before.after_read(target, none)
@@ -56,7 +58,7 @@ pub spec fn contents_after(lines: [List<u8>], target: Register) -> Contents {
 // What's wrong with a line that follows the `earlier` ones.
 pub spec fn fault_in(map: RegisterMap, earlier: [List<u8>], line: Line) -> Fault? {
   match line {
-    :blank => none
+    :blank | :reset => none
     :malformed(problem) => :malformed(problem)
     :bad_write(bad) => :malformed(bad.problem)
     :bad_read(_) => :malformed(:bad_data)
@@ -134,12 +136,12 @@ pub proof fn unknown_bits_never_pass(
   }
 }
 
-// A trace with no access is either blank, which is reported at its end, or has a line that counts
+// A trace with no access is either idle, which is reported at its end, or has a line that counts
 // as not checked.
 pub proof fn no_access_never_passes(map: RegisterMap, lines: [List<u8>]) {
   require every line in lines { access.meaning(line) is not :access(_) }
   decreases lines.size
-  claim all_blank(lines) or any found in faults_in(map, lines) { found.fault is not :mismatch(_) }
+  claim all_idle(lines) or any found in faults_in(map, lines) { found.fault is not :mismatch(_) }
 
   if lines.size > 0 { no_access_never_passes(map, lines[..lines.size - 1]) }
 }
