@@ -1,4 +1,4 @@
-// One line of a trace: `W ADDRESS DATA ENABLES`, `R ADDRESS DATA` or `RESET`.
+// One line of a trace: `W ADDRESS DATA ENABLES`, `R ADDRESS DATA`, `SET ADDRESS BITS` or `RESET`.
 import u128 { U128 }
 import ./fields
 import ./register { ByteEnables }
@@ -7,10 +7,11 @@ pub data Access { address: u64, value: U128, kind: Kind }
 pub type Kind = read | write(ByteEnables, undriven: U128)  // the bits of the data that are x or z
 
 pub table Problem | message: Str {
-  wrong_fields    | "expected W ADDRESS DATA ENABLES, R ADDRESS DATA or RESET"
+  wrong_fields    | "expected W ADDRESS DATA ENABLES, R ADDRESS DATA, SET ADDRESS BITS or RESET"
   bad_address     | "the address isn't a hex number of up to 64 bits"
   bad_data        | "the data isn't a hex number of up to 128 bits"
   bad_enables     | "the byte enables aren't a hex number of up to 16 bits"
+  bad_bits        | "the bits aren't a hex number of up to 128 bits"
 }
 
 // A write whose data or enables can't be read. If it's the enables, any byte may have been written.
@@ -21,6 +22,7 @@ const every_byte: ByteEnables = 0xffff
 pub type Line =
   | blank
   | access(Access)
+  | set(address: u64, bits: U128)
   | reset
   | bad_write(BadWrite)
   | bad_read(address: u64)  // Its data can't be read, but the device saw it all the same.
@@ -33,6 +35,12 @@ pub spec fn meaning(line: [u8]) -> Line {
   words = fields.before_comment(line).word_list()
   if words.size == 0 { return :blank }
   if words.size == 1 and words[0] == ['R', 'E', 'S', 'E', 'T'] { return :reset }
+  if words.size == 3 and words[0] == ['S', 'E', 'T'] {
+    address = fields.hex_u64(words[1]) else return :malformed(:bad_address)
+    bits = fields.hex_u128(words[2]) else return :malformed(:bad_bits)
+    return :set(address, bits)
+  }
+
   is_read = words.size == 3 and words[0] == ['R']
   is_write = words.size == 4 and words[0] == ['W']
   if not (is_read or is_write) { return :malformed(:wrong_fields) }
@@ -74,6 +82,11 @@ fn parse_write(address_word: [u8], data_word: [u8], enables_word: [u8]) -> Line 
   :access(Access { address, value: written.value, kind: :write(enables, written.undriven) })
 }
 
+fn parse_set(address_word: [u8], bits_word: [u8]) -> Line {
+  address = fields.parse_hex_u64(address_word) else return :malformed(:bad_address)
+  :set(address, fields.parse_hex(bits_word) else return :malformed(:bad_bits))
+}
+
 pub fn parse(line: [u8]) -> Line {
   claim result == meaning(line)
 
@@ -88,6 +101,7 @@ pub fn parse(line: [u8]) -> Line {
   match (operation, enables_word) {
     (['R'], none) => parse_read(address_word, data_word)
     (['W'], some(word)) => parse_write(address_word, data_word, word)
+    (['S', 'E', 'T'], none) => parse_set(address_word, data_word)
     else => :malformed(:wrong_fields)
   }
 }

@@ -14,6 +14,13 @@ test "a comment or an empty line is no access" {
   expect parse(each("", " \t\r", "# R 0 0")) == :blank
 }
 
+test "SET has an address, and bits in plain hex" {
+  expect parse(each("SET 8 105", "SET 0x08 0x1_05 # rx\r")) == :set(8, U128 { low: 0x105 })
+  expect parse(each("SET", "SET 8", "SET 8 1 f", "set 8 1")) == :malformed(:wrong_fields)
+  expect parse("SET x 1") == :malformed(:bad_address)
+  expect parse("SET 8 {each("x", "1z", "1" + "0".repeat(32))}") == :malformed(:bad_bits)
+}
+
 test "RESET has no other field" {
   expect parse(each("RESET", " RESET  # warm\r", "RESET#")) == :reset
   expect parse(each("RESET 0", "RESET 0 0", "RESET 0 0 f", "reset", "RESETS"))

@@ -87,6 +87,14 @@ pub fn Contents.after_skipped_write(self, target: Register, enables: ByteEnables
 
 // Puts a known 1 in these flags.
 pub fn Contents.after_set(self, flags: U128) -> Contents {
+  claim every position in 0..128 {
+    if bit(flags, position) {
+      holds_one(result, position)
+    } else {
+      is_same_at(self, result, position)
+    }
+  }
+
   Contents { value: @value.bit_or(flags), unknown: without(@unknown, flags) }
 }
 

@@ -149,12 +149,22 @@ test "RESET logs nothing, is no access, and leaves what was reported" with scena
   ])
 }
 
+test "SET is no access either" with scenarios {
+  expect_run([each("SET 0 0\n", "\0# seed 7\nRESET\n\nSET 4 0\n# no end")], 3, [
+    `warn: not checked file="a.trace" ` + no_access,
+    "warn: incomplete tests=1 mismatches=0 unchecked=1",
+  ])
+}
+
 test "a trace whose only line can't be checked isn't also called empty" with scenarios {
   (trace, reason) = each(
     ("R 8 0\n", "no register is at 0x8"),
     ("R 0 a", "the line has no end"),
-    ("boom\n", "expected W ADDRESS DATA ENABLES, R ADDRESS DATA or RESET"),
+    ("boom\n", "expected W ADDRESS DATA ENABLES, R ADDRESS DATA, SET ADDRESS BITS or RESET"),
     ("RESET", "the line has no end"),
+    ("SET 0 1\n", "a bit that's set isn't w1c or rc"),
+    ("SET 0 x\n", "the bits aren't a hex number of up to 128 bits"),
+    ("SET 8 0\n", "no register is at 0x8"),
   )
   expect_run([trace], 3, [
     `warn: not checked file="a.trace" line=1 reason=` + "\"{reason}\"",

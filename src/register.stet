@@ -103,6 +103,12 @@ pub spec fn is_taken(register: Register, enables: ByteEnables, position: Int) ->
 
 pub fn Register.flags(self) -> U128 { @w1c.bit_or(@rc) }
 
+pub fn Register.are_flags(self, bits: U128) -> Bool {
+  claim result == every position in 0..128 { is_flag(self, position) or not bit(bits, position) }
+
+  not overlap(bits, @flags().bit_not())
+}
+
 // The bits that the hardware changes at will.
 pub fn Register.status_bits(self) -> U128 { without(@hw, @flags()) }
 

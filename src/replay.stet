@@ -16,6 +16,7 @@ pub type Fault =
   | unknown_address(u64)
   | malformed(access.Problem)
   | undriven_bit
+  | not_a_flag
 
 pub data Finding { line_number: Int, fault: Fault }
 
@@ -29,7 +30,6 @@ pub type Replay {
   pub readonly fed: ProofOnly<List<u8>>,  // all the pieces so far, joined
 }
   claim @lines_done == rules.whole_lines(@fed).size and @partial_line == rules.half_line(@fed)
-  claim @are_lines_idle == rules.all_idle(rules.whole_lines(@fed))
 
 // Whether each register of the map holds what these lines leave in it.
 spec fn is_shadow_of(current: Shadow, map: RegisterMap, lines: [List<u8>]) -> Bool {
@@ -41,6 +41,7 @@ spec fn is_shadow_of(current: Shadow, map: RegisterMap, lines: [List<u8>]) -> Bo
 // This is true at reset, and stays so as long as `feed` is given the same map.
 pub spec fn Replay.follows(self, map: RegisterMap) -> Bool {
   is_shadow_of(@shadow, map, rules.whole_lines(@fed))
+    and @are_lines_idle == rules.all_idle(map, rules.whole_lines(@fed))
 }
 
 pub spec fn numbered(findings: [Finding]) -> [LineFault] {
@@ -115,15 +116,24 @@ fn step(edit current: Shadow, map: RegisterMap, line: access.Line) -> Fault? {
     }
   }
 
-  // No line passes without being checked, unless it's blank or a reset.
+  // Nor does a SET that's at fault.
+  claim if line is :set(_, _) and result is not none { identical(current, old current) }
+
+  // No line passes without being checked, unless it's blank, a reset or a good SET.
   claim if result is none {
-    line is :blank | :reset or (line is :access(seen) and map.by_address.has(seen.address))
+    rules.is_idle(map, line) or (line is :access(seen) and map.by_address.has(seen.address))
   }
 
   event = match line {
     :blank => return none
     :reset => {
       current = Shadow.at_reset()
+      return none
+    }
+    :set(set_at, flags) => {
+      aimed_at = map.by_address.get(set_at) else return :unknown_address(set_at)
+      if not aimed_at.are_flags(flags) { return :not_a_flag }
+      current.set(aimed_at, flags)
       return none
     }
     :malformed(problem) => return :malformed(problem)
@@ -214,9 +224,9 @@ pub fn Replay.feed(edit self, map: RegisterMap, piece: [u8]) -> List<Finding> {
   while piece[start..].find('\n') is some(length) {
     invariant parts == done + (@partial_line + piece[start..]).parts('\n')
     invariant @lines_done == done.size and not @partial_line.has('\n')
-    invariant @are_lines_idle == rules.all_idle(done)
     invariant if was_following {
       is_shadow_of(@shadow, map, done)
+        and @are_lines_idle == rules.all_idle(map, done)
         and rules.faults_in(map, done) == rules.faults_in(map, before) + numbered(findings)
     }
 
@@ -229,9 +239,10 @@ pub fn Replay.feed(edit self, map: RegisterMap, piece: [u8]) -> List<Finding> {
     @partial_line.extend(piece[start..start + length])
     @lines_done += 1
     parsed = access.parse(@partial_line)
-    if parsed is not :blank | :reset { @are_lines_idle = false }
+    if parsed is :access(_) { @are_lines_idle = false }
     if replay_line(edit @shadow, map, proof_only(done), proof_only(line), parsed) is some(fault) {
       findings.push(Finding { line_number: @lines_done, fault })
+      @are_lines_idle = false
     }
 
     spec done += [line]
@@ -253,10 +264,16 @@ pub fn Replay.is_mid_line(self) -> Bool {
   access.parse(@partial_line) is not :blank
 }
 
-// Whether the trace so far has nothing but blank lines, comments, leading zero bytes and resets.
+// Whether the trace so far has nothing but blank lines, comments, leading zero bytes and good SET
+// and RESET lines.
 pub fn Replay.is_empty(self) -> Bool {
-  claim result
-    == (rules.all_idle(rules.whole_lines(@fed)) and access.meaning(rules.half_line(@fed)) is :blank)
+  claim every map: RegisterMap {
+    if @follows(map) {
+      result
+        == (rules.all_idle(map, rules.whole_lines(@fed))
+          and access.meaning(rules.half_line(@fed)) is :blank)
+    }
+  }
 
   @are_lines_idle and not @is_mid_line()
 }

@@ -10,6 +10,7 @@ fn faults_in(trace: Str, map: RegisterMap = device()) -> List<(Int, Text)> {
         :unknown_address(address) => "unknown {address}"
         :malformed(problem) => "{problem}"
         :undriven_bit => "undriven"
+        :not_a_flag => "not a flag"
       },
     )
   )
@@ -122,6 +123,28 @@ test "reading 1 makes an unknown flag known only if it's hw" {
     == [(1, "undriven"), (4, "A 1 0")]
 }
 
+test "SET puts a known 1 in a flag of any kind, and leaves the others" {
+  map = with_masks("1", "{each("w1c", "rc")}=ff hw={each("0", "ff")}")
+  expect faults_in("SET 0 0\nSET 0 6\nR 0 0\n", map) == [(3, "A 7 0")]
+}
+
+test "SET makes an unknown flag known" {
+  expect faults_in("W 0 x 1\nSET 0 1\nR 0 0\n", with_masks("3", "w1c=ff"))
+    == [(1, "undriven"), (3, "A 1 0")]
+}
+
+test "a SET that can't be used changes nothing, even in its flags" {
+  (line, fault) = each(
+    ("SET 0 101", "not a flag"),
+    ("SET 0 11", "not a flag"),
+    ("SET 0 21", "not a flag"),
+    ("SET 0 10001", "not a flag"),
+    ("SET 0 0z1", "bad_bits"),
+    ("SET 4 0", "unknown 4"),
+  )
+  expect faults_in("{line}\nR 0 0\n", with_masks("0", "w1c=f wo=10 hw=20")) == [(1, fault)]
+}
+
 test "RESET puts back every register's reset value, with every bit known, and line numbers go on" {
   expect faults_in("W 0 xx 1\nW 4 f 1\nR 0 83\nRESET\nR 0 83\nR 4 8f\nR 0 a5\n")
     == [(1, "undriven"), (5, "CTRL a5 83"), (6, "STATUS 80 8f")]
@@ -151,6 +174,7 @@ type Step =
   | write(Slot, Write)
   | good_read(Slot, device: U128)
   | bad_read(Slot, device: U128, flipped: Position)
+  | set(Slot, bits: U128, stray: Position?)  // those of the bits that are flags, and maybe one more
   | reset
 
 type Position = Int where 0 <= it <= 127
@@ -258,6 +282,8 @@ fn Shape.map_line(self, slot: Int) -> Text {
   line + "\n"
 }
 
+fn Bit.is_flag(self) -> Bool { @kind is :w1c | :rc | :hw_w1c | :hw_rc }
+
 // Whether an x or z that's written to it keeps the write from being checked.
 fn Bit.needs_driving(self) -> Bool { @kind is :plain | :w1c | :hw_w1c }
 
@@ -326,6 +352,20 @@ test "it agrees with a model, however the trace is cut into pieces" (
           if is_taken[at] {
             model[slot][at].write(if is_skipped { none } else { written[at] })
           }
+        }
+      }
+      :set(slot, bits, stray) => {
+        is_flag = List.filled_by(128, at => at < model[slot].size and model[slot][at].is_flag())
+        var is_set = bits_of(bits.bit_and(number_of(is_flag)), 128)
+        if stray is some(extra) { is_set[extra] = true }
+        trace += "SET {slot} {number_of(is_set).hex(1)}\n"
+        if any at in 0..128 { is_set[at] and not is_flag[at] } {
+          expected.push("{index + 1} not checked")
+          continue
+        }
+
+        for at in 0..128 {
+          if is_set[at] { model[slot][at].held = true }
         }
       }
       :reset => {

@@ -61,6 +61,7 @@ pub fn Report.add(edit self, file: Str, finding: Finding) {
       @unchecked_line(file, finding.line_number, "no register is at 0x{address.hex(1)}")
     :malformed(problem) => @unchecked_line(file, finding.line_number, problem.message)
     :undriven_bit => @unchecked_line(file, finding.line_number, "a bit that's written is x or z")
+    :not_a_flag => @unchecked_line(file, finding.line_number, "a bit that's set isn't w1c or rc")
   }
 
   @added = proof_only(@added + [finding])

@@ -24,9 +24,16 @@ pub spec fn half_line(trace: [u8]) -> [u8] {
   parts[parts.size - 1]
 }
 
-// Whether each line is a good one that isn't an access.
-pub spec fn all_idle(lines: [List<u8>]) -> Bool {
-  every line in lines { access.meaning(line) is :blank | :reset }
+// Whether the line is a good one that isn't an access.
+pub spec fn is_idle(map: RegisterMap, line: Line) -> Bool {
+  line is :blank | :reset
+    or (line is :set(address, bits)
+      and map.by_address.get(address) is some(target)
+      and target.are_flags(bits))
+}
+
+pub spec fn all_idle(map: RegisterMap, lines: [List<u8>]) -> Bool {
+  every line in lines { is_idle(map, access.meaning(line)) }
 }
 
 // What one line does to a register. A write is skipped if the register would take an x or z from
@@ -34,6 +41,8 @@ pub spec fn all_idle(lines: [List<u8>]) -> Bool {
 pub spec fn after_line(target: Register, before: Contents, line: Line) -> Contents {
   match line {
     :reset => Contents.at_reset(target)
+    :set(address, bits) if address == target.address and target.are_flags(bits) =>
+      before.after_set(bits)
     :bad_write(bad) if bad.address == target.address =>
       before.after_skipped_write(target, bad.enables)
     :bad_read(address) if address == target.address => before.after_read(target, none)
@@ -59,6 +68,10 @@ pub spec fn contents_after(lines: [List<u8>], target: Register) -> Contents {
 pub spec fn fault_in(map: RegisterMap, earlier: [List<u8>], line: Line) -> Fault? {
   match line {
     :blank | :reset => none
+    :set(address, bits) => {
+      target = map.by_address.get(address) else return :unknown_address(address)
+      if target.are_flags(bits) { none } else { :not_a_flag }
+    }
     :malformed(problem) => :malformed(problem)
     :bad_write(bad) => :malformed(bad.problem)
     :bad_read(_) => :malformed(:bad_data)
@@ -141,7 +154,8 @@ pub proof fn unknown_bits_never_pass(
 pub proof fn no_access_never_passes(map: RegisterMap, lines: [List<u8>]) {
   require every line in lines { access.meaning(line) is not :access(_) }
   decreases lines.size
-  claim all_idle(lines) or any found in faults_in(map, lines) { found.fault is not :mismatch(_) }
+  claim all_idle(map, lines)
+    or any found in faults_in(map, lines) { found.fault is not :mismatch(_) }
 
   if lines.size > 0 { no_access_never_passes(map, lines[..lines.size - 1]) }
 }

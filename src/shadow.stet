@@ -41,3 +41,7 @@ pub fn Shadow.read(edit self, target: Register, passed: U128?) {
   if target.flags() == u128.zero { return }
   @changed[target.address] = @contents(target).after_read(target, passed)
 }
+
+pub fn Shadow.set(edit self, target: Register, flags: U128) {
+  @changed[target.address] = @contents(target).after_set(flags)
+}
