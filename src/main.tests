@@ -61,9 +61,9 @@ test "what can't be checked is reported, and keeps the run from passing" with sc
 const bus_device = "CTRL 0 32 a5 ff000000\nDATA 4 32 0 0\nKEY 10 128 0 0\nDIV 20 10 0 0\n"
 
 // Checks these traces as a.trace, b.trace and so on. The log leaves out the start of each test.
-fn expect_run(traces: [Str], exit_code: Int, log: [Str]) {
+fn expect_run(traces: [Str], exit_code: Int, log: [Str], map: Str = bus_device) {
   with_device(() => {
-    write_file("device.map", bus_device)
+    write_file("device.map", map)
     for at, text in traces { write_file("traces/{"abc"[at..at + 1]}.trace", text) }
     result = check_once()
     expect result.stderr.lines().filter(line => not line.starts_with("info: test started")) == log
@@ -170,6 +170,92 @@ test "a trace whose only line can't be checked isn't also called empty" with sce
     `warn: not checked file="a.trace" line=1 reason=` + "\"{reason}\"",
     "warn: incomplete tests=1 mismatches=0 unchecked=1",
   ])
+}
+
+const uart = """
+  CTRL 0 32 0 ffffff00
+  STATUS 4 32 1 fffffffc hw=3
+  IRQ 8 32 0 ffff0000 w1c=ffff hw=ff00
+  TX c 32 ff ffffff00 wo=0xff
+  ERR 10 32 0 ffffff00 hw=f0 rc=ff
+  """
+
+// The log's line for a mismatch in a.trace, of a register of 32 bits.
+fn mismatch(line: Int, register: Str, expected: Int, actual: Int) -> Text {
+  `error: mismatch file="a.trace"`
+    + " line={line} register=\"{register}\""
+    + " expected=\"0x{expected.hex(8)}\" actual=\"0x{actual.hex(8)}\""
+}
+
+test "a UART test that polls, clears its interrupts and pulses reset passes" with scenarios {
+  trace = "R c 0\nW 0 83 1\nW c 41 1\nR c 0\nR 4 2\nR 4 1\n"
+    + "R 8 0100\nSET 8 5\nR 8 0305\nW 8 0101 3\nR 8 0204\nSET 10 3\nR 10 13\nR 10 0\n"
+    + "W c xx 1\nW 4 zz 1\nW 10 xx 1\nRESET  # warm\nR 0 0\nR 8 0\n"
+  expect_run([trace], 0, ["info: passed tests=1 mismatches=0 unchecked=0"], uart)
+}
+
+test "an interrupt that doesn't clear is the only wrong bit of its mismatch" with scenarios {
+  log: List<Str> = [
+    mismatch(3, "IRQ", 0x8004, 0x8005),
+    "error: failed tests=1 mismatches=1 unchecked=0",
+  ]
+  expect_run(["SET 8 5\nW 8 1 1\nR 8 8005\n"], 1, log, uart)
+}
+
+test "an interrupt that was seen stays set in that test until its own byte is written"
+    with scenarios {
+  log: List<Str> = [
+    mismatch(3, "IRQ", 0x300, 0x200),
+    "error: failed tests=2 mismatches=1 unchecked=0",
+  ]
+  expect_run(["R 8 0100\nW 8 0100 1\nR 8 0200\nR 8 0100\n", "R 8 0\n"], 1, log, uart)
+}
+
+test "a lost error flag, a write-only bit and a read-only bit are each caught" with scenarios {
+  trace = "SET 10 3\nW 10 0 f\nR 10 1\nR 10 0\nSET 10 4\nR 10 xx\nR 10 0\nW c 41 1\nR c 41\nR 4 7\n"
+  log: List<Str> = [
+    mismatch(3, "ERR", 3, 1),
+    `warn: not checked file="a.trace" line=6 ` + bad_data,
+    mismatch(9, "TX", 0, 0x41),
+    mismatch(10, "STATUS", 3, 7),
+    "error: failed tests=1 mismatches=3 unchecked=1",
+  ]
+  expect_run([trace], 1, log, uart)
+}
+
+test "after a skipped write, an interrupt is unknown only until it's cleared or set"
+    with scenarios {
+  log: List<Str> = [
+    `warn: not checked file="a.trace" line=2 ` + undriven_bit,
+    mismatch(6, "IRQ", 0, 1),
+    mismatch(7, "IRQ", 0, 4),
+    mismatch(9, "IRQ", 2, 0),
+    "error: failed tests=1 mismatches=3 unchecked=1",
+  ]
+  expect_run(
+    ["SET 8 3\nW 8 xx 1\nW 8 1 1\nR 8 2\nR 8 0\nR 8 1\nR 8 4\nSET 8 2\nR 8 0\n"],
+    1,
+    log,
+    uart,
+  )
+}
+
+test "what a skipped write left unknown is checked again after RESET" with scenarios {
+  log: List<Str> = [
+    `warn: not checked file="a.trace" line=1 ` + undriven_bit,
+    mismatch(4, "CTRL", 0, 0x83),
+    "error: failed tests=1 mismatches=1 unchecked=1",
+  ]
+  expect_run(["W 0 xx 1\nR 0 83\nRESET\nR 0 83\n"], 1, log, uart)
+}
+
+test "neither a trace of just RESET and SET nor one with a bad SET passes" with scenarios {
+  log: List<Str> = [
+    `warn: not checked file="a.trace" ` + no_access,
+    `warn: not checked file="b.trace" line=1 reason="a bit that's set isn't w1c or rc"`,
+    "warn: incomplete tests=2 mismatches=0 unchecked=2",
+  ]
+  expect_run(["RESET\nSET 8 1\n", "SET 8 10001\nR 8 0\n"], 3, log, uart)
 }
 
 test "a folder with no traces doesn't pass" with scenarios {
