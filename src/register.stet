@@ -22,14 +22,14 @@ pub data Register {
 // Returns the number whose lowest `width` bits are set.
 pub fn width_mask(width: Width) -> U128 { u128.max_value.shr(128 - width) }
 
-// Widens each of eight enable bits to a whole byte.
+// Widens each of eight enable bits to a whole byte. The shifts move them to the bytes' lowest bits:
+// first in fours, then in pairs, and then singly.
 fn half_mask(enables: u8) -> u64 {
-  var mask: u64 = 0
-  for byte in 0..8 {
-    if ((enables >> byte) & 1) == 1 { mask |= u64(0xff) << (8 * byte) }
-  }
-
-  mask
+  var spread = u64(enables)
+  spread = (spread | (spread << 28)) & 0x0000_000f_0000_000f
+  spread = (spread | (spread << 14)) & 0x0003_0003_0003_0003
+  spread = (spread | (spread << 7)) & 0x0101_0101_0101_0101
+  spread * 0xff
 }
 
 fn enabled_bits(enables: ByteEnables) -> U128 {
