@@ -113,7 +113,10 @@ pub fn Contents.after_read(self, target: Register, passed: U128?) -> Contents {
     }
   }
 
+  // A read makes no bit unknown, and changes only flags.
   claim without(result.unknown, @unknown) == u128.zero
+  claim without(result.value, target.flags()) == without(@value, target.flags())
+  claim if target.flags() == u128.zero { result == self }
 
   shown = if passed is some(data) {
     @after_set(data.bit_and(target.hw).bit_and(target.w1c))

@@ -71,7 +71,17 @@ pub fn is_within_width(value: U128, width: Width) -> Bool {
   value.bit_and(width_mask(width)) == value
 }
 
-// Whether the values fit the width, and no bit has two masks that contradict each other.
+spec fn are_apart(one: U128, other: U128) -> Bool { one.bit_and(other) == u128.zero }
+
+// No bit is in two of read_only, w1c, rc and wo, and no hw bit is read-only or write-only.
+pub spec fn has_no_clash(register: Register) -> Bool {
+  Register { read_only, w1c, rc, wo, hw, .. } = register
+  are_apart(read_only, w1c.bit_or(rc).bit_or(wo))
+    and are_apart(w1c, rc.bit_or(wo))
+    and are_apart(rc, wo)
+    and are_apart(hw, read_only.bit_or(wo))
+}
+
 pub spec fn is_valid(register: Register) -> Bool {
   Register { width, reset, read_only, w1c, rc, wo, hw, .. } = register
   fits(reset, width)
@@ -80,10 +90,7 @@ pub spec fn is_valid(register: Register) -> Bool {
     and fits(rc, width)
     and fits(wo, width)
     and fits(hw, width)
-    and every at in 0..128 {
-      Int(bit(read_only, at)) + Int(bit(w1c, at)) + Int(bit(rc, at)) + Int(bit(wo, at)) <= 1
-        and not (bit(hw, at) and (bit(read_only, at) or bit(wo, at)))
-    }
+    and has_no_clash(register)
 }
 
 pub spec fn is_flag(register: Register, position: Int) -> Bool {
@@ -105,6 +112,7 @@ pub fn Register.flags(self) -> U128 { @w1c.bit_or(@rc) }
 
 pub fn Register.are_flags(self, bits: U128) -> Bool {
   claim result == every position in 0..128 { is_flag(self, position) or not bit(bits, position) }
+  claim result == (without(bits, @flags()) == u128.zero)
 
   not overlap(bits, @flags().bit_not())
 }
@@ -170,19 +178,26 @@ pub fn Register.after_write(self, before: U128, written: U128, enables: ByteEnab
   claim result.bit_and(@read_only) == @reset.bit_and(@read_only)
 
   // No write sets a flag.
-  claim if is_valid(self) { without(result, before).bit_and(@flags()) == u128.zero }
+  claim every position in 0..128 {
+    if is_valid(self) and is_flag(self, position) and bit(result, position) {
+      bit(before, position)
+    }
+  }
 
   // No write makes a value that the register couldn't return.
   claim if fits(@reset, @width) { fits(result, @width) }
 
   // A write of every byte to an ordinary register reads back as it was written.
   claim if enables == 0xffff
-      and [@read_only, @w1c, @rc, @wo, @hw].all(mask => mask == u128.zero)
+      and @read_only.bit_or(@flags()).bit_or(@wo).bit_or(@hw) == u128.zero
       and fits(@reset, @width)
       and fits(written, @width) {
     result == written
   }
 
+  prove if enables == 0xffff { enabled_bits(enables) == u128.max_value }
+  prove if fits(@reset, @width) { is_within_width(@reset, @width) }
+  prove if fits(written, @width) { is_within_width(written, @width) }
   changed = select(@w1c, without(before, written), written)
   select(@changeable_bits(), select(@taken_bits(enables), changed, before), @reset)
 }

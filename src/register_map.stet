@@ -97,11 +97,22 @@ pub spec fn describes(words: [List<u8>], entry: Register) -> Bool {
 }
 
 fn parse_value(word: [u8], width: Width) -> U128? {
+  claim result
+    == if fields.hex_u128(word) is some(number) and register.fits(number, width) {
+      number
+    } else {
+      none
+    }
+
   value = try fields.parse_hex(word)
   if register.is_within_width(value, width) { value } else { none }
 }
 
 fn parse_mask(options: [[u8]], key: Key, width: Width) -> U128 {
+  spec mask = mask_in(options, key.prefix)
+  claim succeeds == (mask is some(bits) and register.fits(bits, width))
+  claim if succeeds { mask == result }
+
   given = options.filter(option => option.starts_with(key.prefix))
   if given.size > 1 { fail Problem.same_key(key) }
   word = given.first() else return u128.zero
@@ -119,6 +130,8 @@ fn mask_of(entry: Register, key: Key) -> U128 {
 
 // Of all the masks, only `hw` and a flag's may share a bit.
 fn check_overlaps(entry: Register) {
+  claim succeeds == register.has_no_clash(entry)
+
   for key in Key.all {
     bits = entry.read_only.bit_and(mask_of(entry, key))
     if bits != u128.zero { fail Problem.also_read_only(bits, key) }

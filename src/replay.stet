@@ -61,6 +61,10 @@ pub fn Replay.at_reset() -> Replay {
 
 // Applies one line to the shadow, and returns what's wrong with the line, if anything.
 fn step(edit current: Shadow, map: RegisterMap, line: access.Line) -> Fault? {
+  claim every _, target in map.by_address {
+    current.contents(target) == rules.after_line(target, (old current).contents(target), line)
+  }
+
   // A read is a fault just when it differs from what the shadow expects, and the fault has both
   // values.
   claim if line is :access(seen)

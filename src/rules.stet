@@ -105,6 +105,24 @@ pub proof fn fixed_bits_never_change(lines: [List<u8>], target: Register) {
   claim contents_after(lines, target).value.bit_and(target.read_only)
     == target.reset.bit_and(target.read_only)
   claim register.fits(contents_after(lines, target).value, target.width)
+
+  if lines.last() is some(last) {
+    fixed_bits_never_change(lines[..lines.size - 1], target)
+    line_keeps_fixed_bits(
+      target,
+      contents_after(lines[..lines.size - 1], target),
+      access.meaning(last),
+    )
+  }
+}
+
+proof fn line_keeps_fixed_bits(target: Register, before: Contents, line: Line) {
+  require register.is_valid(target), register.fits(before.value, target.width)
+  require before.value.bit_and(target.read_only) == target.reset.bit_and(target.read_only)
+
+  spec after = after_line(target, before, line)
+  claim after.value.bit_and(target.read_only) == target.reset.bit_and(target.read_only)
+  claim register.fits(after.value, target.width)
 }
 
 // However many writes are skipped, a read-only bit is still checked, and so is one beyond the

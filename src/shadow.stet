@@ -43,5 +43,9 @@ pub fn Shadow.read(edit self, target: Register, passed: U128?) {
 }
 
 pub fn Shadow.set(edit self, target: Register, flags: U128) {
+  proved require target.are_flags(flags)
+  claim register.without(@contents(target).value, target.flags())
+    == register.without((old self).contents(target).value, target.flags())
+
   @changed[target.address] = @contents(target).after_set(flags)
 }
