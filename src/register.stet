@@ -93,6 +93,17 @@ pub spec fn is_valid(register: Register) -> Bool {
     and has_no_clash(register)
 }
 
+// What `has_no_clash` means for one bit.
+pub proof fn masks_agree_at(register: Register, at: Int) {
+  require has_no_clash(register)
+  claim Int(bit(register.read_only, at))
+      + Int(bit(register.w1c, at))
+      + Int(bit(register.rc, at))
+      + Int(bit(register.wo, at))
+    <= 1
+  claim not (bit(register.hw, at) and (bit(register.read_only, at) or bit(register.wo, at)))
+}
+
 pub spec fn is_flag(register: Register, position: Int) -> Bool {
   bit(register.w1c, position) or bit(register.rc, position)
 }

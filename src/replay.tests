@@ -409,6 +409,59 @@ test "it agrees with a model, however the trace is cut into pieces" (
   expect replay.lines_done == steps.size
 }
 
+// The testbench or the hardware acts. Only `change`, of the hw bits, leaves no line in the trace.
+type Event = write(Slot, Write) | read(Slot) | change(Slot, U128) | set(Slot, U128) | reset
+
+test "a device that does what its map says gets no fault, whenever its hw bits change" (
+  shapes: [Shape; 3],
+  events: List<Event>,
+) {
+  var map_text = "", trace = "", state = shapes.map(shape => shape.at_reset())
+  for slot, shape in shapes { map_text += shape.map_line(slot) }
+  for event in events + [Event.read(0), Event.read(1), Event.read(2)] {
+    match event {
+      :write(slot, write) => {
+        written = bits_of(write.value, 128)
+        is_enabled = bits_of(U128 { low: write.enables }, 16)
+        var is_needed = List.filled(128, false)
+        for at, edit bit in state[slot] {
+          if not is_enabled[at / 8] { continue }
+          is_needed[at] = bit.needs_driving()
+          if bit.kind is :plain | :wo | :hw { bit.held = written[at] }
+          if bit.kind is :w1c | :hw_w1c and written[at] { bit.held = false }
+        }
+
+        is_undriven = Undriven.spare(except: u32.wrap(write.value.high)).places(is_needed)
+        trace += "W {slot} {write.data_word(is_undriven)} {write.enables.hex(1)}\n"
+      }
+      :read(slot) => {
+        seen = state[slot].map(bit => bit.held == true and bit.kind is not :wo)
+        trace += "R {slot} {number_of(seen).hex(1)}\n"
+        for edit bit in state[slot] {
+          if bit.kind is :rc | :hw_rc { bit.held = false }
+        }
+      }
+      :change(slot, levels) => for at, is_high in bits_of(levels, state[slot].size) {
+        edit bit = state[slot][at]
+        if bit.kind is :hw or (is_high and bit.kind is :hw_w1c | :hw_rc) { bit.held = is_high }
+      }
+      :set(slot, bits) => {
+        flags = bits.bit_and(number_of(state[slot].map(bit => bit.is_flag())))
+        trace += "SET {slot} {flags.hex(1)}\n"
+        for at, is_set in bits_of(flags, state[slot].size) {
+          if is_set { state[slot][at].held = true }
+        }
+      }
+      :reset => {
+        trace += "RESET\n"
+        state = shapes.map(shape => shape.at_reset())
+      }
+    }
+  }
+
+  expect faults_in(trace, register_map.parse(map_text)).is_empty()
+}
+
 test "damage to a trace gives the same faults whole as a byte at a time" (at: u8, byte: u8) {
   var trace = copy "W 0 0x1122_3344 e # write\r\nR 0 112233a5\n\nR 4 80\n".bytes
   trace[Int(at) % trace.size] = byte
