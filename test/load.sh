@@ -78,3 +78,28 @@ test $code = 1
 test "$(tail -n 1 log)" = 'error: failed tests=1 mismatches=300000 unchecked=0'
 seq -f 'line=%.0f' 50001 350000 > wanted
 grep '^error: mismatch' log | cut -d ' ' -f 4 | cmp wanted -
+
+# Every kind of bit in each of many wide registers, with resets, and a flag that's lost now and then.
+rm -r traces
+mkdir traces
+awk 'BEGIN {
+  for (n = 0; n < 10000; n++) {
+    printf "R%d %x 128 f00 0 w1c=f%031x rc=f0 wo=f00 hw=f0%029xf\n", n, n * 16, 0, 0
+  }
+}' > device.map
+awk 'BEGIN {
+  for (n = 1; n <= 200000; n++) {
+    at = n % 10000 * 16
+    is_wrong = n % 5000 == 0
+    printf "SET %x 50\nW %x f%028xzzz ffff\n", at, at, n
+    printf "R %x 3%028x0%x%x\nR %x 7%028x000\n", at, n, is_wrong ? 1 : 5, n % 16, at, n
+    line += 4
+    if (is_wrong) printf "line=%d\n", line - 1 > "wanted"
+    if (n % 15000 == 0) { printf "RESET\nR %x 0\n", at; line += 2 }
+  }
+}' > traces/flags.trace
+code=0
+"$PROGRAM" --once device.map traces 2> log || code=$?
+test $code = 1
+test "$(tail -n 1 log)" = 'error: failed tests=1 mismatches=40 unchecked=0'
+grep '^error: mismatch' log | cut -d ' ' -f 4 | cmp wanted -
