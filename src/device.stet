@@ -94,8 +94,6 @@ proof fn bit_is_tracked(
   require register.is_valid(target), not is_skipped(target, line), 0 <= position < 128
   require is_tracked_at(target, shadow, held, position), is_step(target, held, line, next)
   claim is_tracked_at(target, rules.after_line(target, shadow, line), next, position)
-
-  register.masks_agree_at(target, position)
 }
 
 proof fn step_is_tracked(target: Register, shadow: Contents, held: U128, line: Line, next: U128) {

@@ -193,7 +193,6 @@ inline fn replay_line(
       and result == rules.fault_in(map, earlier, access.meaning(line))
   }
 
-  prove (earlier + [line])[..earlier.size] == earlier
   step(edit current, map, parsed)
 }
 
