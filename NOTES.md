@@ -1,11 +1,11 @@
 # Notes
 
 ## Open questions about the spec
-None.
+- Should `--resync` also believe a wrong read-only or `wo` bit, or one beyond the width? Its ticket says that the shadow takes the value that was read, but doesn't name those bits, and rules 2 and 3 fix what they read as. So they aren't believed, and one that's stuck is still reported at every read. The read's other wrong bits are believed.
 
 ## Rules that must always hold
 1. After a write that's replayed, each plain bit of an enabled byte has the written bit, each `w1c` bit there that's written as 1 is a known 0, and every other bit has what it had before. A plain bit is one that's in none of its register's masks.
-2. A read-only bit has its reset value, and is known, whatever is written or skipped.
+2. A read-only bit has its reset value, and is known, whatever is written, skipped or read, even with `--resync`.
 3. A read is a mismatch just when it has a wrong bit. That's a `wo` bit that reads 1, an `hw` flag that reads 0 while the shadow holds a known 1, or any other bit without `hw` that's known and differs from the shadow. It's reported exactly once, with its file, line, register and both values, which differ in just the wrong bits.
 4. Each test starts from the reset values, and one test's writes never affect another test.
 5. A trace that's truncated or restarted starts its test over from reset, with every bit known.
@@ -16,13 +16,17 @@ None.
 10. A read of a register clears its `rc` bits once it's compared, even if it's a mismatch or its data can't be used.
 11. `RESET` puts every register of its test back to its reset value, with every bit known. What was reported stands.
 12. A device that does just what its map says never gets a mismatch from a complete trace with no skipped line, whenever its `hw` bits change.
-13. Maps and traces that use none of `w1c`, `rc`, `wo`, `hw`, `SET` and `RESET` get the same mismatches, totals and exit code as they did before those were added.
+13. Without `--resync`, maps and traces that use none of `w1c`, `rc`, `wo`, `hw`, `SET` and `RESET` get the same mismatches, totals and exit code as they did before those were added.
+14. With `--resync`, a mismatch is reported as it is without, and then each wrong plain bit or flag holds what was read, before the `rc` bits are cleared. The option changes no other bit, register or test, and no line that's `not checked`.
+15. With `--resync`, each test's first mismatch and the run's exit code are the same as without it.
+16. Without `--resync`, every log and exit code is as it was before that was added.
 
 ## Other rules
 - An access has to give a register's exact address. Addresses may count bytes or words, so the map is checked for repeated names and addresses, but not for overlap.
 - A write's data and enables beyond the register's width are ignored, as on a wider bus of up to 128 bits. A read with a bit set beyond the width is a mismatch.
 - The formats of the map and the traces are the plain text that README.md gives, and match no particular simulator's.
-- A wrong read changes nothing in the shadow but the `rc` bits that it clears. Each read that differs is reported, so a register that stays wrong is reported at every read of it, and a restarted test reports its mismatches afresh.
+- Without `--resync`, a wrong read changes nothing in the shadow but the `rc` bits that it clears. Each read that differs is reported, so a register that stays wrong is reported at every read of it, and a restarted test reports its mismatches afresh.
+- Even with `--resync`, a mismatch doesn't hold an `hw` flag that it shows as 1, since that bit wasn't wrong. It takes a read that passes.
 - A line that can't be replayed, such as one for an address that isn't in the map, is `not checked`, and the rest go on.
 - The map's keys are in lower case, and `SET` and `RESET` in upper case. A key may have a mask of 0, and still can't be repeated.
 - Lines take effect in the order of the trace. If the hardware sets a flag in the same cycle as an access clears it, the one that wins has to be logged last.
