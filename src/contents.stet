@@ -126,3 +126,22 @@ pub fn Contents.after_read(self, target: Register, passed: U128?) -> Contents {
 
   Contents { ..shown, value: without(shown.value, target.rc) }
 }
+
+// Believes a read in the bits that it got wrong, unless the map fixes what they read as.
+pub fn Contents.resynced(self, target: Register, actual: U128) -> Contents {
+  claim result.unknown == @unknown
+  claim every position in 0..128 {
+    bit(result.value, position)
+      == if is_wrong(target, self, actual, position)
+          and position < target.width
+          and not bit(target.read_only, position)
+          and not bit(target.wo, position) {
+            bit(actual, position)
+          } else {
+            bit(@value, position)
+          }
+  }
+
+  believed = @expected(target, actual).bit_xor(actual).bit_and(target.believable_bits())
+  Contents { ..self, value: register.select(believed, actual, @value) }
+}

@@ -5,6 +5,7 @@ import ./access { Line }
 import ./contents { Contents }
 import ./register { Register, bit }
 import ./register_map { RegisterMap }
+import ./replay { Mode }
 import ./rules
 
 // What a line leaves in a bit that held `was`.
@@ -84,6 +85,7 @@ spec fn is_skipped(target: Register, line: Line) -> Bool {
 }
 
 proof fn bit_is_tracked(
+  mode: Mode,
   target: Register,
   shadow: Contents,
   held: U128,
@@ -93,21 +95,28 @@ proof fn bit_is_tracked(
 ) {
   require register.is_valid(target), not is_skipped(target, line), 0 <= position < 128
   require is_tracked_at(target, shadow, held, position), is_step(target, held, line, next)
-  claim is_tracked_at(target, rules.after_line(target, shadow, line), next, position)
+  claim is_tracked_at(target, rules.after_line(mode, target, shadow, line), next, position)
 }
 
-proof fn step_is_tracked(target: Register, shadow: Contents, held: U128, line: Line, next: U128) {
+proof fn step_is_tracked(
+  mode: Mode,
+  target: Register,
+  shadow: Contents,
+  held: U128,
+  line: Line,
+  next: U128,
+) {
   require register.is_valid(target), not is_skipped(target, line)
   require is_tracked(target, shadow, held), is_step(target, held, line, next)
-  claim is_tracked(target, rules.after_line(target, shadow, line), next)
+  claim is_tracked(target, rules.after_line(mode, target, shadow, line), next)
   claim if line is :access(seen) and seen.address == target.address and seen.kind is :read {
     shadow.expected(target, seen.value) == seen.value
   }
 
   prove every position in 0..128 {
-    is_tracked_at(target, rules.after_line(target, shadow, line), next, position)
+    is_tracked_at(target, rules.after_line(mode, target, shadow, line), next, position)
   } by {
-    bit_is_tracked(target, shadow, held, line, next, position)
+    bit_is_tracked(mode, target, shadow, held, line, next, position)
   }
 
   if line is :access(seen) {
@@ -119,25 +128,27 @@ proof fn step_is_tracked(target: Register, shadow: Contents, held: U128, line: L
 // whatever the other registers do.
 pub proof fn working_register_gets_no_mismatch(
   map: RegisterMap,
+  mode: Mode,
   target: Register,
   lines: [List<u8>],
   states: [U128],
 ) {
   require map.by_address.get(target.address) == target, is_working(target, lines, states)
-  require every found in rules.faults_in(map, lines) { found.fault is :mismatch(_) }
+  require every found in rules.faults_in(map, mode, lines) { found.fault is :mismatch(_) }
   decreases lines.size
-  claim every found in rules.faults_in(map, lines) {
+  claim every found in rules.faults_in(map, mode, lines) {
     not (found.fault is :mismatch(wrong) and wrong.register == target)
   }
 
-  claim is_tracked(target, rules.contents_after(lines, target), states[lines.size])
+  claim is_tracked(target, rules.contents_after(mode, lines, target), states[lines.size])
 
   if lines.last() is some(last) {
     earlier = lines[..lines.size - 1]
-    working_register_gets_no_mismatch(map, target, earlier, states[..lines.size])
+    working_register_gets_no_mismatch(map, mode, target, earlier, states[..lines.size])
     step_is_tracked(
+      mode,
       target,
-      rules.contents_after(earlier, target),
+      rules.contents_after(mode, earlier, target),
       states[earlier.size],
       access.meaning(last),
       states[lines.size],

@@ -133,6 +133,9 @@ pub fn Register.status_bits(self) -> U128 { without(@hw, @flags()) }
 
 fn Register.changeable_bits(self) -> U128 { without(width_mask(@width), @read_only) }
 
+// The bits that a wrong read is believed in. The map alone says what the others have to read as.
+pub fn Register.believable_bits(self) -> U128 { without(@changeable_bits(), @wo) }
+
 fn Register.writable_bits(self) -> U128 {
   without(@changeable_bits(), @rc.bit_or(@wo).bit_or(without(@hw, @w1c)))
 }

@@ -20,7 +20,11 @@ pub type Fault =
 
 pub data Finding { line_number: Int, fault: Fault }
 
+// What the shadow does after a mismatch: keep to what was written, or believe the device.
+pub type Mode = strict | resync
+
 pub type Replay {
+  pub readonly mode: Mode,
   shadow: Shadow,
   pub readonly lines_done: Int,
   are_lines_idle: Bool = true,  // whether every line that's done was a good one, and no access
@@ -32,15 +36,15 @@ pub type Replay {
   claim @lines_done == rules.whole_lines(@fed).size and @partial_line == rules.half_line(@fed)
 
 // Whether each register of the map holds what these lines leave in it.
-spec fn is_shadow_of(current: Shadow, map: RegisterMap, lines: [List<u8>]) -> Bool {
+spec fn is_shadow_of(current: Shadow, map: RegisterMap, mode: Mode, lines: [List<u8>]) -> Bool {
   every _, target in map.by_address {
-    current.contents(target) == rules.contents_after(lines, target)
+    current.contents(target) == rules.contents_after(mode, lines, target)
   }
 }
 
 // This is true at reset, and stays so as long as `feed` is given the same map.
 pub spec fn Replay.follows(self, map: RegisterMap) -> Bool {
-  is_shadow_of(@shadow, map, rules.whole_lines(@fed))
+  is_shadow_of(@shadow, map, @mode, rules.whole_lines(@fed))
     and @are_lines_idle == rules.all_idle(map, rules.whole_lines(@fed))
 }
 
@@ -48,21 +52,21 @@ pub spec fn numbered(findings: [Finding]) -> [LineFault] {
   findings.map(finding => LineFault { line_number: finding.line_number, fault: finding.fault })
 }
 
-pub fn Replay.at_reset() -> Replay {
+pub fn Replay.at_reset(mode: Mode) -> Replay {
   claim every target: Register {
     result.shadow.contents(target) == Contents { value: target.reset, unknown: u128.zero }
   }
 
-  claim result.lines_done == 0 and result.partial_line.is_empty()
+  claim result.mode == mode and result.lines_done == 0 and result.partial_line.is_empty()
   claim result.fed.is_empty() and every map: RegisterMap { result.follows(map) }
 
-  Replay { shadow: Shadow.at_reset(), lines_done: 0, partial_line: [], fed: proof_only([]) }
+  Replay { mode, shadow: Shadow.at_reset(), lines_done: 0, partial_line: [], fed: proof_only([]) }
 }
 
 // Applies one line to the shadow, and returns what's wrong with the line, if anything.
-fn step(edit current: Shadow, map: RegisterMap, line: access.Line) -> Fault? {
+fn step(edit current: Shadow, map: RegisterMap, mode: Mode, line: access.Line) -> Fault? {
   claim every _, target in map.by_address {
-    current.contents(target) == rules.after_line(target, (old current).contents(target), line)
+    current.contents(target) == rules.after_line(mode, target, (old current).contents(target), line)
   }
 
   // A read is a fault just when it differs from what the shadow expects, and the fault has both
@@ -80,8 +84,10 @@ fn step(edit current: Shadow, map: RegisterMap, line: access.Line) -> Fault? {
     }
   }
 
+  spec is_resynced = mode is :resync and result is some(:mismatch(_))
+
   // A write is merged into its own register, unless that would take an x or z from it. No other
-  // line but a reset changes a value, except in its flags.
+  // line but a reset changes a value, except in its flags, or as a resync does in its own register.
   claim if line is :access(seen)
       and seen.kind is :write(enables, undriven)
       and map.by_address.get(seen.address) is some(target)
@@ -103,6 +109,10 @@ fn step(edit current: Shadow, map: RegisterMap, line: access.Line) -> Fault? {
     result is none and every target: Register {
       current.contents(target) == Contents { value: target.reset, unknown: u128.zero }
     }
+  } else if is_resynced {
+    line is :access(seen) and every other: Register {
+      if other.address != seen.address { current.contents(other) == (old current).contents(other) }
+    }
   } else {
     every _, target in map.by_address {
       register.without(current.contents(target).value, target.flags())
@@ -110,11 +120,13 @@ fn step(edit current: Shadow, map: RegisterMap, line: access.Line) -> Fault? {
     }
   }
 
-  // A blank or malformed line doesn't change the shadow at all, and nor does a read with no flags.
+  // A blank or malformed line doesn't change the shadow at all, and nor does a read with no flags,
+  // unless it's resynced.
   claim if line is :blank | :malformed(_) { identical(current, old current) }
   claim every address: u64 {
     if (line == :bad_read(address)
           or (line is :access(seen) and seen.kind is :read and seen.address == address))
+        and not is_resynced
         and not (map.by_address.get(address) is some(target) and target.flags() != u128.zero) {
       identical(current, old current)
     }
@@ -168,6 +180,7 @@ fn step(edit current: Shadow, map: RegisterMap, line: access.Line) -> Fault? {
     :read => {
       expected = current.contents(entry).expected(entry, event.value)
       if event.value != expected {
+        if mode is :resync { current.resync(entry, event.value) }
         current.read(entry, none)
         return :mismatch(Mismatch { register: entry, expected, actual: event.value })
       }
@@ -183,27 +196,28 @@ fn step(edit current: Shadow, map: RegisterMap, line: access.Line) -> Fault? {
 inline fn replay_line(
   edit current: Shadow,
   map: RegisterMap,
+  mode: Mode,
   earlier: ProofOnly<List<List<u8>>>,
   line: ProofOnly<List<u8>>,
   parsed: access.Line,
 ) -> Fault? {
   proved require parsed == access.meaning(line)
-  claim if is_shadow_of(old current, map, earlier) {
-    is_shadow_of(current, map, earlier + [line])
-      and result == rules.fault_in(map, earlier, access.meaning(line))
+  claim if is_shadow_of(old current, map, mode, earlier) {
+    is_shadow_of(current, map, mode, earlier + [line])
+      and result == rules.fault_in(map, mode, earlier, access.meaning(line))
   }
 
-  step(edit current, map, parsed)
+  step(edit current, map, mode, parsed)
 }
 
 // Replays each line that `piece` completes, and returns the faults in them.
 pub fn Replay.feed(edit self, map: RegisterMap, piece: [u8]) -> List<Finding> {
   // The faults that were found before, and then these, are just those of the whole trace so far.
-  claim @fed == old @fed + piece
+  claim @fed == old @fed + piece and @mode == old @mode
   claim if (old self).follows(map) {
     @follows(map)
-      and rules.faults_in(map, rules.whole_lines(@fed))
-        == rules.faults_in(map, rules.whole_lines(old @fed)) + numbered(result)
+      and rules.faults_in(map, @mode, rules.whole_lines(@fed))
+        == rules.faults_in(map, @mode, rules.whole_lines(old @fed)) + numbered(result)
   }
 
   // Each newline ends one line, so the line numbers are the file's.
@@ -228,9 +242,10 @@ pub fn Replay.feed(edit self, map: RegisterMap, piece: [u8]) -> List<Finding> {
     invariant parts == done + (@partial_line + piece[start..]).parts('\n')
     invariant @lines_done == done.size and not @partial_line.has('\n')
     invariant if was_following {
-      is_shadow_of(@shadow, map, done)
+      is_shadow_of(@shadow, map, @mode, done)
         and @are_lines_idle == rules.all_idle(map, done)
-        and rules.faults_in(map, done) == rules.faults_in(map, before) + numbered(findings)
+        and rules.faults_in(map, @mode, done)
+          == rules.faults_in(map, @mode, before) + numbered(findings)
     }
 
     spec line = @partial_line + piece[start..start + length]
@@ -243,7 +258,8 @@ pub fn Replay.feed(edit self, map: RegisterMap, piece: [u8]) -> List<Finding> {
     @lines_done += 1
     parsed = access.parse(@partial_line)
     if parsed is :access(_) { @are_lines_idle = false }
-    if replay_line(edit @shadow, map, proof_only(done), proof_only(line), parsed) is some(fault) {
+    if replay_line(edit @shadow, map, @mode, proof_only(done), proof_only(line), parsed)
+        is some(fault) {
       findings.push(Finding { line_number: @lines_done, fault })
       @are_lines_idle = false
     }
@@ -283,13 +299,15 @@ pub fn Replay.is_empty(self) -> Bool {
 
 // Rule 6, for the prover. Only the joined pieces appear in the answer, and of those only the whole
 // lines, so the cuts make no difference.
-pub fn findings_in_pieces(map: RegisterMap, pieces: [List<u8>]) -> List<Finding> {
-  claim numbered(result) == rules.faults_in(map, rules.whole_lines(pieces.flat_map(piece => piece)))
+pub fn findings_in_pieces(map: RegisterMap, mode: Mode, pieces: [List<u8>]) -> List<Finding> {
+  claim numbered(result)
+    == rules.faults_in(map, mode, rules.whole_lines(pieces.flat_map(piece => piece)))
 
-  var replay = Replay.at_reset(), findings = List<Finding>()
+  var replay = Replay.at_reset(mode), findings = List<Finding>()
   for at, piece in pieces {
+    invariant replay.mode == mode
     invariant replay.follows(map) and replay.fed == pieces[..at].flat_map(piece => piece)
-    invariant numbered(findings) == rules.faults_in(map, rules.whole_lines(replay.fed))
+    invariant numbered(findings) == rules.faults_in(map, mode, rules.whole_lines(replay.fed))
 
     findings.append(replay.feed(map, piece))
   }

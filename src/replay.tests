@@ -1,7 +1,7 @@
 fn device() -> RegisterMap { register_map.parse("CTRL 0 32 a5 0\nSTATUS 4 8 80 f0\n") }
 
-fn faults_in(trace: Str, map: RegisterMap = device()) -> List<(Int, Text)> {
-  var replay = Replay.at_reset()
+fn faults_in(trace: Str, map: RegisterMap = device(), mode: Mode = :strict) -> List<(Int, Text)> {
+  var replay = Replay.at_reset(mode)
   replay.feed(map, trace).map(
     finding => (
       finding.line_number,
@@ -154,8 +154,41 @@ test "a RESET with another field resets nothing" {
   expect faults_in("W 0 1 f\nRESET 0\nR 0 1\n") == [(2, "wrong_fields")]
 }
 
+test "a resync believes a wrong read, in just that register, until a write or a RESET" {
+  trace = "R 0 a4\nR 0 a4\nR 4 80\nW 0 1200 2\nR 0 12a4\nR 0 12a5\nRESET\nR 0 a5\n"
+  expect faults_in(trace, mode: :resync) == [(1, "CTRL a5 a4"), (6, "CTRL 12a4 12a5")]
+}
+
+test "a resync doesn't believe a bit that's read-only, write-only or beyond the width" {
+  map = register_map.parse("A 0 16 0 f000 wo=f00")
+  stuck = each("10", "1", "100")
+  expect faults_in("R 0 {stuck}05\nR 0 {stuck}05\nR 0 5\n", map, :resync)
+    == [(1, "A 0 {stuck}05"), (2, "A 5 {stuck}05")]
+}
+
+test "after a resync, a w1c flag holds what was read until it's cleared or set" {
+  map = with_masks("1", "w1c=ff")
+  expect faults_in("R 0 2\nW 0 0 1\nR 0 2\nW 0 2 1\nR 0 0\nSET 0 1\nR 0 1\n", map, :resync)
+    == [(1, "A 1 2")]
+}
+
+test "a resync drops an hw flag that was lost, and doesn't hold one that wasn't wrong" {
+  expect faults_in("R 0 2\nR 0 0\n", with_masks("1", "w1c=ff hw=ff"), :resync) == [(1, "A 3 2")]
+}
+
+test "a read that's resynced still clears its rc flags" {
+  expect faults_in("R 0 107\nR 0 100\nR 0 104\n", with_masks("3", "rc=ff"), :resync)
+    == [(1, "A 3 107"), (3, "A 100 104")]
+}
+
+test "a resync leaves an unknown bit unknown, and learns nothing from a read that isn't checked" {
+  trace = "W 0 xx00 2\nR 0 99a4\nR 0 77a4\nR 0 x1\nR 0 66a4\n"
+  expect faults_in(trace, mode: :resync)
+    == [(1, "undriven"), (2, "CTRL 99a5 99a4"), (4, "bad_data")]
+}
+
 test "half a line waits for the rest" {
-  var replay = Replay.at_reset()
+  var replay = Replay.at_reset(:strict)
   expect replay.feed(device(), "R 0 a").is_empty() and replay.is_mid_line()
   expect replay.feed(device(), "5\n# the end").is_empty() and not replay.is_mid_line()
 }
@@ -174,6 +207,7 @@ type Step =
   | write(Slot, Write)
   | good_read(Slot, device: U128)
   | bad_read(Slot, device: U128, flipped: Position)
+  | any_read(Slot, actual: U128)             // which may be wrong in many bits, of every kind
   | set(Slot, bits: U128, stray: Position?)  // those of the bits that are flags, and maybe one more
   | reset
 
@@ -297,6 +331,11 @@ fn Bit.write(edit self, written: Bool?) {
   }
 }
 
+// The bit was wrong in a read, and the device is believed.
+fn Bit.believe(edit self, was_read: Bool) {
+  if @kind is :plain or @is_flag() { @held = was_read }
+}
+
 // `passed` is the read's data, if it passed.
 fn read_register(edit bits: List<Bit>, passed: U128?) {
   for at, is_set in bits_of(passed else u128.zero, bits.size) {
@@ -325,6 +364,7 @@ test "it agrees with a model, however the trace is cut into pieces" (
   shapes: [Shape; 3],
   steps: List<Step>,
   piece_size: u8,
+  mode: Mode,
 ) {
   var map_text = "", trace = "", expected = List<Text>()
   var model = shapes.map(shape => shape.at_reset())
@@ -383,16 +423,32 @@ test "it agrees with a model, however the trace is cut into pieces" (
         trace += "R {slot} {wrong.hex(1)}\n"
         if flipped >= shapes[slot].width or model[slot][flipped].must_read() is not none {
           expected.push("{index + 1} R{slot} {right} {wrong}")
+          if mode is :resync and flipped < shapes[slot].width {
+            model[slot][flipped].believe(bits_of(wrong, 128)[flipped])
+          }
+
           read_register(edit model[slot], none)
         } else {
           read_register(edit model[slot], wrong)
         }
       }
+      :any_read(slot, actual) => {
+        right = reading(model[slot], actual)
+        trace += "R {slot} {actual.hex(1)}\n"
+        if actual != right { expected.push("{index + 1} R{slot} {right} {actual}") }
+        for at, was_read in bits_of(actual, shapes[slot].width) {
+          if mode is :resync and model[slot][at].must_read() == (not was_read) {
+            model[slot][at].believe(was_read)
+          }
+        }
+
+        read_register(edit model[slot], if actual == right { actual } else { none })
+      }
     }
   }
 
   map = register_map.parse(map_text)
-  var replay = Replay.at_reset(), reported = List<Text>()
+  var replay = Replay.at_reset(mode), reported = List<Text>()
   for piece in trace.bytes.chunks(Int(piece_size) + 1) {
     for finding in replay.feed(map, piece) {
       reported.push(
@@ -415,6 +471,7 @@ type Event = write(Slot, Write) | read(Slot) | change(Slot, U128) | set(Slot, U1
 test "a device that does what its map says gets no fault, whenever its hw bits change" (
   shapes: [Shape; 3],
   events: List<Event>,
+  mode: Mode,
 ) {
   var map_text = "", trace = "", state = shapes.map(shape => shape.at_reset())
   for slot, shape in shapes { map_text += shape.map_line(slot) }
@@ -459,15 +516,19 @@ test "a device that does what its map says gets no fault, whenever its hw bits c
     }
   }
 
-  expect faults_in(trace, register_map.parse(map_text)).is_empty()
+  expect faults_in(trace, register_map.parse(map_text), mode).is_empty()
 }
 
-test "damage to a trace gives the same faults whole as a byte at a time" (at: u8, byte: u8) {
+test "damage to a trace gives the same faults whole as a byte at a time" (
+  at: u8,
+  byte: u8,
+  mode: Mode,
+) {
   var trace = copy "W 0 0x1122_3344 e # write\r\nR 0 112233a5\n\nR 4 80\n".bytes
   trace[Int(at) % trace.size] = byte
-  var whole = Replay.at_reset(), in_pieces = Replay.at_reset(), findings = List<Finding>()
+  var whole = Replay.at_reset(mode), in_pieces = Replay.at_reset(mode), findings = List<Finding>()
   map = device()
   for piece in trace.chunks(1) { findings.append(in_pieces.feed(map, piece)) }
   expect findings == whole.feed(map, trace)
-  expect findings == findings_in_pieces(map, trace.chunks(7).map(piece => copy piece))
+  expect findings == findings_in_pieces(map, mode, trace.chunks(7).map(piece => copy piece))
 }

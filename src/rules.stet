@@ -5,7 +5,7 @@ import ./access { Access, Line }
 import ./contents { Contents }
 import ./register { Register }
 import ./register_map { RegisterMap }
-import ./replay { Fault, Mismatch }
+import ./replay { Fault, Mismatch, Mode }
 
 // A trace begins at its first byte that isn't zero.
 pub spec fn after_hole(trace: [u8]) -> [u8] {
@@ -38,7 +38,7 @@ pub spec fn all_idle(map: RegisterMap, lines: [List<u8>]) -> Bool {
 
 // What one line does to a register. A write is skipped if the register would take an x or z from
 // it.
-pub spec fn after_line(target: Register, before: Contents, line: Line) -> Contents {
+pub spec fn after_line(mode: Mode, target: Register, before: Contents, line: Line) -> Contents {
   match line {
     :reset => Contents.at_reset(target)
     :set(address, bits) if address == target.address and target.are_flags(bits) =>
@@ -52,6 +52,7 @@ pub spec fn after_line(target: Register, before: Contents, line: Line) -> Conten
       :write(enables, _) => before.after_write(target, seen.value, enables)
       :read if seen.value == before.expected(target, seen.value) =>
         before.after_read(target, seen.value)
+      :read if mode is :resync => before.resynced(target, seen.value).after_read(target, none)
       :read => before.after_read(target, none)
     }
     else => before
@@ -59,13 +60,18 @@ pub spec fn after_line(target: Register, before: Contents, line: Line) -> Conten
 }
 
 // What a register holds after these lines: its reset value, with each line applied in turn.
-pub spec fn contents_after(lines: [List<u8>], target: Register) -> Contents {
+pub spec fn contents_after(mode: Mode, lines: [List<u8>], target: Register) -> Contents {
   last = lines.last() else return Contents.at_reset(target)
-  after_line(target, contents_after(lines[..lines.size - 1], target), access.meaning(last))
+  after_line(
+    mode,
+    target,
+    contents_after(mode, lines[..lines.size - 1], target),
+    access.meaning(last),
+  )
 }
 
 // What's wrong with a line that follows the `earlier` ones.
-pub spec fn fault_in(map: RegisterMap, earlier: [List<u8>], line: Line) -> Fault? {
+pub spec fn fault_in(map: RegisterMap, mode: Mode, earlier: [List<u8>], line: Line) -> Fault? {
   match line {
     :blank | :reset => none
     :set(address, bits) => {
@@ -77,7 +83,7 @@ pub spec fn fault_in(map: RegisterMap, earlier: [List<u8>], line: Line) -> Fault
     :bad_read(_) => :malformed(:bad_data)
     :access(seen) => {
       target = map.by_address.get(seen.address) else return :unknown_address(seen.address)
-      expected = contents_after(earlier, target).expected(target, seen.value)
+      expected = contents_after(mode, earlier, target).expected(target, seen.value)
       if seen.kind is :read and seen.value != expected {
         :mismatch(Mismatch { register: target, expected, actual: seen.value })
       } else if seen.kind is :write(enables, undriven) and target.takes_any(undriven, enables) {
@@ -92,49 +98,52 @@ pub spec fn fault_in(map: RegisterMap, earlier: [List<u8>], line: Line) -> Fault
 pub spec data LineFault { line_number: Int, fault: Fault }
 
 // Each line's fault, in order.
-pub spec fn faults_in(map: RegisterMap, lines: [List<u8>]) -> [LineFault] {
+pub spec fn faults_in(map: RegisterMap, mode: Mode, lines: [List<u8>]) -> [LineFault] {
   last = lines.last() else return []
   earlier = lines[..lines.size - 1]
-  fault = fault_in(map, earlier, access.meaning(last)) else return faults_in(map, earlier)
-  faults_in(map, earlier) + [LineFault { line_number: lines.size, fault }]
+  fault =
+    fault_in(map, mode, earlier, access.meaning(last)) else return faults_in(map, mode, earlier)
+  faults_in(map, mode, earlier) + [LineFault { line_number: lines.size, fault }]
 }
 
 // What an engineer would check first, without looking at the rule for a merge.
-pub proof fn fixed_bits_never_change(lines: [List<u8>], target: Register) {
+pub proof fn fixed_bits_never_change(mode: Mode, lines: [List<u8>], target: Register) {
   require register.is_valid(target)
-  claim contents_after(lines, target).value.bit_and(target.read_only)
+  claim contents_after(mode, lines, target).value.bit_and(target.read_only)
     == target.reset.bit_and(target.read_only)
-  claim register.fits(contents_after(lines, target).value, target.width)
+  claim register.fits(contents_after(mode, lines, target).value, target.width)
 
   if lines.last() is some(last) {
-    fixed_bits_never_change(lines[..lines.size - 1], target)
+    fixed_bits_never_change(mode, lines[..lines.size - 1], target)
     line_keeps_fixed_bits(
+      mode,
       target,
-      contents_after(lines[..lines.size - 1], target),
+      contents_after(mode, lines[..lines.size - 1], target),
       access.meaning(last),
     )
   }
 }
 
-proof fn line_keeps_fixed_bits(target: Register, before: Contents, line: Line) {
+proof fn line_keeps_fixed_bits(mode: Mode, target: Register, before: Contents, line: Line) {
   require register.is_valid(target), register.fits(before.value, target.width)
   require before.value.bit_and(target.read_only) == target.reset.bit_and(target.read_only)
 
-  spec after = after_line(target, before, line)
+  spec after = after_line(mode, target, before, line)
   claim after.value.bit_and(target.read_only) == target.reset.bit_and(target.read_only)
   claim register.fits(after.value, target.width)
 }
 
 // However many writes are skipped, a read-only bit is still checked, and so is one beyond the
 // width.
-pub proof fn fixed_bits_stay_known(lines: [List<u8>], target: Register) {
-  claim contents_after(lines, target).unknown.bit_and(target.read_only) == u128.zero
-  claim register.fits(contents_after(lines, target).unknown, target.width)
+pub proof fn fixed_bits_stay_known(mode: Mode, lines: [List<u8>], target: Register) {
+  claim contents_after(mode, lines, target).unknown.bit_and(target.read_only) == u128.zero
+  claim register.fits(contents_after(mode, lines, target).unknown, target.width)
 }
 
 // No unknown bit raises a false alarm, and none hides a difference in another.
 pub proof fn just_known_bits_are_compared(
   map: RegisterMap,
+  mode: Mode,
   earlier: [List<u8>],
   target: Register,
   actual: U128,
@@ -142,38 +151,39 @@ pub proof fn just_known_bits_are_compared(
   require map.by_address.get(target.address) == target
 
   spec line = Line.access(Access { address: target.address, value: actual, kind: :read })
-  claim (fault_in(map, earlier, line) is some(:mismatch(_))) == any position in 0..128 {
-    contents.is_wrong(target, contents_after(earlier, target), actual, position)
+  claim (fault_in(map, mode, earlier, line) is some(:mismatch(_))) == any position in 0..128 {
+    contents.is_wrong(target, contents_after(mode, earlier, target), actual, position)
   }
 
-  register.differs_in_a_bit(contents_after(earlier, target).expected(target, actual), actual)
+  register.differs_in_a_bit(contents_after(mode, earlier, target).expected(target, actual), actual)
 }
 
 // If a bit was unknown at any point, a line counts as not checked, even if the bit is known again.
 pub proof fn unknown_bits_never_pass(
   map: RegisterMap,
+  mode: Mode,
   lines: [List<u8>],
   count: Int,
   target: Register,
 ) {
   require map.by_address.get(target.address) == target, 0 <= count <= lines.size
   decreases lines.size
-  claim if contents_after(lines[..count], target).unknown != u128.zero {
-    any found in faults_in(map, lines) { found.fault is not :mismatch(_) }
+  claim if contents_after(mode, lines[..count], target).unknown != u128.zero {
+    any found in faults_in(map, mode, lines) { found.fault is not :mismatch(_) }
   }
 
   if lines.size > 0 {
-    unknown_bits_never_pass(map, lines[..lines.size - 1], min(count, lines.size - 1), target)
+    unknown_bits_never_pass(map, mode, lines[..lines.size - 1], min(count, lines.size - 1), target)
   }
 }
 
 // A trace with no access is either idle, which is reported at its end, or has a line that counts
 // as not checked.
-pub proof fn no_access_never_passes(map: RegisterMap, lines: [List<u8>]) {
+pub proof fn no_access_never_passes(map: RegisterMap, mode: Mode, lines: [List<u8>]) {
   require every line in lines { access.meaning(line) is not :access(_) }
   decreases lines.size
   claim all_idle(map, lines)
-    or any found in faults_in(map, lines) { found.fault is not :mismatch(_) }
+    or any found in faults_in(map, mode, lines) { found.fault is not :mismatch(_) }
 
-  if lines.size > 0 { no_access_never_passes(map, lines[..lines.size - 1]) }
+  if lines.size > 0 { no_access_never_passes(map, mode, lines[..lines.size - 1]) }
 }

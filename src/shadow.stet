@@ -42,6 +42,10 @@ pub fn Shadow.read(edit self, target: Register, passed: U128?) {
   @changed[target.address] = @contents(target).after_read(target, passed)
 }
 
+pub fn Shadow.resync(edit self, target: Register, actual: U128) {
+  @changed[target.address] = @contents(target).resynced(target, actual)
+}
+
 pub fn Shadow.set(edit self, target: Register, flags: U128) {
   proved require target.are_flags(flags)
   claim register.without(@contents(target).value, target.flags())

@@ -29,7 +29,7 @@ data Audit {
 pub type TraceFile {
   pub name: Text,  // its path below the folder
   file: io.File,
-  replay: Replay = Replay.at_reset(),
+  replay: Replay = Replay.at_reset(:strict),
   replayed: Fingerprint = Fingerprint.new(),
   seen_size: Size,  // how long this run was at the last look. Only a restart makes it shorter.
   held: List<Held> = [],
@@ -48,7 +48,7 @@ spec fn findings_of(held: [Held]) -> [Finding] { held.map(each => each.finding) 
 spec fn owed(findings: Report, held: [Held]) -> [Finding] { findings.added + findings_of(held) }
 
 pub fn TraceFile.new(name: Str, take file: io.File, details: unix.Metadata) -> TraceFile {
-  claim identical(result.replay, Replay.at_reset()) and result.held.is_empty()
+  claim identical(result.replay, Replay.at_reset(:strict)) and result.held.is_empty()
 
   TraceFile { name, file, seen_size: details.size, audited: Version.of(details) }
 }
@@ -57,7 +57,7 @@ fn TraceFile.is_behind(self) -> Bool { @replayed.size < @seen_size }
 
 fn TraceFile.restart(edit self, edit findings: Report) {
   claim if succeeds {
-    identical(@replay, Replay.at_reset()) and @replayed.size == 0
+    identical(@replay, Replay.at_reset(:strict)) and @replayed.size == 0
   }
 
   claim findings.unchecked >= old findings.unchecked
@@ -87,7 +87,7 @@ fn TraceFile.restart(edit self, edit findings: Report) {
 
   @seen_size = @file.size()
   findings.test_restarted(@name)
-  @replay = Replay.at_reset()
+  @replay = Replay.at_reset(:strict)
   @replayed = Fingerprint.new()
   @held.clear()
   @audit = none
