@@ -103,6 +103,26 @@ In a mismatch, `expected` differs from `actual` in just the wrong bits:
     error: mismatch file="send.trace" line=15 register="IRQ" expected="0x00008000" actual="0x00008004"
     error: failed tests=1 mismatches=1 unchecked=0
 
+## Reporting a lost write once
+If the device loses a write to a register that's then polled, every read of it is a mismatch. With `--resync`, which works with or without `--once`, the checker reports a mismatch as usual and then believes the device. The shadow takes the value that was read, and the test goes on from there:
+
+    echo 'DATA 04 32 0 0' > data.map
+    mkdir lossy
+    cat > lossy/poll.trace <<END
+    W 4 11223344 f
+    R 4 11220044  # a mismatch
+    R 4 11220044  # now right
+    W 4 55 1
+    R 4 11220055  # right
+    R 4 11223355  # a mismatch, with expected="0x11220055"
+    END
+    regcheck --once --resync data.map lossy
+
+- Only the wrong bits change, in that register of that test, so an unknown bit stays unknown. `RESET` and a restart still go back to the map's reset values.
+- A `w1c` flag that wrongly read 1 holds 1 until it's cleared, and one that wrongly read 0 holds 0. The read still clears its register's `rc` bits afterward.
+- A bit that's read-only, `wo` or beyond the width is never believed, since the map says what it reads as. One that's stuck is still reported at every read.
+- The totals count the mismatches that were reported. Each test's first mismatch and the exit code are the same as without the option.
+
 ## What's proved
 - **A write** that parses, to an address in the map, is replayed just when it has no `x` or `z` in a plain or `w1c` bit of an enabled byte. It then gives each plain bit there the written bit, clears each `w1c` bit there that's written as 1, and leaves every other bit and register as it was. It never sets a flag. After any lines at all, read-only bits are known and have their reset value, and no bit beyond the width is set or unknown.
 - **A skipped write** makes unknown just the bits that are described above, and they're known again just as it says. If a bit was ever unknown, the replay finds a line that counts as not checked.

@@ -6,6 +6,7 @@ import unix
 import ./links
 import ./names { FileId, Names }
 import ./register_map { RegisterMap }
+import ./replay { Mode }
 import ./report { Report }
 import ./trace_file { TraceFile }
 
@@ -13,6 +14,7 @@ pub type Checker {
   folder: Path,
   folder_id: FileId?,  // none once it's gone, since a new folder may be given the same inode
   map: RegisterMap,
+  mode: Mode,
   findings: Report,
   // Each is held open, which keeps its inode from being reused and its last lines from being lost.
   traces: Map<FileId, TraceFile> = Map(),
@@ -60,8 +62,15 @@ fn id_of_folder(folder: Path) -> FileId {
 }
 
 // Starts on the traces that are in the folder now.
-pub fn Checker.open(folder: Path, take map: RegisterMap) -> Checker {
-  var checker = Checker { folder, folder_id: id_of_folder(folder), map, findings: Report.new() }
+pub fn Checker.open(folder: Path, take map: RegisterMap, mode: Mode) -> Checker {
+  var checker = Checker {
+    folder,
+    folder_id: id_of_folder(folder),
+    map,
+    mode,
+    findings: Report.new(),
+  }
+
   checker.scan()
   checker
 }
@@ -124,7 +133,7 @@ fn Checker.look_at(edit self, name: Str) {
 
   id = FileId { device: details.device, inode: details.inode }
   if not @traces.has(id) {
-    @traces[id] = TraceFile.new(name, file, details)
+    @traces[id] = TraceFile.new(name, file, details, @mode)
     @findings.test_started(name)
   }
 

@@ -5,7 +5,7 @@ with Fs, Disk, FileInfo, FileControl = FakeDisk.new(), Log = FakeLog.new()
 
 fn open_with_good_trace() -> Checker {
   Fs.files["traces/a.trace"] = copy "R 0 0\n".bytes
-  Checker.open("traces", register_map.parse("CTRL 0 32 0 0"))
+  Checker.open("traces", register_map.parse("CTRL 0 32 0 0"), :strict)
 }
 
 fn warnings() -> List<Text> {

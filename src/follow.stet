@@ -3,6 +3,7 @@ import file_watch
 import tasks
 import ./checker { Checker }
 import ./register_map { RegisterMap }
+import ./replay { Mode }
 import ./report { Report }
 
 // While there's a backlog, the loop takes this many turns and then glances at the watch.
@@ -18,10 +19,10 @@ const max_listening = 500ms
 
 // Follows the folder until the task is canceled or the folder is lost, and then checks the rest of
 // what has landed.
-pub fn run(folder: Path, take map: RegisterMap) -> Report {
+pub fn run(folder: Path, take map: RegisterMap, mode: Mode) -> Report {
   // The watch begins before the first listing, so that no file can arrive unseen between the two.
   var watch = uninterrupted(() => file_watch.watch_tree(folder, []))
-  var tests = uninterrupted(() => Checker.open(folder, map))
+  var tests = uninterrupted(() => Checker.open(folder, map, mode))
   until_canceled(edit watch, edit tests) catch e { tests.report_lost_folder(e.reason) }
   uninterrupted(() => tests.finish())
 }

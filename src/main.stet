@@ -1,4 +1,4 @@
-// regcheck [--once] MAP FOLDER
+// regcheck [--once] [--resync] MAP FOLDER
 //
 // Checks the register traces in FOLDER against a shadow of the registers that MAP describes.
 import cli
@@ -7,6 +7,7 @@ import sockets
 import ./checker { Checker }
 import ./follow
 import ./register_map
+import ./replay { Mode }
 import ./report { Report }
 import ./trace_file { TraceFile }
 
@@ -18,6 +19,7 @@ data Options {
   map: cli.File,     // the registers, one on a line: NAME ADDRESS WIDTH RESET READ_ONLY
   folder: cli.File,  // where the simulator writes its traces
   once: Bool,        // check what's there now, and exit
+  resync: Bool,      // report a mismatch, and then go on from the value that was read
 }
 
 Options is cli.Cli { map as "MAP", folder as "FOLDER" }
@@ -25,14 +27,16 @@ Options is cli.Cli { map as "MAP", folder as "FOLDER" }
 fn run(options: Options) -> u8 {
   map = register_map.parse(io.read(options.map.path()))
   folder = options.folder.path()
+  mode: Mode = if options.resync { :resync } else { :strict }
   if options.once {
-    var tests = Checker.open(folder, map)
+    var tests = Checker.open(folder, map, mode)
     return tests.finish().conclude().exit_code
   }
 
   // A signal is the usual way to stop, so the exit code is still the verdict.
-  (verdict, _) =
-    sockets.until_signal([:int, :term, :hup], forever, () => { follow.run(folder, map).conclude() })
+  (verdict, _) = sockets.until_signal([:int, :term, :hup], forever, () => {
+    follow.run(folder, map, mode).conclude()
+  })
 
   verdict.exit_code
 }

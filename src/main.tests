@@ -14,7 +14,9 @@ fn with_device(scene: fn()) {
   scenarios.run(main, autostart: false, files: files, scene)
 }
 
-fn check_once() -> CommandResult { run_command("--once device.map traces") }
+fn check_once(options: Str = "") -> CommandResult {
+  run_command("--once {options} device.map traces")
+}
 
 test "a mismatch has its file, line, register and both values" with scenarios {
   with_device(() => {
@@ -61,11 +63,11 @@ test "what can't be checked is reported, and keeps the run from passing" with sc
 const bus_device = "CTRL 0 32 a5 ff000000\nDATA 4 32 0 0\nKEY 10 128 0 0\nDIV 20 10 0 0\n"
 
 // Checks these traces as a.trace, b.trace and so on. The log leaves out the start of each test.
-fn expect_run(traces: [Str], exit_code: Int, log: [Str], map: Str = bus_device) {
+fn expect_run(traces: [Str], exit_code: Int, log: [Str], map: Str = bus_device, options: Str = "") {
   with_device(() => {
     write_file("device.map", map)
     for at, text in traces { write_file("traces/{"abc"[at..at + 1]}.trace", text) }
-    result = check_once()
+    result = check_once(options)
     expect result.stderr.lines().filter(line => not line.starts_with("info: test started")) == log
     expect result.exit_code == exit_code
   })
@@ -258,6 +260,104 @@ test "neither a trace of just RESET and SET nor one with a bad SET passes" with 
   expect_run(["RESET\nSET 8 1\n", "SET 8 10001\nR 8 0\n"], 3, log, uart)
 }
 
+const lossy_device = """
+  CTRL 0 32 a5 ff000000
+  DATA 4 32 0 0
+  IRQ 8 32 0 ffff0000 w1c=ffff hw=ff00
+  ERR c 32 0 ffffff00 rc=ff
+  KEY 10 128 0 0
+  """
+
+fn expect_resynced(traces: [Str], exit_code: Int, log: [Str]) {
+  expect_run(traces, exit_code, log, lossy_device, "--resync")
+}
+
+const lost_byte =
+  "W 4 11223344 f\nR 4 11220044\nR 4 11220044\n" + "W 4 55 1\nR 4 11220055\nR 4 11223355\n"
+
+test "with --resync a lost write is reported once, and later writes build on what was read"
+    with scenarios {
+  expect_resynced([lost_byte], 1, [
+    mismatch(2, "DATA", 0x1122_3344, 0x1122_0044),
+    mismatch(6, "DATA", 0x1122_0055, 0x1122_3355),
+    "error: failed tests=1 mismatches=2 unchecked=0",
+  ])
+}
+
+test "without --resync a lost write is reported at every read" with scenarios {
+  log: List<Str> = [
+    mismatch(2, "DATA", 0x1122_3344, 0x1122_0044),
+    mismatch(3, "DATA", 0x1122_3344, 0x1122_0044),
+    mismatch(5, "DATA", 0x1122_3355, 0x1122_0055),
+    "error: failed tests=1 mismatches=3 unchecked=0",
+  ]
+  expect_run([lost_byte], 1, log, lossy_device)
+}
+
+test "--resync believes all 128 bits of a register" with scenarios {
+  zeros = "0".repeat(26)
+  expect_resynced(["W 10 ab{zeros}00cd ffff\nR 10 cd\nW 10 1200 2\nR 10 ab{zeros}12cd\n"], 1, [
+    `error: mismatch file="a.trace" line=2 register="KEY"`
+      + " expected=\"0xab{zeros}00cd\" actual=\"0x00{zeros}00cd\"",
+    `error: mismatch file="a.trace" line=4 register="KEY"`
+      + " expected=\"0x00{zeros}12cd\" actual=\"0xab{zeros}12cd\"",
+    "error: failed tests=1 mismatches=2 unchecked=0",
+  ])
+}
+
+test "with --resync an interrupt that stuck or was lost is reported once" with scenarios {
+  trace = "SET 8 5\nW 8 1 1\nR 8 5\nR 8 5\nW 8 1 1\nR 8 4\nR 8 0104\nR 8 0\nR 8 0\nR 8 0\n"
+  expect_resynced([trace], 1, [
+    mismatch(3, "IRQ", 4, 5),
+    mismatch(8, "IRQ", 0x104, 0),
+    "error: failed tests=1 mismatches=2 unchecked=0",
+  ])
+}
+
+test "with --resync a wrong read still clears the error flags" with scenarios {
+  expect_resynced(["SET c 3\nR c 7\nR c 0\nR c 0\n"], 1, [
+    mismatch(2, "ERR", 3, 7),
+    "error: failed tests=1 mismatches=1 unchecked=0",
+  ])
+}
+
+test "--resync changes nothing of unknown bits, or of lines that aren't checked" with scenarios {
+  trace = "W 4 11223344 f\nW 4 0000xx00 2\nR 4 11229945\nR 4 11227745\nR 4 xx\nR 4 11226645\n"
+  expect_resynced([trace], 1, [
+    `warn: not checked file="a.trace" line=2 ` + undriven_bit,
+    mismatch(3, "DATA", 0x1122_9944, 0x1122_9945),
+    `warn: not checked file="a.trace" line=5 ` + bad_data,
+    "error: failed tests=1 mismatches=1 unchecked=2",
+  ])
+}
+
+test "what --resync believes reaches no other register or test, and ends at RESET" with scenarios {
+  expect_resynced(["R 0 a4\nR 0 a4\nR 4 0\nRESET\nR 0 a5\nR 0 a4\n", "R 0 a5\nR 0 a5\n"], 1, [
+    mismatch(1, "CTRL", 0xa5, 0xa4),
+    mismatch(6, "CTRL", 0xa5, 0xa4),
+    "error: failed tests=2 mismatches=2 unchecked=0",
+  ])
+}
+
+test "a device that works passes with --resync" with scenarios {
+  trace = "W 0 11223344 e\nR 0 002233a5\nSET 8 1\nR 8 0201\nW 8 0201 3\nR 8 0\n"
+  expect_resynced([trace], 0, ["info: passed tests=1 mismatches=0 unchecked=0"])
+}
+
+test "even with --resync, a read-only bit that's stuck is reported at every read" with scenarios {
+  expect_resynced(["R 0 010000a4\nR 0 010000a4\nR 0 a4\n"], 1, [
+    mismatch(1, "CTRL", 0xa5, 0x0100_00a4),
+    mismatch(2, "CTRL", 0xa4, 0x0100_00a4),
+    "error: failed tests=1 mismatches=2 unchecked=0",
+  ])
+}
+
+test "--help describes --resync" with scenarios {
+  with_device(() => {
+    expect run_command("--help").stdout.contains("--resync  report a mismatch, and then go on")
+  })
+}
+
 test "a folder with no traces doesn't pass" with scenarios {
   with_device(() => {
     expect check_once() == CommandResult {
@@ -298,8 +398,8 @@ test "a line with wrong masks says what to change" with scenarios {
 // Gives the checker time to react, though far less than a person would notice.
 fn pause() { scenarios.wait(50ms) }
 
-fn start_following() -> HostProcess {
-  process = start_command("device.map traces")
+fn start_following(options: Str = "") -> HostProcess {
+  process = start_command("{options} device.map traces")
   pause()
   process
 }

@@ -9,7 +9,7 @@ import io
 import unix
 import ./fingerprint { Comparison, Fingerprint, Span, Version }
 import ./register_map { RegisterMap }
-import ./replay { Finding, Replay }
+import ./replay { Finding, Mode, Replay }
 import ./report { Report }
 
 const piece_bytes = 256 * 1024
@@ -29,7 +29,7 @@ data Audit {
 pub type TraceFile {
   pub name: Text,  // its path below the folder
   file: io.File,
-  replay: Replay = Replay.at_reset(:strict),
+  replay: Replay,
   replayed: Fingerprint = Fingerprint.new(),
   seen_size: Size,  // how long this run was at the last look. Only a restart makes it shorter.
   held: List<Held> = [],
@@ -47,17 +47,28 @@ spec fn findings_of(held: [Held]) -> [Finding] { held.map(each => each.finding) 
 // The faults that have been reported, and then those that are waiting to be.
 spec fn owed(findings: Report, held: [Held]) -> [Finding] { findings.added + findings_of(held) }
 
-pub fn TraceFile.new(name: Str, take file: io.File, details: unix.Metadata) -> TraceFile {
-  claim identical(result.replay, Replay.at_reset(:strict)) and result.held.is_empty()
+pub fn TraceFile.new(
+  name: Str,
+  take file: io.File,
+  details: unix.Metadata,
+  mode: Mode,
+) -> TraceFile {
+  claim identical(result.replay, Replay.at_reset(mode)) and result.held.is_empty()
 
-  TraceFile { name, file, seen_size: details.size, audited: Version.of(details) }
+  TraceFile {
+    name,
+    file,
+    replay: Replay.at_reset(mode),
+    seen_size: details.size,
+    audited: Version.of(details),
+  }
 }
 
 fn TraceFile.is_behind(self) -> Bool { @replayed.size < @seen_size }
 
 fn TraceFile.restart(edit self, edit findings: Report) {
   claim if succeeds {
-    identical(@replay, Replay.at_reset(:strict)) and @replayed.size == 0
+    identical(@replay, Replay.at_reset(old @replay.mode)) and @replayed.size == 0
   }
 
   claim findings.unchecked >= old findings.unchecked
@@ -87,7 +98,7 @@ fn TraceFile.restart(edit self, edit findings: Report) {
 
   @seen_size = @file.size()
   findings.test_restarted(@name)
-  @replay = Replay.at_reset(:strict)
+  @replay = Replay.at_reset(@replay.mode)
   @replayed = Fingerprint.new()
   @held.clear()
   @audit = none

@@ -15,7 +15,7 @@ fn write(text: Str) {
 fn open_trace() -> TraceFile {
   file = io.open("a.trace")
   details = file_details.metadata_of(file)
-  TraceFile.new("a.trace", file, details)
+  TraceFile.new("a.trace", file, details, :strict)
 }
 
 fn TraceFile.catch_up(edit self, edit findings: Report) {
