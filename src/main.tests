@@ -629,6 +629,22 @@ test "a truncated trace starts over from reset, and no other test does" with sce
   })
 }
 
+test "--resync follows two tests at once, and a restart forgets what it believed" with scenarios {
+  with_device(() => {
+    process = start_following("--resync")
+    append("a.trace", "R 0 1\nR 0")
+    append("b.trace", "R 0 2\n")
+    expect mismatches(process) == ["a.trace:1", "b.trace:1"]
+
+    append("a.trace", " 1\n")
+    pause()
+    rewrite("a.trace", "R 0 a5\nR 0 1\nR 0 1\n")
+    append("b.trace", "R 0 2\n")
+    expect mismatches(process) == ["a.trace:1", "b.trace:1", "a.trace:2"]
+    expect stop(process, 1) == "error: failed tests=3 mismatches=3 unchecked=0"
+  })
+}
+
 test "a restart makes every bit known again, and the run still doesn't pass" with scenarios {
   (read, exit_code) = each(("a5", 3), ("12", 1))
   with_device(() => {
@@ -874,6 +890,19 @@ test "a long trace that grew back with only its start changed isn't judged by th
   })
 }
 
+test "with --resync, what a long trace's old run read doesn't hide the new run's mismatch"
+    with scenarios {
+  with_device(() => {
+    append("a.trace", "R 0 a4\n{padding()}")
+    process = start_following("--resync")
+    scenarios.wait(3s)
+    rewrite("a.trace", "R 0 a5\n{padding()}R 0 a4\n")
+    scenarios.wait(2s)
+    expect mismatches(process) == ["a.trace:1", "a.trace:302"]
+    expect stop(process, 1) == "error: failed tests=2 mismatches=2 unchecked=0"
+  })
+}
+
 test "a long trace that's only added to is never restarted" with scenarios {
   with_device(() => {
     process = start_following()
@@ -900,12 +929,14 @@ fn logged_mismatches(process: HostProcess) -> List<WrongRead> {
   })
 }
 
-test "whatever the simulator does, just the wrong reads are reported" (steps: Steps)
-    with scenarios {
+test "whatever the simulator does, just the wrong reads are reported" (
+  steps: Steps,
+  is_resynced: Bool,
+) with scenarios {
   set_time_limit(120s)
   with_device(() => {
-    var simulation = Simulation.new()
-    process = start_following()
+    var simulation = Simulation.new(is_resynced)
+    process = start_following(if is_resynced { "--resync" } else { "" })
     for step in steps {
       simulation.run(step)
 
@@ -928,12 +959,14 @@ fn WrongRead.is_like(self, other: WrongRead) -> Bool {
   WrongRead { ..self, file: other.file } == other
 }
 
-test "however far behind it falls, it reports no right read and hides no wrong one" (steps: Steps)
-    with scenarios {
+test "however far behind it falls, it reports no right read and hides no wrong one" (
+  steps: Steps,
+  is_resynced: Bool,
+) with scenarios {
   set_time_limit(120s)
   with_device(() => {
-    var simulation = Simulation.new()
-    process = start_following()
+    var simulation = Simulation.new(is_resynced)
+    process = start_following(if is_resynced { "--resync" } else { "" })
     process.signal(:stop)
     for step in steps {
       simulation.run(step)

@@ -83,6 +83,7 @@ fn Trace.is_empty(self) -> Bool {
 }
 
 pub type Simulation {
+  is_resynced: Bool,  // whether the checker is run with --resync
   traces: List<Trace> = [Trace { base: "a.trace" }, Trace { base: "b.trace" }],
   steps_done: Int = 0,
   pub readonly runs: Int = 0,
@@ -92,8 +93,8 @@ pub type Simulation {
   empty_removed: Int = 0,
 }
 
-pub fn Simulation.new() -> Simulation {
-  var simulation = Simulation {}
+pub fn Simulation.new(is_resynced: Bool) -> Simulation {
+  var simulation = Simulation { is_resynced }
   for slot in 0..2 { simulation.create(slot) }
   simulation
 }
@@ -124,6 +125,7 @@ fn Simulation.account_for(edit self, slot: Slot, line: Line) {
   var held = 0xa5
   for earlier in trace.lines {
     if earlier is :write(value, _) { held = value }
+    if @is_resynced and earlier is :read(value, _) { held = value }
   }
 
   trace.lines.push(line)
