@@ -146,7 +146,7 @@ If the device loses a write to a register that's then polled, every read of it i
 
 That it reads only the map and the folder is checked at each file operation, against the limits in package.stet.
 
-The tests compare the replay with a bit-by-bit model that draws every kind of bit, `x` and `z` digits, skipped writes, `SET` and `RESET`, and with a working device whose `hw` bits change at random. Those and the simulated machine below run with and without `--resync`. They compare where links lead with where the system follows them, and the whole program with a model on a simulated machine. That draws half lines, empty traces, restarts that have grown back, long traces, removals, renames, swaps, subfolders and hard links, both with a checker that keeps up and with one that's stopped meanwhile. The scripts in test/ use real files and signals, four simulators at once, a long queue of changes at the signal, an overflow of that queue, 300,000 mismatches in a row, and 800,000 lines on 10,000 registers with flags.
+The tests compare the replay with a bit-by-bit model that draws every kind of bit, `x` and `z` digits, skipped writes, `SET` and `RESET`, and with a working device whose `hw` bits change at random. Those and the simulated machine below run with and without `--resync`. They compare where links lead with where the system follows them, and the whole program with a model on a simulated machine. That draws half lines, empty traces, restarts that have grown back, long traces, removals, renames, swaps, subfolders and hard links, both with a checker that keeps up and with one that's stopped meanwhile. The scripts in test/ use real files and signals, four simulators at once, a long queue of changes at the signal, an overflow of that queue, 300,000 mismatches in a row, 800,000 lines on 10,000 registers with flags, and a million polls of lost writes with `--resync`.
 
 ## Speed
 On one machine it checked a finished trace of 820 MB and 20 million lines in 4 to 5 seconds. A trace that's still being written is read again before a fault in it is reported, so a wrong read that was added to that one took 0.3 seconds to appear. Another test's took 5 ms meanwhile. Catching up with it while it grew, with mismatches throughout, took about 6 seconds and 6 MB.

@@ -103,3 +103,18 @@ code=0
 test $code = 1
 test "$(tail -n 1 log)" = 'error: failed tests=1 mismatches=40 unchecked=0'
 grep '^error: mismatch' log | cut -d ' ' -f 4 | cmp wanted -
+
+# With --resync, a write that each of many registers loses is reported once, however it's polled.
+awk 'BEGIN { for (n = 0; n < 10000; n++) printf "R%d %x 128 0 0\n", n, n * 16 }' > device.map
+rm traces/flags.trace
+awk 'BEGIN {
+  for (n = 0; n < 10000; n++) printf "W %x ab%030x ffff\n", n * 16, n
+  for (n = 0; n < 1000000; n++) printf "R %x %x\n", n % 10000 * 16, n % 10000
+  print "R 0 1"
+}' > traces/polled.trace
+code=0
+"$PROGRAM" --once --resync device.map traces 2> log || code=$?
+test $code = 1
+test "$(tail -n 1 log)" = 'error: failed tests=1 mismatches=10001 unchecked=0'
+{ seq -f 'line=%.0f' 10001 20000; echo line=1010001; } > wanted
+grep '^error: mismatch' log | cut -d ' ' -f 4 | cmp wanted -
