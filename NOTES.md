@@ -2,6 +2,7 @@
 
 ## Open questions about the spec
 - Should `--resync` also believe a wrong read-only or `wo` bit, or one beyond the width? Its ticket says that the shadow takes the value that was read, but doesn't name those bits, and rules 2 and 3 fix what they read as. So they aren't believed, and one that's stuck is still reported at every read. The read's other wrong bits are believed.
+- Does rule 15 have to cover a restart that races with the checker? A fault that's wiped out while it's being confirmed is `not checked`, and after a mismatch the two modes find different faults. So if a trace is rewritten in that moment, with an earlier line changed so that its first mismatch is still there but is now right, one mode can exit with 3 and the other with 0. Timing already decides between 0, 1 and 3 there without the option, and closing the gap would take a second shadow for each test, so it's left.
 
 ## Rules that must always hold
 1. After a write that's replayed, each plain bit of an enabled byte has the written bit, each `w1c` bit there that's written as 1 is a known 0, and every other bit has what it had before. A plain bit is one that's in none of its register's masks.
@@ -18,7 +19,7 @@
 12. A device that does just what its map says never gets a mismatch from a complete trace with no skipped line, whenever its `hw` bits change.
 13. Without `--resync`, maps and traces that use none of `w1c`, `rc`, `wo`, `hw`, `SET` and `RESET` get the same mismatches, totals and exit code as they did before those were added.
 14. With `--resync`, a mismatch is reported as it is without, and then each wrong plain bit or flag holds what was read, before the `rc` bits are cleared. The option changes no other bit, register or test, and no line that's `not checked`.
-15. With `--resync`, each test's first mismatch and the run's exit code are the same as without it.
+15. With `--resync`, each test's first mismatch and the run's exit code are the same as without it, apart from the race above.
 16. Without `--resync`, every log and exit code is as it was before that was added.
 
 ## Other rules

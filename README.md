@@ -121,7 +121,7 @@ If the device loses a write to a register that's then polled, every read of it i
 - Only the wrong bits change, in that register of that test, so an unknown bit stays unknown. `RESET` and a restart still go back to the map's reset values.
 - A `w1c` flag that wrongly read 1 holds 1 until it's cleared, and one that wrongly read 0 holds 0. The read still clears its register's `rc` bits afterward.
 - A bit that's read-only, `wo` or beyond the width is never believed, since the map says what it reads as. One that's stuck is still reported at every read.
-- The totals count the mismatches that were reported. Each test's first mismatch and the exit code are the same as without the option.
+- The totals count the mismatches that were reported. Each test's first mismatch and the exit code are the same as without the option, unless a restart wipes out faults that are still being confirmed, as NOTES.md explains.
 
 ## What's proved
 - **A write** that parses, to an address in the map, is replayed just when it has no `x` or `z` in a plain or `w1c` bit of an enabled byte. It then gives each plain bit there the written bit, clears each `w1c` bit there that's written as 1, and leaves every other bit and register as it was. It never sets a flag. After any lines at all, read-only bits are known and have their reset value, and no bit beyond the width is set or unknown.
