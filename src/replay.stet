@@ -305,7 +305,6 @@ pub fn findings_in_pieces(map: RegisterMap, mode: Mode, pieces: [List<u8>]) -> L
 
   var replay = Replay.at_reset(mode), findings = List<Finding>()
   for at, piece in pieces {
-    invariant replay.mode == mode
     invariant replay.follows(map) and replay.fed == pieces[..at].flat_map(piece => piece)
     invariant numbered(findings) == rules.faults_in(map, mode, rules.whole_lines(replay.fed))
 
