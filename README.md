@@ -124,19 +124,24 @@ If the device loses a write to a register that's then polled, every read of it i
 - The totals count the mismatches that were reported. Each test's first mismatch and the exit code are the same as without the option, unless a restart wipes out faults that are still being confirmed, as NOTES.md explains.
 
 ## What's proved
+These hold with or without `--resync`, unless they say otherwise. The *replay* is the part that judges a trace's lines, and a *fault* is a mismatch or a line that's `not checked`.
+
 - **A write** that parses, to an address in the map, is replayed just when it has no `x` or `z` in a plain or `w1c` bit of an enabled byte. It then gives each plain bit there the written bit, clears each `w1c` bit there that's written as 1, and leaves every other bit and register as it was. It never sets a flag. After any lines at all, read-only bits are known and have their reset value, and no bit beyond the width is set or unknown.
-- **A skipped write** makes unknown just the bits that are described above, and they're known again just as it says. If a bit was ever unknown, the replay finds a line that counts as not checked.
+- **A skipped write** makes unknown just the bits that are described above, and they're known again just as it says. A trace in which a bit was ever unknown has a line that's `not checked`.
 - **A read** is a mismatch just when it has a bit that's wrong by the rules above, and `expected` differs from it in just those bits. It then clears its register's `rc` bits, even if it was a mismatch or its data couldn't be used. One that passes also holds each `hw` `w1c` bit that it shows as 1. It changes nothing else, except with `--resync`.
-- **With `--resync`,** a mismatch first gives each wrong plain bit or flag of its register the value that was read. It changes no other bit or register, and makes no bit known or unknown. So a plain or `w1c` bit that reads the same twice in a row is right the second time, and a known one without `hw` that changes in between is wrong. The replay of a trace finds the same first mismatch as without the option, or none in both, and the same lines that can't be checked. The rest of this list holds with or without it.
+- **With `--resync`,** a mismatch first gives each wrong plain bit or flag of its register the value that was read. It changes no other bit or register, and makes no bit known or unknown. So a plain or `w1c` bit that reads the same twice in a row is right the second time, and a known one without `hw` that changes in between is wrong.
+- **With and without `--resync`,** the replay of the same lines finds the same first mismatch, if there is one, and the same lines that can't be checked.
 - **A `SET`** puts a known 1 in just its bits, if they're all flags of a register in the map, and is otherwise a fault that changes nothing. **A `RESET`** gives every register its reset value, with every bit known.
 - **A device that does what its map says** gets no mismatch from the replay of a trace that has no line missing or skipped, whenever its `hw` bits change. src/device.stet says what such a device may do.
 - **A line of a trace** parses just as the grammar above says. No valid line is refused, and no number is cut short.
 - **A map that's accepted** has the register of each line that isn't blank, and no others, each reset value and mask fits its width, and no bit is in two masks that can't share it. That a valid map is accepted is proved for each line, and only tested for the whole file.
 - **The replay** of a run's bytes finds just the faults that src/rules.stet defines, each once and on its own line. A read is judged by the reset value with each earlier line applied in turn, and a mismatch holds that register and both values. How the bytes are cut into pieces makes no difference, and a line with no newline isn't judged.
 - **A new or restarted test** has the reset values, no unknown bits and no faults left from the old run, and a restart keeps `--resync` on or off. The replay is given the file's bytes from just where it had got to.
-- **Between restarts,** each fault that's found goes to the report once and in order, and only after the check that the file still begins with what was replayed. A trace asks for more turns until it has been read as far as it was seen to go. Once it has been finished without an error from the disk, no fault is left waiting, and half a line at its end, unless it's blank, has been counted as not checked. So has a trace with nothing but blank lines, comments, leading zero bytes and good `SET` and `RESET` lines, and in any other trace with no access the replay finds a line that counts so.
-- **The table of names** gives a file only a name that it has there. Keeping that table up to date is only tested.
-- **The verdict** is a failure just when the report was given a mismatch, and a pass just when there was a test and nothing was mismatched or counted as not checked. Each mismatch is logged once.
+- **Between restarts,** each fault that's found is reported once and in order, and only after a check that the file still begins with what was replayed. A trace isn't taken as caught up until it has been read as far as it was seen to go. This and the next rule assume that the disk gives no error.
+- **When the checker finishes a trace,** no fault is left waiting. The run can't pass if what was read ends in half a line that isn't blank, or has no access.
+- **The record of file names** only ever offers a trace a name that it lists for that trace. Keeping it up to date through renames and links is only tested, and so is the name in the log.
+- **The verdict** is a failure just when a mismatch was reported, and a pass just when there was a test, no mismatch and nothing `not checked`.
+- **Each mismatch that's reported** is handed to the log once. That doesn't prove that it arrives: after a signal, lines are dropped if the log goes to a full pipe that isn't read for 5 seconds, as with a pager. The exit code is still right.
 
 ## What's only tested
 - Finding the traces, giving each file the map, the choice of `--resync`, its own shadow and its turns, reading it to its end when the checker stops, and noticing each file, link or folder that can't be checked.
