@@ -41,3 +41,38 @@ polls 20000 > one
 for test in $(seq 400); do cp one traces/$test.trace; done
 await 8000400
 expect_end 'tests=400 mismatches=8000000'
+
+# These have few enough mismatches to be quick, and enough to take 400 MB if they were all kept.
+echo "they come one at a time"
+start
+for test in $(seq 100); do
+  cp one traces/$test.trace
+  await 20001
+done
+expect_end 'tests=100 mismatches=2000000'
+
+# Follows 100 tests of 3 MB each, so that a fault takes several turns to confirm. Each ends in a
+# mismatch, which shows when the checker has caught up.
+start_long() {
+  start
+  { echo 'W 0 1 f'; yes "#$(printf '%0999d' 0)" | head -n 3000; echo 'R 0 a5'; } > long
+  for test in $(seq 100); do cp long traces/$test.trace; done
+  await 200
+}
+
+echo "long tests all begin to poll at the same moment"
+start_long
+kill -STOP $checker
+for test in $(seq 100); do cat one >> traces/$test.trace; done
+kill -CONT $checker
+await 2000000
+expect_end 'tests=100 mismatches=2000100'
+
+echo "long tests are restarted, so that faults are found by the old shadow and then dropped"
+start_long
+for test in $(seq 100); do
+  printf 'W 0 1 0' 1<> traces/$test.trace
+  tail -n +2 one >> traces/$test.trace
+  await 1
+done
+expect_end 'tests=200 mismatches=100'
