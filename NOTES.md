@@ -21,6 +21,7 @@
 14. With `--resync`, a mismatch is reported as it is without, and then each wrong plain bit or flag holds what was read, before the `rc` bits are cleared. The option changes no other bit, register or test, and no line that's `not checked`.
 15. With `--resync`, each test's first mismatch and the run's exit code are the same as without it, apart from the race above.
 16. Without `--resync`, every log and exit code is as it was before that was added.
+17. Memory doesn't grow with the mismatches that have been reported, and those that wait to be have a limit for the whole folder.
 
 ## Other rules
 - An access has to give a register's exact address. Addresses may count bytes or words, so the map is checked for repeated names and addresses, but not for overlap.
@@ -40,7 +41,7 @@
 - The totals and the exit code cover every run that was seen, so a restart doesn't clear a mismatch. Each run counts as a test.
 - Zero bytes at the start of a trace are skipped. They're left by truncating a file that the simulator still has open.
 - A restart in place is recognized by the file being shorter than at the last look, or no longer beginning with what was read. If it has grown back before the checker looks, with the very same bytes as far as they were read, it goes on as the same run, whose mismatches have been reported already.
-- A fault in a line is reported only once the file is known still to begin with all that was replayed. For a trace that has changed, that means reading it again, at a few GB a second if it's in memory. The mismatch waits for that, however long the trace is, but other traces don't.
+- A fault in a line is reported only once the file is known still to begin with all that was replayed. For a trace that has changed, that means reading it again, at a few GB a second if it's in memory. The mismatch waits for that, however long the trace is. Other traces don't, unless over 200,000 faults are waiting in all.
 - Beyond 256 KB, a write that leads to no fault compares only the last 4 KB that were read. The rest is compared about a second after the simulator closes the file, and when the checker stops. A restart that only this catches is reported then, and so is any wrong read that the old run's shadow had let through.
 - Lines that a restart wipes out before they're read can't be checked. That's logged as `not checked` if the restart is recognized and the checker knew of them from an earlier look, even if they may have been the new run's. So is a line that's wiped out while its fault is being confirmed, unless the new run has the same bytes there.
 - A trace that's renamed to another `*.trace` name in the folder goes on as the same test. One that's removed or moved out is checked as far as it goes a second or two later, or is `not checked` if it was gone before it could be opened, even if another has taken its name. The checker can't tell that from a hard link that's made and removed, or removed and made again, before it looks, so those are `not checked` too. So may a trace be that was in fact checked, if it's moved to a new subfolder before it's opened, if it's renamed and renamed back before the checker looks, or if it or its folder swaps names with another. Each name is logged for such reasons only once.

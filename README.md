@@ -50,7 +50,7 @@ A trace that's truncated, rewritten or replaced starts its test over from reset.
 
 It reads nothing but the map and the folder. So any symbolic link that leads out of the folder is `not checked`, whatever it leads to.
 
-Run it on the machine that runs the simulator. Linux doesn't announce another machine's writes to a network folder, so those are only checked at the end. It keeps each trace open, so `ulimit -Hn` has to exceed the number of traces, even with `--once`. A line is held in memory until it ends, however long it is.
+Run it on the machine that runs the simulator. Linux doesn't announce another machine's writes to a network folder, so those are only checked at the end. It keeps each trace open, so `ulimit -Hn` has to exceed the number of traces, even with `--once`. A line is held in memory until it ends, however long it is, but a mismatch takes none once it's reported.
 
 ## Describing a real device
 After READ_ONLY, a line of the map may have each of these once, in any order. A mask has to fit the width, and a bit that's in none is a plain one. `w1c` and `rc` bits are called flags.
@@ -151,7 +151,7 @@ These hold with or without `--resync`, unless they say otherwise. The *replay* i
 
 That it reads only the map and the folder is checked at each file operation, against the limits in package.stet.
 
-The tests compare the replay with a bit-by-bit model that draws every kind of bit, `x` and `z` digits, skipped writes, `SET` and `RESET`, and with a working device whose `hw` bits change at random. Those and the simulated machine below run with and without `--resync`. They compare where links lead with where the system follows them, and the whole program with a model on a simulated machine. That draws half lines, empty traces, restarts that have grown back, long traces, removals, renames, swaps, subfolders and hard links, both with a checker that keeps up and with one that's stopped meanwhile. The scripts in test/ use real files and signals, four simulators at once, a long queue of changes at the signal, an overflow of that queue, 300,000 mismatches in a row, 800,000 lines on 10,000 registers with flags, and a million polls of lost writes with `--resync`.
+The tests compare the replay with a bit-by-bit model that draws every kind of bit, `x` and `z` digits, skipped writes, `SET` and `RESET`, and with a working device whose `hw` bits change at random. Those and the simulated machine below run with and without `--resync`. They compare where links lead with where the system follows them, and the whole program with a model on a simulated machine. That draws half lines, empty traces, restarts that have grown back, long traces, removals, renames, swaps, subfolders and hard links, both with a checker that keeps up and with one that's stopped meanwhile. The scripts in test/ use real files and signals, four simulators at once, a long queue of changes at the signal, an overflow of that queue, 300,000 mismatches in a row, 800,000 lines on 10,000 registers with flags, and a million polls of lost writes with `--resync`. They also follow 8,000,000 mismatches in 400 traces, and floods in 100 long traces at once, in under 100 MB.
 
 ## Speed
 On one machine it checked a finished trace of 820 MB and 20 million lines in 4 to 5 seconds. A trace that's still being written is read again before a fault in it is reported, so a wrong read that was added to that one took 0.3 seconds to appear. Another test's took 5 ms meanwhile. Catching up with it while it grew, with mismatches throughout, took about 6 seconds and 6 MB.

@@ -22,6 +22,7 @@ pub type Checker {
   // The traces that may have unread lines. They take turns, so a long one holds up no other.
   turns: Deque<FileId> = Deque(),
   has_turn: Set<FileId> = Set(),
+  held_count: Int = 0,            // the faults that wait for an audit, in all the traces
   to_audit: Set<FileId> = Set(),  // the traces that the simulator has closed since the last chores
   // The traces that have lost a name, and when. They're kept a while, in case it was a rename.
   unlinked: Map<FileId, MonotonicTime> = Map(),
@@ -39,6 +40,10 @@ data Move { from: Text, unread: List<Text> }
 data Rename { from: Text, to: Text }
 
 const rename_grace = 1s
+
+// A trace that takes the total past this is audited at once, while the others wait. It takes more
+// than one trace's flood of faults to get there.
+const max_held_in_all = 2 * trace_file.max_held
 
 // A simulator leaves logs and waveforms beside its traces, and this program's log may be there too.
 fn is_trace(name: Str) -> Bool { name.ends_with(".trace") }
@@ -244,10 +249,17 @@ pub fn Checker.take_turn(edit self) {
   id = @turns.pop_front() else return
   @has_turn.swap_remove(id)
   edit trace = @traces.get(id) else panic("a trace is kept until it has had its turn")
-  has_more = trace.advance(@map, edit @findings) catch e {
-    return @report_unreadable(trace.name, e.reason)
+  held_by_others = @held_count - trace.held_count()
+  has_more = {
+    has_more_lines = trace.advance(@map, edit @findings)
+    if held_by_others + trace.held_count() > max_held_in_all { trace.finish_audits(edit @findings) }
+    has_more_lines
+  } catch e {
+    @report_unreadable(trace.name, e.reason)
+    false
   }
 
+  @held_count = held_by_others + @traces[id].held_count()
   if has_more { @give_turn(id) }
 }
 
@@ -278,6 +290,7 @@ fn Checker.close_unlinked_traces(edit self) {
 
 fn Checker.close(edit self, id: FileId) {
   var trace = @traces.swap_remove(id) else panic("a trace is closed only once")
+  @held_count -= trace.held_count()
   trace.finish(@map, edit @findings) catch e { @report_unreadable(trace.name, e.reason) }
 }
 

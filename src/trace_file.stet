@@ -13,7 +13,7 @@ import ./replay { Finding, Mode, Replay }
 import ./report { Report }
 
 const piece_bytes = 256 * 1024
-const max_held = 100_000  // With this many faults held, the replay waits for the audit.
+pub const max_held = 100_000  // With this many faults held, the replay waits for the audit.
 
 // The piece that ended a line, and the part of the piece's first line that came before it.
 data Source { lead_in: Span, piece: Span }
@@ -32,6 +32,7 @@ pub type TraceFile {
   replay: Replay,
   replayed: Fingerprint = Fingerprint.new(),
   seen_size: Size,  // how long this run was at the last look. Only a restart makes it shorter.
+  // A list keeps the room that it once needed, so this is replaced and never shortened.
   held: List<Held> = [],
   is_audit_due: Bool = false,  // whether to begin an audit even if no fault is held
   audit: Audit? = none,
@@ -63,6 +64,8 @@ pub fn TraceFile.new(
     audited: Version.of(details),
   }
 }
+
+pub fn TraceFile.held_count(self) -> Size { @held.size }
 
 fn TraceFile.is_behind(self) -> Bool { @replayed.size < @seen_size }
 
@@ -100,7 +103,7 @@ fn TraceFile.restart(edit self, edit findings: Report) {
   findings.test_restarted(@name)
   @replay = Replay.at_reset(@replay.mode)
   @replayed = Fingerprint.new()
-  @held.clear()
+  @held = []
   @audit = none
 }
 
@@ -222,7 +225,8 @@ fn TraceFile.continue_audit(edit self, edit findings: Report) {
   }
 }
 
-fn TraceFile.finish_audits(edit self, edit findings: Report) {
+// Goes on auditing until no fault is held.
+pub fn TraceFile.finish_audits(edit self, edit findings: Report) {
   claim findings.unchecked >= old findings.unchecked and (fails or @held.is_empty())
   claim if succeeds and TraceFile.restart never called {
     findings.added == owed(old findings, old @held)
@@ -244,7 +248,7 @@ fn TraceFile.release(edit self, count: Size, edit findings: Report) {
   claim @held == (old @held)[count..] and findings.unchecked >= old findings.unchecked
 
   for held in @held[..count] { findings.add(@name, held.finding) }
-  @held.remove_range(0, count)
+  @held = @held.split_off(count)
 }
 
 // Checks all that has landed, for the last time. It doesn't chase a simulator that's still writing.
