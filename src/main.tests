@@ -865,6 +865,76 @@ test "a trace whose folder is renamed before it can be opened is checked there" 
   })
 }
 
+fn rename(from: Str, to: Str) {
+  simulator(() => io.rename(simulation.path_of(from), simulation.path_of(to)))
+}
+
+fn make_folder(name: Str) { simulator(() => io.make_folders(simulation.path_of(name))) }
+
+test "a folder that's filed away, and whose name is used again, gives no trace that never existed"
+    with scenarios {
+  rounds = each(1, 20)
+  with_device(() => {
+    process = start_following()
+    process.signal(:stop)
+    for round in 0..=rounds {
+      make_folder("cur")
+      append("cur/{round}.trace", "R 0 a5\n")
+      if round < rounds { rename("cur", "done{round}") }
+    }
+
+    process.signal(:cont)
+    expect stop(process, 0) == "info: passed tests={rounds + 1} mismatches=0 unchecked=0"
+  })
+}
+
+test "an open trace that's renamed and then moved to a new folder is told from one that's lost"
+    with scenarios {
+  is_lost = each(false, true)
+  with_device(() => {
+    append("a.trace", "R 0 a5\n")
+    process = start_following()
+    process.signal(:stop)
+    rename("a.trace", "b.trace")
+    make_folder("n")
+    if is_lost {
+      simulator(() => io.rename("traces/b.trace", "b.old"))
+      append("n/b.trace", "R 0 a5\n")
+    } else {
+      rename("b.trace", "n/b.trace")
+    }
+
+    process.signal(:cont)
+    if is_lost {
+      expect stop(process, 3) == "warn: incomplete tests=2 mismatches=0 unchecked=1"
+    } else {
+      expect stop(process, 0) == "info: passed tests=1 mismatches=0 unchecked=0"
+    }
+  })
+}
+
+// The watch gives the very same changes for both.
+test "a new trace that's renamed just after its folder can't be told from one that's lost"
+    with scenarios {
+  with_device(() => {
+    make_folder("p")
+    process = start_following()
+    process.signal(:stop)
+    append("p/a.trace", "R 0 a5\n")
+    rename("p", "q")
+    if each(false, true) {
+      simulator(() => io.remove("traces/q/a.trace"))
+      append("q/b.trace", "R 0 a5\n")
+    } else {
+      rename("q/a.trace", "q/b.trace")
+    }
+
+    process.signal(:cont)
+    expect stop(process, 3) == "warn: incomplete tests=1 mismatches=0 unchecked=1"
+    expect process.stderr().contains(`not checked file="q/a.trace"`)
+  })
+}
+
 test "a long trace that grew back with only its start changed is caught when it's closed"
     with scenarios {
   with_device(() => {
