@@ -1,7 +1,10 @@
-// Rule 7, for the failures that a simulated machine doesn't bring about by itself.
-import system { FakeDisk, FakeLog }
+// The failures and the timings that a simulated machine doesn't bring about by itself.
+import system { Disks, FakeDisk, FakeLog }
+import unix { FakeWatch }
+import ./runner { Loss, Runner, Step }
 
-with Fs, Disk, FileInfo, FileControl = FakeDisk.new(), Log = FakeLog.new()
+with Fs, Disk, Disks, FileInfo, FileControl = FakeDisk.new(), Log = FakeLog.new()
+with Watch = FakeWatch.new()
 
 fn open_with_good_trace() -> Checker {
   Fs.files["traces/a.trace"] = copy "R 0 0\n".bytes
@@ -38,4 +41,44 @@ test "after changes are lost, a hard-linked trace has the name that's left" {
   while checker.is_busy() { checker.take_turn() }
   expect Log.lines.size == 2
   expect Log.lines[1].starts_with(`error: mismatch file="b.trace" line=2 `)
+}
+
+fn times_reported(value: Int) -> Int {
+  Log.lines.count(line => line.ends_with("actual=\"0x{value.hex(8)}\""))
+}
+
+fn expect_each_checked_once(steps: [Step]) {
+  var run = Runner.new()
+  for step in steps { run.run(step) }
+  findings = run.finish()
+  expect warnings() == []
+  expect findings.tests == run.written.size
+  expect run.written.all(value => times_reported(value) == 1)
+}
+
+type Steps = List<Step> where it.size <= 30
+
+test "however traces are filed away and however late it hears, each is checked once" (
+  steps: Steps,
+) {
+  expect_each_checked_once(steps)
+}
+
+type Event = step(Step) | loss(Loss)
+type Events = List<Event> where it.size <= 30
+
+test "however late it hears, an announced trace is checked or keeps the run from passing" (
+  events: Events,
+) {
+  var run = Runner.new()
+  for event in events {
+    match event {
+      :step(step) => run.run(step)
+      :loss(loss) => run.lose(loss)
+    }
+  }
+
+  findings = run.finish()
+  expect run.written.all(value => times_reported(value) <= 1)
+  expect findings.unchecked > 0 or run.announced.all(value => times_reported(value) == 1)
 }
