@@ -48,6 +48,7 @@
 - A trace that has been let go, as one is after it's moved out or renamed to `a.trace.1`, has no later lines checked. If it comes back it's a new test, and its mismatches are reported again.
 - A restart, or an overflow of the kernel's queue of changes, doesn't in itself keep a run from passing. So a run can pass with a wrong read that the checker never saw.
 - A trace that comes and goes unannounced is never seen. That can happen in a subfolder that was made or renamed since the checker last looked, or while the kernel's queue of changes has overflowed.
+- A trace that's only seen in such a subfolder, and is gone before it's opened, is `not checked` too. But if a folder of that name is then renamed, the trace may have been in a later one, so any trace that turns up with the same file name is taken for it.
 - A trace with several hard links is one test, reported under the first of its names that was seen and that it still has. A write through a link that isn't a `*.trace` in the folder isn't announced, so it waits for the trace's next change or for the checker to stop.
 - A `*.trace` that's a symbolic link, a pipe or unreadable is `not checked`, and so is a subfolder that can't be read. That includes `latest.trace`, a link to a trace that's checked under its own name.
 - No symbolic link is followed to a trace. One that leads out of the folder is `not checked`, whatever it leads to, even the map or nothing, and so is one that leads to such a link. One that leads to somewhere in the folder, whose traces are checked under their own names, is left alone unless it's a `*.trace`, forms a loop or can't be looked into.

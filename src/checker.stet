@@ -27,15 +27,25 @@ pub type Checker {
   // The traces that have lost a name, and when. They're kept a while, in case it was a rename.
   unlinked: Map<FileId, MonotonicTime> = Map(),
   // The names that a trace is known to have come to, and not yet to have left.
-  arrivals: Set<Text> = Set(),
+  arrivals: Map<Text, Arrival> = Map(),
+  sought: Set<Text> = Set(),  // the last part of each guessed name, until a trace turns up with it
   // The traces that were moved before they could be opened, and haven't turned up, by move id.
   moved_unread: Map<Int, Move> = Map(),
   last_unread_rename: Rename? = none,
   reported: Set<Text> = Set(),  // the names that have been reported as not checked
 }
 
+// How a trace is known to have come to a name.
+//
+// A listing shows a folder as it is now, while changes are heard of late. So a listed trace may be
+// in a later folder than the one of that name that's next heard to move, and it's only a guess that
+// it went along.
+type Arrival = announced | listed | guessed(listed_as: Text)
+
+data Unread { name: Text, arrival: Arrival }
+
 // The trace or the folder that was moved, and the traces in it that hadn't been opened.
-data Move { from: Text, unread: List<Text> }
+data Move { from: Text, unread: List<Unread> }
 
 data Rename { from: Text, to: Text }
 
@@ -47,6 +57,8 @@ const max_held_in_all = 2 * trace_file.max_held
 
 // A simulator leaves logs and waveforms beside its traces, and this program's log may be there too.
 fn is_trace(name: Str) -> Bool { name.ends_with(".trace") }
+
+fn last_part(name: Str) -> Str { name.cut_last('/').1 else name }
 
 fn path_of(folder: Path, name: Str) -> Path {
   folder.inside(name) else panic("the name came from the folder")
@@ -100,7 +112,7 @@ fn Checker.scan(edit self) {
 
   for entry in entries {
     if entry.stat.kind != :folder and is_trace(entry.name) {
-      @look_at(entry.name)
+      @look_at(entry.name, :listed)
     } else if entry.stat.kind == :link {
       @look_at_link(entry.name)
     }
@@ -115,7 +127,9 @@ fn Checker.report_unreadable(edit self, name: Str, reason: system.FsError) {
   @report_once(name, "{reason}")
 }
 
-fn Checker.report_gone(edit self, name: Str) {
+fn Checker.report_gone(edit self, trace: Unread) {
+  name = if trace.arrival is :guessed(listed_as) { listed_as } else { trace.name }
+  if trace.arrival is :guessed(_) and not @sought.has(last_part(name)) { return }
   @report_once(name, "it was gone before it could be opened")
 }
 
@@ -127,15 +141,21 @@ fn Checker.look_at_link(edit self, name: Str) {
 }
 
 // Finds out which file has this name now, starts its test if it's new, and gives it a turn.
-fn Checker.look_at(edit self, name: Str) {
+fn Checker.look_at(edit self, name: Str, arrival: Arrival) {
   (file, details) = open_trace(@folder, name) catch e {
     if e.reason is :link { @look_at_link(name) }  // If it leads out, that's the reason to give.
 
     // If it's missing, a later change will say whether it was removed or renamed.
-    if e.reason is :missing { @arrivals.add(name) } else { @report_unreadable(name, e.reason) }
+    if e.reason is :missing {
+      @note_arrival(name, arrival)
+    } else {
+      @report_unreadable(name, e.reason)
+    }
+
     return
   }
 
+  @sought.swap_remove(last_part(name))
   id = FileId { device: details.device, inode: details.inode }
   if not @traces.has(id) {
     @traces[id] = TraceFile.new(name, file, details, @mode)
@@ -149,6 +169,10 @@ fn Checker.look_at(edit self, name: Str) {
   }
 
   @give_turn(id)
+}
+
+fn Checker.note_arrival(edit self, name: Str, take arrival: Arrival) {
+  if @arrivals.get(name) is not some(:announced) { @arrivals[name] = arrival }
 }
 
 fn Checker.forget_name(edit self, name: Str) {
@@ -180,26 +204,31 @@ pub fn Checker.notice(edit self, change: unix.Change) {
       @notice_departure(change, name, Set.of(below).keys())
     }
     :moved_here if change.is_folder => if @moved_unread.swap_remove(change.move_id) is some(move) {
-      for old_name in move.unread { @look_at("{name}{old_name.trim_prefix(move.from)}") }
+      for trace in move.unread {
+        @follow_folder(trace, "{name}{trace.name.trim_prefix(move.from)}")
+      }
     }
     _ if change.is_folder => {}
     :created | :moved_here if not is_trace(name) => @look_at_link(name)
     _ if not is_trace(name) => {}
-    :created if change.was_listed => @look_at(name)  // It may have been announced already.
+    :created if change.was_listed => @look_at(name, :listed)  // It may have been announced already.
     :created => @notice_arrival(name)
     :moved_here => {
       if @moved_unread.swap_remove(change.move_id) is some(move) {
         @notice_unread_rename(move.from, name)
       }
 
-      if @arrivals.has(name) and @was_missed(name) { @report_gone(name) }  // It was replaced.
+      if @arrivals.get(name) is some(arrival) and @was_missed(name) {
+        @report_gone(Unread { name, arrival })  // It was replaced.
+      }
+
       @notice_arrival(name)
     }
     :written | :closed_after_write | :metadata_changed => if @names.files.get(name) is some(id) {
       @give_turn(id)
       if change.kind is :closed_after_write { @to_audit.add(id) }
     } else {
-      @look_at(name)
+      @look_at(name, if change.was_listed { :listed } else { :announced })
     }
     :removed | :moved_away => @notice_departure(change, name, [name])
   }
@@ -207,27 +236,46 @@ pub fn Checker.notice(edit self, change: unix.Change) {
 
 fn Checker.notice_arrival(edit self, name: Str) {
   @forget_name(name)
-  @look_at(name)
-  @arrivals.add(name)
+  @look_at(name, :announced)
+  @note_arrival(name, :announced)
+}
+
+// Looks for a trace at the name that it would have now that its folder has been renamed.
+fn Checker.follow_folder(edit self, trace: Unread, name: Str) {
+  var arrival = copy trace.arrival
+  if arrival is :listed {
+    arrival = :guessed(trace.name)
+    @sought.add(last_part(name))
+  }
+
+  @look_at(name, arrival)
+  @note_arrival(name, arrival)
 }
 
 // A swap is announced as a rename and then its reverse, but it leaves a trace under both names.
 fn Checker.notice_unread_rename(edit self, from: Str, to: Str) {
-  if @last_unread_rename == (Rename { from: to, to: from }) { @arrivals.add(from) }
+  if @last_unread_rename == (Rename { from: to, to: from }) { @note_arrival(from, :announced) }
   @last_unread_rename = Rename { from, to }
 }
 
 // `from` has been removed or moved, and `traces` have lost their names with it.
 fn Checker.notice_departure(edit self, change: unix.Change, from: Str, traces: [Text]) {
-  var unread = List<Text>()
+  var unread = List<Unread>()
   for name in traces {
+    known = @arrivals.swap_remove(name)
+
     // A name whose file is still there is kept. After a swap, no later change would bring it back.
-    if @was_missed(name) { unread.push(name) } else { @forget_name(name) }
-    @arrivals.swap_remove(name)
+    if not @was_missed(name) {
+      @forget_name(name)
+    } else if not change.is_folder {
+      unread.push(Unread { name, arrival: :announced })
+    } else if known is some(arrival) {  // Otherwise it was only ever in a later folder.
+      unread.push(Unread { name, arrival })
+    }
   }
 
   if change.kind is :removed {
-    for name in unread { @report_gone(name) }
+    for trace in unread { @report_gone(trace) }
   } else if not unread.is_empty() {
     @moved_unread[change.move_id] = Move { from, unread }
   }
@@ -303,8 +351,10 @@ pub fn Checker.report_lost_folder(edit self, reason: system.FsError) {
 pub fn Checker.finish(edit self) -> Report {
   @scan() catch e { @report_lost_folder(e.reason) }
   for id in @traces.keys() { @close(id) }
-  unopened = @arrivals.filter(name => not @names.files.has(name))
-  for name in unopened { @report_gone(name) }
-  for name in @moved_unread.values().flat_map(move => move.unread) { @report_gone(name) }
+  for name, arrival in copy @arrivals {
+    if not @names.files.has(name) { @report_gone(Unread { name, arrival }) }
+  }
+
+  for trace in @moved_unread.values().flat_map(move => move.unread) { @report_gone(trace) }
   @findings
 }
