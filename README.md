@@ -48,6 +48,8 @@ That takes a `W` line of four fields, to an address in the map. An `R` line of t
 
 A trace that's truncated, rewritten or replaced starts its test over from reset. One that ends with nothing but blank lines, comments, leading zero bytes and good `SET` and `RESET` lines is `not checked`, since its simulator may have crashed. NOTES.md has the finer rules.
 
+A trace or its subfolder may be renamed, and the old name used again. But one that's gone before it can be opened is `not checked`, and two good cases look just the same if the checker is behind. One is a new trace that's moved to a new subfolder. The other is a new trace that's renamed right after its subfolder is, as in `mv t/p t/q; mv t/q/a.trace t/q/b.trace`. To avoid that, rename the trace first.
+
 It reads nothing but the map and the folder. So any symbolic link that leads out of the folder is `not checked`, whatever it leads to.
 
 Run it on the machine that runs the simulator. Linux doesn't announce another machine's writes to a network folder, so those are only checked at the end. It keeps each trace open, so `ulimit -Hn` has to exceed the number of traces, even with `--once`. A line is held in memory until it ends, however long it is, but a mismatch takes none once it's reported.

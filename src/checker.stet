@@ -32,6 +32,9 @@ pub type Checker {
   // The traces that were moved before they could be opened, and haven't turned up, by move id.
   moved_unread: Map<Int, Move> = Map(),
   last_unread_rename: Rename? = none,
+  last_open_move: OpenMove? = none,
+  // The open traces that were given a new name on the watch's word, since it was gone too soon.
+  assumed: Map<FileId, Text> = Map(),
   reported: Set<Text> = Set(),  // the names that have been reported as not checked
 }
 
@@ -46,6 +49,8 @@ data Unread { name: Text, arrival: Arrival }
 
 // The trace or the folder that was moved, and the traces in it that hadn't been opened.
 data Move { from: Text, unread: List<Unread> }
+
+data OpenMove { move_id: Int, file: FileId }
 
 data Rename { from: Text, to: Text }
 
@@ -163,6 +168,11 @@ fn Checker.look_at(edit self, name: Str, arrival: Arrival) {
   }
 
   if @names.files.get(name) != id {
+    // If this is the file's own arrival, it was opened too early, in place of one that's now lost.
+    if arrival is :announced and @assumed.swap_remove(id) is some(lost) {
+      @report_gone(Unread { name: lost, arrival })
+    }
+
     @forget_name(name)
     @names.add(name, id)
     @update_name(id)
@@ -222,7 +232,11 @@ pub fn Checker.notice(edit self, change: unix.Change) {
         @report_gone(Unread { name, arrival })  // It was replaced.
       }
 
-      @notice_arrival(name)
+      if @last_open_move is some(move) and move.move_id == change.move_id {
+        @notice_open_rename(move.file, name)
+      } else {
+        @notice_arrival(name)
+      }
     }
     :written | :closed_after_write | :metadata_changed => if @names.files.get(name) is some(id) {
       @give_turn(id)
@@ -238,6 +252,16 @@ fn Checker.notice_arrival(edit self, name: Str) {
   @forget_name(name)
   @look_at(name, :announced)
   @note_arrival(name, :announced)
+}
+
+// An open trace is followed from name to name, even if it has moved on before the checker looks.
+fn Checker.notice_open_rename(edit self, id: FileId, name: Str) {
+  @assumed.swap_remove(id)
+  @notice_arrival(name)
+  if @names.files.has(name) or not @traces.has(id) { return }
+  @names.add(name, id)
+  @update_name(id)
+  @assumed[id] = name
 }
 
 // Looks for a trace at the name that it would have now that its folder has been renamed.
@@ -266,6 +290,7 @@ fn Checker.notice_departure(edit self, change: unix.Change, from: Str, traces: [
 
     // A name whose file is still there is kept. After a swap, no later change would bring it back.
     if not @was_missed(name) {
+      @last_open_move = OpenMove { move_id: change.move_id, file: @names.files[name] }
       @forget_name(name)
     } else if not change.is_folder {
       unread.push(Unread { name, arrival: :announced })
@@ -275,7 +300,15 @@ fn Checker.notice_departure(edit self, change: unix.Change, from: Str, traces: [
   }
 
   if change.kind is :removed {
-    for trace in unread { @report_gone(trace) }
+    // The watch also says that a folder was removed when it finds a later one in its place, so a
+    // trace that was only listed is left for a later change, or the end, to account for.
+    for trace in unread {
+      if trace.arrival is :announced {
+        @report_gone(trace)
+      } else {
+        @note_arrival(trace.name, trace.arrival)
+      }
+    }
   } else if not unread.is_empty() {
     @moved_unread[change.move_id] = Move { from, unread }
   }
@@ -339,6 +372,7 @@ fn Checker.close_unlinked_traces(edit self) {
 fn Checker.close(edit self, id: FileId) {
   var trace = @traces.swap_remove(id) else panic("a trace is closed only once")
   @held_count -= trace.held_count()
+  @assumed.swap_remove(id)
   trace.finish(@map, edit @findings) catch e { @report_unreadable(trace.name, e.reason) }
 }
 

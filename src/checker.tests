@@ -82,3 +82,53 @@ test "however late it hears, an announced trace is checked or keeps the run from
   expect run.written.all(value => times_reported(value) <= 1)
   expect findings.unchecked > 0 or run.announced.all(value => times_reported(value) == 1)
 }
+
+fn Checker.hear(edit self, kind: unix.ChangeKind, name: Text, move_id: Int = 0) {
+  @notice(unix.Change { id: 1, kind, move_id, name: copy name.bytes })
+}
+
+test "a trace that's opened in place of an earlier one doesn't hide that one's loss" {
+  var checker = open_with_good_trace()
+  io.save("traces/cur.trace", "R 0 0\n")  // The first has been renamed and removed by now.
+  checker.hear(:created, "cur.trace")
+  io.rename("traces/cur.trace", "traces/second.trace")
+  checker.hear(:moved_away, "cur.trace", 1)
+  checker.hear(:moved_here, "first.trace", 1)
+  checker.hear(:removed, "first.trace")
+  checker.hear(:created, "cur.trace")
+  checker.hear(:moved_away, "cur.trace", 2)
+  checker.hear(:moved_here, "second.trace", 2)
+  expect checker.finish().conclude() == :incomplete
+  expect warnings()
+    == [`warn: not checked file="first.trace" reason="it was gone before it could be opened"`]
+}
+
+test "a trace that moves with its folder just after it's listed is found under its real name" {
+  expect_each_checked_once([
+    :write(:cur, true),
+    :move_folder(:cur, none),
+    :write(:cur, true),
+    :fetch,
+    :move_folder(:cur, :tmp),
+    :move_folder(:tmp, none),
+  ])
+}
+
+test "a listed trace isn't lost with an earlier folder of the same name" {
+  expect_each_checked_once([
+    :clear_away(:cur),
+    :write(:cur, true),
+    :fetch,
+    :move_folder(:cur, none),
+  ])
+}
+
+test "a listed trace that never turns up keeps the run from passing" {
+  var run = Runner.new()
+  for step in [Step.write(:cur, true), :fetch, :move_folder(:cur, :tmp)] { run.run(step) }
+  run.lose(each(Loss.remove(0), :move_out(0), :remove_folder(:tmp), :move_folder_out(:tmp)))
+  run.run(:write(:cur, true))
+  _ = run.finish()
+  expect warnings()
+    == [`warn: not checked file="cur/1.trace" reason="it was gone before it could be opened"`]
+}

@@ -888,28 +888,38 @@ test "a folder that's filed away, and whose name is used again, gives no trace t
   })
 }
 
-test "an open trace that's renamed and then moved to a new folder is told from one that's lost"
+test "a trace that's renamed and then moved to a new folder is known there if it was open"
     with scenarios {
-  is_lost = each(false, true)
+  was_open = each(false, true)
+  with_device(() => {
+    if was_open { append("a.trace", "R 0 a5\n") }
+    process = start_following()
+    process.signal(:stop)
+    append("a.trace", "R 0 a5\n")
+    rename("a.trace", "b.trace")
+    make_folder("n")
+    rename("b.trace", "n/b.trace")
+    process.signal(:cont)
+    if was_open {
+      expect stop(process, 0) == "info: passed tests=1 mismatches=0 unchecked=0"
+    } else {
+      expect stop(process, 3) == "warn: incomplete tests=1 mismatches=0 unchecked=1"
+    }
+  })
+}
+
+test "an open trace that's renamed and then moved out is checked to its end" with scenarios {
   with_device(() => {
     append("a.trace", "R 0 a5\n")
     process = start_following()
     process.signal(:stop)
     rename("a.trace", "b.trace")
     make_folder("n")
-    if is_lost {
-      simulator(() => io.rename("traces/b.trace", "b.old"))
-      append("n/b.trace", "R 0 a5\n")
-    } else {
-      rename("b.trace", "n/b.trace")
-    }
-
+    append("b.trace", "R 0 0\n")
+    simulator(() => io.rename("traces/b.trace", "b.old"))
+    append("n/b.trace", "R 0 a5\n")
     process.signal(:cont)
-    if is_lost {
-      expect stop(process, 3) == "warn: incomplete tests=2 mismatches=0 unchecked=1"
-    } else {
-      expect stop(process, 0) == "info: passed tests=1 mismatches=0 unchecked=0"
-    }
+    expect stop(process, 1) == "error: failed tests=2 mismatches=1 unchecked=0"
   })
 }
 

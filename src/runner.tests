@@ -45,6 +45,7 @@ pub type Runner {
   steps_done: Int = 0,
   pub readonly written: List<Int> = [],  // the traces' wrong values
   pub readonly announced: List<Int> = [],
+  to_announce: List<Int> = [],  // at the next fetch
 }
 
 pub fn Runner.new() -> Runner {
@@ -56,6 +57,7 @@ pub fn Runner.new() -> Runner {
 fn Runner.fetch(edit self) -> Bool {
   changes = tasks.limit_waits(100ms, () => @watch.next()) else return false
   for change in changes { @unheard.push_back(change) }
+  @announced.append(replace(edit @to_announce, []))
   true
 }
 
@@ -92,7 +94,7 @@ pub fn Runner.run(edit self, step: Step) {
       file = io.create_new(trace.path(), replacing: none)
       file.add("R 0 {tag.hex(8)}\n")
       @written.push(tag)
-      if @watched.has(spot.name) { @announced.push(tag) }
+      if @watched.has(spot.name) { @to_announce.push(tag) }
       @traces.push(trace)
     }
     :move_folder(spot, other) => {
@@ -100,6 +102,9 @@ pub fn Runner.run(edit self, step: Step) {
       if not io.exists(path_of(spot.name)) or io.exists(path_of(to)) { return }
       io.rename(path_of(spot.name), path_of(to))
       @watched.swap_remove(spot.name)
+
+      // The watch may drop the changes in a folder that takes a name which another has just had.
+      if other is not none { @to_announce.clear() }
       for edit trace in @traces {
         if trace.folder == spot.name { trace.folder = to }
       }
@@ -110,7 +115,14 @@ pub fn Runner.run(edit self, step: Step) {
     }
     :rename(which) => @move_trace(which, to_new_folder: false)
     :move_to_new_folder(which) => @move_trace(which, to_new_folder: true)
-    :fetch => _ = @fetch()
+    :fetch => {
+      _ = @fetch()
+
+      // A listing doesn't say which file it saw, so these have to be opened again to be known.
+      for edit trace in @traces {
+        if not @watched.has(trace.folder) { trace.is_open = false }
+      }
+    }
     :hear(count) => @hear(count)
     :catch_up => @catch_up()
   }

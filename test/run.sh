@@ -113,6 +113,16 @@ kill -TERM $checker
 expect_end 3 'warn: incomplete tests=2 mismatches=0 unchecked=2'
 await 'not checked file="archived.trace"'
 
+echo "a runner works in one folder after another, all of the same name"
+start
+for round in $(seq 300); do
+  mkdir traces/cur
+  printf 'R 0 a5\n' > traces/cur/$round.trace
+  mv traces/cur traces/run$round
+done
+kill -TERM $checker
+expect_end 0 'info: passed tests=301 mismatches=0 unchecked=0'
+
 long_name=traces/$(printf '%0250d' 0)
 
 # Each round is four changes, and the kernel's queue usually holds 16,384.
