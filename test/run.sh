@@ -157,6 +157,19 @@ kill $writer  # This fails if the checker waited for the writer to end.
 wait $writer || true
 writer=
 
+echo "a whole line has an end, though its trace grows while the checker is finishing"
+rm -r traces
+mkdir traces
+yes 'R 0 a5' | head -n 10000000 > traces/a.trace
+: > log
+"$PROGRAM" --once device.map traces 2> log &
+checker=$!
+await 'test started'
+sleep 0.1
+yes 'R 0 a5' | head -n 100000 > more
+cat more >> traces/a.trace
+expect_end 0 'info: passed tests=1 mismatches=0 unchecked=0'
+
 echo "it stops when the folder is removed, once it has read the traces that were there"
 start
 kill -STOP $checker
