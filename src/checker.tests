@@ -2,6 +2,7 @@
 import system { Disks, FakeDisk, FakeLog }
 import unix { FakeWatch }
 import ./runner { Loss, Runner, Step }
+import ./writer { Write, Writer }
 
 with Fs, Disk, Disks, FileInfo, FileControl = FakeDisk.new(), Log = FakeLog.new()
 with Watch = FakeWatch.new()
@@ -131,4 +132,14 @@ test "a listed trace that never turns up keeps the run from passing" {
   _ = run.finish()
   expect warnings()
     == [`warn: not checked file="cur/1.trace" reason="it was gone before it could be opened"`]
+}
+
+// Otherwise, with simulators that outrun the checker, each trace would take longer than the last.
+test "a trace doesn't take longer to finish for all that it gains while another is finished" {
+  Fs.files["traces/a.trace"] = copy "R 0 0 #{".".repeat(250_000)}\n".repeat(30).bytes
+  Fs.files["traces/b.trace"] = []
+  var checker = Checker.open("traces", register_map.parse("CTRL 0 32 0 0"), :strict)
+  line = Write { text: "R 0 1 #{".".repeat(100_000)}\n" }
+  findings = with Disk = Writer.new("traces/b.trace", [line], true) { checker.finish() }
+  expect findings.mismatches < 10 and findings.unchecked == 0
 }

@@ -1,5 +1,6 @@
 import system { FakeDisk, FakeLog }
 import tasks
+import ./writer { Write, Writer }
 
 with Fs, Disk, FileInfo, FileControl = FakeDisk.new(), Log = FakeLog.new()
 
@@ -187,4 +188,59 @@ test "a wrong read that was there when the checker looked never goes unmentioned
   if not events.any(event => event is :cut_and_turn(_)) {
     expect findings.mismatches == written and findings.unchecked == empty
   }
+}
+
+// Some text for a simulator to write at once. Only a block is a fault, unless it follows a half.
+type Burst = blocks(Blocks) | long_comment | half_line | long_half_line | line_end
+
+fn Burst.printed(self) -> Text {
+  match self {
+    :blocks(count) => block(1).repeat(count)
+    :long_comment => "#".pad_end(piece_bytes + 100) + "\n"
+    :half_line => "R 0 0 #"
+    :long_half_line => "R 0 0 #".pad_end(piece_bytes + 100)
+    :line_end => "\n"
+  }
+}
+
+type Bursts = List<Burst> where it.size <= 4
+
+test "finishing checks what had landed, ends, and calls a line endless only where the file ended" (
+  before: Bursts,
+  meanwhile: Bursts,
+  is_endless: Bool,
+) {
+  landed = "R 0 0\n" + before.map(burst => burst.printed()).join("")
+  write(landed)
+  var trace = open_trace(), findings = Report.new()
+  writes = meanwhile.map(burst => Write { text: burst.printed() })
+  var simulator = Writer.new("a.trace", writes, is_endless)
+  with Disk = edit simulator { trace.finish(device(), edit findings) }
+
+  expect findings.mismatches >= landed.lines().count(line => line.starts_with("R 0 00000001"))
+  text = io.read("a.trace")
+  if text == landed.bytes { expect findings.unchecked == Int(not landed.ends_with("\n")) }
+  fair_warnings = simulator.sizes.filter(size => text[size - 1] != '\n').map(size => {
+    line = text[..size].split('\n').count()
+    `warn: not checked file="a.trace"` + " line={line} reason=\"the line has no end\""
+  })
+
+  expect Log.lines.all(line => not line.starts_with("warn") or fair_warnings.has(line))
+}
+
+test "a half line that had landed passes only if it's ended in time" {
+  write("{padding()}R 0 0")
+  rest = each("\n", "", "0")
+  var trace = open_trace(), findings = Report.new()
+  writes = List.filled(5, Write { text: "" }) + [Write { text: rest }]
+  with Disk = Writer.new("a.trace", writes, false) { trace.finish(device(), edit findings) }
+  expect findings.unchecked == Int(rest != "\n")
+}
+
+test "finishing ends, without passing, though the trace is restarted again and again" {
+  write(padding())
+  var trace = open_trace(), findings = Report.new()
+  writes = ["0", "00"].map(value => Write { text: "R 0 {value}\n{padding()}", is_restart: true })
+  with Disk = Writer.new("a.trace", writes, true) { trace.finish(device(), edit findings) }
+  expect findings.conclude() == :incomplete
 }
