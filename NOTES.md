@@ -22,6 +22,7 @@
 15. With `--resync`, each test's first mismatch and the run's exit code are the same as without it, apart from the race above.
 16. Without `--resync`, every log and exit code is as it was before that was added.
 17. Memory doesn't grow with the mismatches that have been reported, and those that wait to be have a limit for the whole folder.
+18. With `--once` or at a signal, the checker checks all that had landed when it began to finish, and ends even if a simulator never does. A line has no end only if the file was seen to end within it.
 
 ## Other rules
 - An access has to give a register's exact address. Addresses may count bytes or words, so the map is checked for repeated names and addresses, but not for overlap.
@@ -37,6 +38,7 @@
 - An `x` or `z` counts toward the data's 128 bits as a digit other than 0 does, so a write with one beyond them is `not checked`, even in a byte that isn't enabled.
 - The map is read once, at the start. Traces that are already in the folder are checked from their first line.
 - A last line with no newline is `not checked` when the checker stops or the file is removed. A restart just drops it.
+- When the checker finishes a trace, it checks what had landed when it began to finish, and up to 256 KB more. If that leaves it in the middle of a line, it looks once more for that line's end. A trace that's restarted again and again meanwhile is `not checked`.
 - An empty trace is logged with its file and no line, and only when the checker stops or lets the file go. Only the file's last run matters, so an empty run that's restarted isn't logged, but an empty file that another replaces is. It still counts as a test. A trace with a line that's `not checked`, such as a bad `SET`, isn't also logged as empty.
 - The totals and the exit code cover every run that was seen, so a restart doesn't clear a mismatch. Each run counts as a test.
 - Zero bytes at the start of a trace are skipped. They're left by truncating a file that the simulator still has open.

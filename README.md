@@ -24,7 +24,7 @@ It logs this on standard error, and the last line when you press Ctrl-C:
     error: mismatch file="smoke.trace" line=3 register="CTRL" expected="0x002233a5" actual="0x112233a5"
     error: failed tests=1 mismatches=1 unchecked=0
 
-At SIGINT, SIGTERM or SIGHUP it checks what has landed, and exits. With `--once` it does that straight away, which suits a run that has finished.
+At SIGINT, SIGTERM or SIGHUP it checks what has landed, and exits. With `--once` it does that straight away, which suits a run that has finished. It doesn't wait for a simulator that's still writing, so lines that land later may be left.
 
 | Exit code | Meaning |
 |-|-|

@@ -369,11 +369,11 @@ fn Checker.close_unlinked_traces(edit self) {
   }
 }
 
-fn Checker.close(edit self, id: FileId) {
+fn Checker.close(edit self, id: FileId, landed: Size? = none) {
   var trace = @traces.swap_remove(id) else panic("a trace is closed only once")
   @held_count -= trace.held_count()
   @assumed.swap_remove(id)
-  trace.finish(@map, edit @findings) catch e { @report_unreadable(trace.name, e.reason) }
+  trace.finish(@map, edit @findings, landed) catch e { @report_unreadable(trace.name, e.reason) }
 }
 
 pub fn Checker.report_lost_folder(edit self, reason: system.FsError) {
@@ -384,7 +384,15 @@ pub fn Checker.report_lost_folder(edit self, reason: system.FsError) {
 // Checks everything that has landed, whether or not its change was noticed.
 pub fn Checker.finish(edit self) -> Report {
   @scan() catch e { @report_lost_folder(e.reason) }
-  for id in @traces.keys() { @close(id) }
+
+  // The sizes are all taken first, or each trace would have to make up for the time of the last.
+  var landed = Map<FileId, Size>()
+  for id, trace in @traces {
+    landed[id] = trace.size() catch _ { continue }  // `close` asks again, and reports a failure.
+  }
+
+  for id in @traces.keys() { @close(id, landed.get(id)) }
+
   for name, arrival in copy @arrivals {
     if not @names.files.has(name) { @report_gone(Unread { name, arrival }) }
   }

@@ -65,6 +65,8 @@ pub fn TraceFile.new(
   }
 }
 
+pub fn TraceFile.size(self) -> Size { @file.size() }
+
 pub fn TraceFile.held_count(self) -> Size { @held.size }
 
 fn TraceFile.is_behind(self) -> Bool { @replayed.size < @seen_size }
@@ -108,7 +110,12 @@ fn TraceFile.restart(edit self, edit findings: Report) {
 }
 
 // Checks the next piece of the file, and returns whether there may be more to do.
-pub fn TraceFile.advance(edit self, map: RegisterMap, edit findings: Report) -> Bool {
+pub fn TraceFile.advance(
+  edit self,
+  map: RegisterMap,
+  edit findings: Report,
+  max_bytes: Size = piece_bytes,
+) -> Bool {
   // Unless the test is restarted, each fault that's found is either reported or still held, once.
   claim Replay.feed.calls.size <= 1
   claim if succeeds and TraceFile.restart never called {
@@ -126,14 +133,19 @@ pub fn TraceFile.advance(edit self, map: RegisterMap, edit findings: Report) -> 
     @seen_size >= old @seen_size and (result or not @is_behind())
   }
 
-  has_more = @held.size >= max_held or @replay_piece(map, edit findings)
+  has_more = @held.size >= max_held or @replay_piece(map, edit findings, max_bytes)
   if not @needs_audit() { return has_more }
   @continue_audit(edit findings)
   true
 }
 
 // Returns whether there may be more to read.
-fn TraceFile.replay_piece(edit self, map: RegisterMap, edit findings: Report) -> Bool {
+fn TraceFile.replay_piece(
+  edit self,
+  map: RegisterMap,
+  edit findings: Report,
+  max_bytes: Size,
+) -> Bool {
   // The replay gets the file's next bytes, and only if the file seems not to have been restarted.
   claim before Replay.feed(replay, _, bytes) {
     last Fingerprint.seems_to_match returned true
@@ -155,7 +167,7 @@ fn TraceFile.replay_piece(edit self, map: RegisterMap, edit findings: Report) ->
 
   at = @replayed.size
   size = @file.size()
-  next = @file.read_exact(at, (size - at).clamp(0, piece_bytes))
+  next = @file.read_exact(at, (size - at).clamp(0, max_bytes))
 
   // This has to follow the read. A restart between the two would otherwise go unseen, and the new
   // run's lines would be replayed on the old run's shadow.
@@ -251,8 +263,48 @@ fn TraceFile.release(edit self, count: Size, edit findings: Report) {
   @held = @held.split_off(count)
 }
 
-// Checks all that has landed, for the last time. It doesn't chase a simulator that's still writing.
-pub fn TraceFile.finish(edit self, map: RegisterMap, edit findings: Report) {
+// Checks the first `landed` bytes, and any line that it's then in the middle of. Returns false, and
+// stops, if the trace is restarted.
+fn TraceFile.check_landed(
+  edit self,
+  map: RegisterMap,
+  edit findings: Report,
+  landed: Size,
+) -> Bool {
+  claim findings.unchecked >= old findings.unchecked and (fails or @held.is_empty())
+  claim if succeeds and TraceFile.restart never called {
+    result
+      and findings.added
+        == owed(old findings, old @held) + Replay.feed.calls.flat_map(call => call.result else [])
+  }
+
+  tests = findings.tests  // A restart adds one.
+  while @advance(map, edit findings) and findings.tests == tests and @replayed.size < landed {
+    invariant if TraceFile.restart never called {
+      owed(findings, @held)
+        == owed(old findings, old @held) + Replay.feed.calls.flat_map(call => call.result else [])
+    }
+  }
+
+  // A line has no end only if it has none in the file as it is now. The next one isn't begun.
+  size = @file.size()
+  while findings.tests == tests and not @replay.partial_line.is_empty() and @replayed.size < size {
+    invariant if TraceFile.restart never called {
+      owed(findings, @held)
+        == owed(old findings, old @held) + Replay.feed.calls.flat_map(call => call.result else [])
+    }
+
+    ahead = @file.read_exact(@replayed.size, min(size - @replayed.size, piece_bytes)) else break
+    _ = @advance(map, edit findings, ahead.find_or_end('\n') + 1)
+  }
+
+  @finish_audits(edit findings)
+  findings.tests == tests
+}
+
+// Checks the trace for the last time, as far as the `landed` bytes that it had when the checker
+// began to finish it. It doesn't chase a simulator that's still writing.
+pub fn TraceFile.finish(edit self, map: RegisterMap, edit findings: Report, landed: Size? = none) {
   // No fault is left unreported, and half a line or an empty trace keeps the run from passing.
   claim if succeeds { @held.is_empty() }
   claim if succeeds and (@replay.is_mid_line() or @replay.is_empty()) {
@@ -267,16 +319,12 @@ pub fn TraceFile.finish(edit self, map: RegisterMap, edit findings: Report) {
 
   @request_audit()
   @finish_audits(edit findings)
-  landed = @file.size()
-  while @advance(map, edit findings) {
-    invariant if TraceFile.restart never called {
-      owed(findings, @held)
-        == owed(old findings, old @held) + Replay.feed.calls.flat_map(call => call.result else [])
-    }
 
-    if @replayed.size < landed { continue }
-    @finish_audits(edit findings)
-    if @replayed.size >= landed { break }  // Otherwise the audit has found a restart.
+  // One restart may have come before the checker began to finish, but a second can't have.
+  is_checked = @check_landed(map, edit findings, landed else @size())
+    or @check_landed(map, edit findings, @size())
+  if not is_checked {
+    return findings.unchecked_file(@name, "it kept being restarted")
   }
 
   if @replay.is_mid_line() {
