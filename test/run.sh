@@ -146,6 +146,33 @@ for rounds in 0 100 1000 4000; do
   await 'not checked file="brief.trace"'
 done
 
+for renamed in .trace ''; do
+  echo "a trace is still one test after a$renamed is renamed twice while the checker is busy"
+  start
+  if [ -z "$renamed" ]; then mkdir traces/a; trace=a/in.trace; else trace=a.trace; fi
+  printf 'R 0 2\n' > traces/$trace
+  await "mismatch file=\"$trace\""
+  yes 'R 0 a5' | head -n 10000000 > traces/long.trace
+  kill -STOP $checker
+  mv traces/a$renamed traces/b$renamed
+  for _ in $(seq 3000); do
+    echo >> "$long_name.a"
+    echo >> "$long_name.b"
+  done
+  mv traces/b$renamed traces/c$renamed
+
+  # Each of these stops stands for a long turn, with a batch or two of changes heard in between.
+  for _ in 1 2 3 4; do
+    kill -CONT $checker
+    sleep 0.03
+    kill -STOP $checker
+    sleep 1.1
+  done
+  kill -CONT $checker
+  kill -TERM $checker
+  expect_end 1 'error: failed tests=3 mismatches=1 unchecked=0'
+done
+
 echo "it stops at a signal while the changes go on"
 start
 timeout 60 sh -c 'while :; do echo >> traces/a.log; echo >> traces/b.log; done' &
