@@ -1,5 +1,6 @@
 // The failures and the timings that a simulated machine doesn't bring about by itself.
 import system { Disks, FakeDisk, FakeLog }
+import tasks
 import unix { FakeWatch }
 import ./runner { Loss, Runner, Step }
 import ./writer { Write, Writer }
@@ -142,4 +143,42 @@ test "a trace doesn't take longer to finish for all that it gains while another 
   line = Write { text: "R 0 1 #{".".repeat(100_000)}\n" }
   findings = with Disk = Writer.new("traces/b.trace", [line], true) { checker.finish() }
   expect findings.mismatches < 10 and findings.unchecked == 0
+}
+
+type Exit = removed | moved_out | no_longer_a_trace
+
+test "a trace isn't let go while it has a name in the folder, even one that it wasn't opened by" {
+  var checker = open_with_good_trace()
+  file_details.make_hard_link("traces/a.trace", "traces/b.trace")
+  match each(Exit.all) {
+    :removed => io.remove("traces/a.trace")
+    :moved_out => io.rename("traces/a.trace", "a.old")
+    :no_longer_a_trace => io.rename("traces/a.trace", "traces/a.old")
+  }
+
+  checker.hear(:moved_away, "a.trace", 1)
+  checker.catch_up_on_chores()
+  expect checker.finish().tests == 1
+}
+
+test "a trace is let go once it has no name in the folder, wherever else it has one" {
+  var checker = open_with_good_trace()
+  open_before = Fs.open_count()
+  io.make_folders("traces_old")
+  if each(false, true) { file_details.make_hard_link("traces/a.trace", "link.trace") }
+  match each(Exit.all) {
+    :removed => io.remove("traces/a.trace")
+    :moved_out => io.rename("traces/a.trace", "traces_old/a.trace")
+    :no_longer_a_trace => io.rename("traces/a.trace", "traces/a.trace.1")
+  }
+
+  checker.hear(:moved_away, "a.trace", 1)
+  checker.catch_up_on_chores()
+  expect Fs.open_count() == open_before - 1
+}
+
+fn Checker.catch_up_on_chores(edit self) {
+  while @is_busy() { @take_turn() }
+  _ = tasks.sleep(3s)
+  @do_chores()
 }

@@ -23,6 +23,7 @@ pub type Step =
   | move_to_new_folder(Which)
   | fetch  // The watch hands over its changes, and lists the folders that are new.
   | hear(Few)
+  | do_chores  // after long enough to let a trace go, whatever is still to be heard
   | catch_up
 
 pub type Loss = remove(Which) | move_out(Which) | move_folder_out(Spot) | remove_folder(Spot)
@@ -124,6 +125,10 @@ pub fn Runner.run(edit self, step: Step) {
       }
     }
     :hear(count) => @hear(count)
+    :do_chores => {
+      _ = tasks.sleep(2s)
+      @checker.do_chores()
+    }
     :catch_up => @catch_up()
   }
 }
