@@ -46,8 +46,8 @@
 - A fault in a line is reported only once the file is known still to begin with all that was replayed. For a trace that has changed, that means reading it again, at a few GB a second if it's in memory. The mismatch waits for that, however long the trace is. Other traces don't, unless over 200,000 faults are waiting in all.
 - Beyond 256 KB, a write that leads to no fault compares only the last 4 KB that were read. The rest is compared about a second after the simulator closes the file, and when the checker stops. A restart that only this catches is reported then, and so is any wrong read that the old run's shadow had let through.
 - Lines that a restart wipes out before they're read can't be checked. That's logged as `not checked` if the restart is recognized and the checker knew of them from an earlier look, even if they may have been the new run's. So is a line that's wiped out while its fault is being confirmed, unless the new run has the same bytes there.
-- A trace that's renamed to another `*.trace` name in the folder goes on as the same test. One that's removed or moved out is checked as far as it goes a second or two later, or is `not checked` if it was gone before it could be opened, even if another has taken its name. The checker can't tell that from a hard link that's made and removed, or removed and made again, before it looks, so those are `not checked` too. So may a trace be that was in fact checked, if it's moved to a new subfolder before it's opened, if it's renamed in or moved from a new or renamed subfolder before it's opened there, if it's renamed and renamed back before the checker looks, or if it or its folder swaps names with another. Each name is logged for such reasons only once.
-- A trace that has been let go, as one is after it's moved out or renamed to `a.trace.1`, has no later lines checked. If it comes back it's a new test, and its mismatches are reported again.
+- A trace that's renamed to another `*.trace` name in the folder goes on as the same test, however far behind the checker is. One that's removed or moved out is checked as far as it goes a second or two later, or is `not checked` if it was gone before it could be opened, even if another has taken its name. The checker can't tell that from a hard link that's made and removed, or removed and made again, before it looks, so those are `not checked` too. So may a trace be that was in fact checked, if it's moved to a new subfolder before it's opened, if it's renamed in or moved from a new or renamed subfolder before it's opened there, if it's renamed and renamed back before the checker looks, or if it or its folder swaps names with another. Each name is logged for such reasons only once.
+- A trace that has been let go, as one is after it's moved out or renamed to `a.trace.1`, has no later lines checked. If it comes back it's a new test, and its mismatches are reported again. One that has a hard link elsewhere is looked for by listing the folder, so it isn't let go until it has been unchanged for a second, and may be let go too soon if its subfolder is renamed during that listing.
 - A restart, or an overflow of the kernel's queue of changes, doesn't in itself keep a run from passing. So a run can pass with a wrong read that the checker never saw.
 - A trace that comes and goes unannounced is never seen. That can happen in a subfolder that was made or renamed since the checker last looked, or while the kernel's queue of changes has overflowed.
 - A trace that's only seen in such a subfolder, and is gone before it's opened, is `not checked` too. But if a folder of that name is then renamed or removed, the trace may have been in a later one, so any trace that turns up with the same file name is taken for it.

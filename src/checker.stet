@@ -4,10 +4,11 @@ import io
 import system
 import unix
 import ./links
-import ./names { FileId, Names }
+import ./names { FileId, Names, is_trace }
 import ./register_map { RegisterMap }
 import ./replay { Mode }
 import ./report { Report }
+import ./search { Search }
 import ./trace_file { TraceFile }
 
 pub type Checker {
@@ -24,7 +25,7 @@ pub type Checker {
   has_turn: Set<FileId> = Set(),
   held_count: Int = 0,            // the faults that wait for an audit, in all the traces
   to_audit: Set<FileId> = Set(),  // the traces that the simulator has closed since the last chores
-  // The traces that have lost a name, and when. They're kept a while, in case it was a rename.
+  // The traces that have lost a name, and when. They're kept a while, in case they come back.
   unlinked: Map<FileId, MonotonicTime> = Map(),
   // The names that a trace is known to have come to, and not yet to have left.
   arrivals: Map<Text, Arrival> = Map(),
@@ -60,9 +61,6 @@ const rename_grace = 1s
 // than one trace's flood of faults to get there.
 const max_held_in_all = 2 * trace_file.max_held
 
-// A simulator leaves logs and waveforms beside its traces, and this program's log may be there too.
-fn is_trace(name: Str) -> Bool { name.ends_with(".trace") }
-
 fn last_part(name: Str) -> Str { name.cut_last('/').1 else name }
 
 fn path_of(folder: Path, name: Str) -> Path {
@@ -79,8 +77,7 @@ fn open_trace(folder: Path, name: Str) -> (io.File, unix.Metadata) {
 }
 
 fn id_of_folder(folder: Path) -> FileId {
-  stat = io.stat(folder) else fail io.error(folder, :missing)
-  FileId { device: stat.device, inode: stat.inode }
+  FileId.of(io.stat(folder) else fail io.error(folder, :missing))
 }
 
 // Starts on the traces that are in the folder now.
@@ -320,7 +317,7 @@ fn Checker.was_missed(self, name: Str) -> Bool {
   opened = @names.files.get(name) else return true
   stat = io.stat_no_follow(path_of(@folder, name)) catch e { return e.reason is not :not_folder }
 
-  stat is some(now) and FileId { device: now.device, inode: now.inode } == opened
+  stat is some(now) and FileId.of(now) == opened
 }
 
 pub fn Checker.is_busy(self) -> Bool { not @turns.is_empty() }
@@ -362,10 +359,16 @@ fn Checker.audit_closed_traces(edit self) {
 
 fn Checker.close_unlinked_traces(edit self) {
   now = Clock.monotonic()
+  var search = Search.new(@folder)
   for id in @unlinked.keys() {
     if now - @unlinked[id] < rename_grace or @has_turn.has(id) { continue }
+    if @names.oldest(id) is none {
+      // If the disk can't say, the trace is kept, and checked to its end when the checker stops.
+      if (search.may_find(@traces[id].file) catch _ { true }) { continue }
+      @close(id)
+    }
+
     @unlinked.swap_remove(id)
-    if @names.oldest(id) is none { @close(id) }
   }
 }
 
@@ -388,7 +391,8 @@ pub fn Checker.finish(edit self) -> Report {
   // The sizes are all taken first, or each trace would have to make up for the time of the last.
   var landed = Map<FileId, Size>()
   for id, trace in @traces {
-    landed[id] = trace.size() catch _ { continue }  // `close` asks again, and reports a failure.
+    // `close` asks again, and reports a failure.
+    landed[id] = trace.file.size() catch _ { continue }
   }
 
   for id in @traces.keys() { @close(id, landed.get(id)) }

@@ -1,7 +1,13 @@
 // Which file has each name in the folder. Hard links give a file several.
+import io
 
 // A test is a file and not a name, so a renamed trace goes on and a replaced one starts over.
 pub data FileId { device: Int, inode: Int }
+
+pub fn FileId.of(stat: io.Stat) -> FileId { FileId { device: stat.device, inode: stat.inode } }
+
+// A simulator leaves logs and waveforms beside its traces, and this program's log may be there too.
+pub fn is_trace(name: Str) -> Bool { name.ends_with(".trace") }
 
 pub type Names {
   pub readonly files: Map<Text, FileId> = Map(),

@@ -28,7 +28,7 @@ data Audit {
 
 pub type TraceFile {
   pub name: Text,  // its path below the folder
-  file: io.File,
+  pub readonly file: io.File,
   replay: Replay,
   replayed: Fingerprint = Fingerprint.new(),
   seen_size: Size,  // how long this run was at the last look. Only a restart makes it shorter.
@@ -64,8 +64,6 @@ pub fn TraceFile.new(
     audited: Version.of(details),
   }
 }
-
-pub fn TraceFile.size(self) -> Size { @file.size() }
 
 pub fn TraceFile.held_count(self) -> Size { @held.size }
 
@@ -321,8 +319,8 @@ pub fn TraceFile.finish(edit self, map: RegisterMap, edit findings: Report, land
   @finish_audits(edit findings)
 
   // One restart may have come before the checker began to finish, but a second can't have.
-  is_checked = @check_landed(map, edit findings, landed else @size())
-    or @check_landed(map, edit findings, @size())
+  is_checked = @check_landed(map, edit findings, landed else @file.size())
+    or @check_landed(map, edit findings, @file.size())
   if not is_checked {
     return findings.unchecked_file(@name, "it kept being restarted")
   }
