@@ -42,6 +42,8 @@ All other numbers are hex, and may have `0x` and underscores. An address has up 
 
 A digit of a write's DATA may be `x` or `z`, in either case, for four undriven bits. As in Verilog, one that's the first digit also fills every place to its left, and a leading `0x` is still the prefix. The write is replayed if each such bit is in a byte that isn't enabled, beyond the width, read-only, `rc`, `wo` or only `hw`, as in `W 0 xxxxxx12 1`. A read with such a digit is `not checked`.
 
+**Have the simulator always print the prefix.** In bare hex, a value whose first digit is 0 and whose second is undriven comes out as `0x123456`, and nothing in the text tells that from a prefix. It's taken for `00123456`, so such a read can pass, and such a write gives known zeros, with no warning. With the prefix it's `0x0x123456`, and the undriven digit is seen.
+
 A write whose data or enables can't be used is `not checked`, and the bits that it may have changed become unknown in that test. Those are the plain bits of its enabled bytes, and the `w1c` bits there that held 1. Every byte counts as enabled if the enables can't be read. A later write that's replayed makes the plain bits of its enabled bytes known again, but a read doesn't. A `w1c` bit is known again once it's written as 1 or `SET`, or if it's `hw` and a read that passes shows a 1. A read is compared on all the other bits, and in a mismatch `expected` shows the unknown bits as they were read.
 
 That takes a `W` line of four fields, to an address in the map. An `R` line of three fields whose data can't be used still clears its register's `rc` bits. Any other line that's skipped changes nothing, so if it was meant to, right reads after it may be reported as mismatches.

@@ -352,6 +352,29 @@ test "even with --resync, a read-only bit that's stuck is reported at every read
   ])
 }
 
+const one_register = "CTRL 0 32 a5 0\n"
+
+test "a leading 0x is always the prefix, though bare hex may have meant a 0 and an x"
+    with scenarios {
+  log: List<Str> = ["info: passed tests=1 mismatches=0 unchecked=0"]
+  expect_run(["W 0 00123456 f\nR 0 0x123456\n"], 0, log, one_register)
+}
+
+test "an x after the prefix and a 0 is an undriven digit" with scenarios {
+  (trace, warning) = each(
+    ("W 0 0x00123456 f\nR 0 0x0x123456\n", "line=2 {bad_data}"),
+    (
+      "W 0 0x0x123456 7\nR 0 0x00123456\nW 0 0x0x123456 f\nR 0 0x0f123456\n",
+      "line=3 {undriven_bit}",
+    ),
+  )
+  log: List<Str> = [
+    `warn: not checked file="a.trace" ` + warning,
+    "warn: incomplete tests=1 mismatches=0 unchecked=1",
+  ]
+  expect_run([trace], 3, log, one_register)
+}
+
 test "--help describes --resync" with scenarios {
   with_device(() => {
     expect run_command("--help").stdout.contains("--resync  report a mismatch, and then go on")
