@@ -1,8 +1,7 @@
 # Notes
 
 ## Open questions about the spec
-- Should `--resync` also believe a wrong read-only or `wo` bit, or one beyond the width? Its ticket says that the shadow takes the value that was read, but doesn't name those bits, and rules 2 and 3 fix what they read as. So they aren't believed, and one that's stuck is still reported at every read. The read's other wrong bits are believed.
-- Does rule 15 have to cover a restart that races with the checker? A fault that's wiped out while it's being confirmed is `not checked`, and after a mismatch the two modes find different faults. So if a trace is rewritten in that moment, with an earlier line changed so that its first mismatch is still there but is now right, one mode can exit with 3 and the other with 0. Timing already decides between 0, 1 and 3 there without the option, and closing the gap would take a second shadow for each test, so it's left.
+None.
 
 ## Rules that must always hold
 1. After a write that's replayed, each plain bit of an enabled byte has the written bit, each `w1c` bit there that's written as 1 is a known 0, and every other bit has what it had before. A plain bit is one that's in none of its register's masks.
@@ -19,7 +18,7 @@
 12. A device that does just what its map says never gets a mismatch from a complete trace with no skipped line, whenever its `hw` bits change.
 13. Without `--resync`, maps and traces that use none of `w1c`, `rc`, `wo`, `hw`, `SET` and `RESET` get the same mismatches, totals and exit code as they did before those were added.
 14. With `--resync`, a mismatch is reported as it is without, and then each wrong plain bit or flag holds what was read, before the `rc` bits are cleared. The option changes no other bit, register or test, and no line that's `not checked`.
-15. With `--resync`, each test's first mismatch and the run's exit code are the same as without it, apart from the race above.
+15. With `--resync`, each test's first mismatch and the run's exit code are the same as without it, apart from the race with a restart that's described below.
 16. Without `--resync`, every log and exit code is as it was before that was added.
 17. Memory doesn't grow with the mismatches that have been reported, and those that wait to be have a limit for the whole folder.
 18. With `--once` or at a signal, the checker checks all that had landed when it began to finish, and ends even if a simulator never does. A line has no end only if the file was seen to end within it.
@@ -29,6 +28,8 @@
 - A write's data and enables beyond the register's width are ignored, as on a wider bus of up to 128 bits. A read with a bit set beyond the width is a mismatch.
 - The formats of the map and the traces are the plain text that README.md gives, and match no particular simulator's.
 - Without `--resync`, a wrong read changes nothing in the shadow but the `rc` bits that it clears. Each read that differs is reported, so a register that stays wrong is reported at every read of it, and a restarted test reports its mismatches afresh.
+- `--resync` never believes a bit that's read-only, `wo` or beyond the width, but it does believe the same read's other wrong bits.
+- `--resync` may change the exit code if a restart races with the checker. A fault that's wiped out while it's being confirmed is `not checked`, and after a mismatch the two modes find different faults. So if a trace is rewritten in that moment, with an earlier line changed so that its first mismatch is still there but is now right, one mode can exit with 3 and the other with 0.
 - Even with `--resync`, a mismatch doesn't hold an `hw` flag that it shows as 1, since that bit wasn't wrong. It takes a read that passes.
 - A line that can't be replayed, such as one for an address that isn't in the map, is `not checked`, and the rest go on.
 - The map's keys are in lower case, and `SET` and `RESET` in upper case. A key may have a mask of 0, and still can't be repeated.
@@ -46,7 +47,7 @@
 - A fault in a line is reported only once the file is known still to begin with all that was replayed. For a trace that has changed, that means reading it again, at a few GB a second if it's in memory. The mismatch waits for that, however long the trace is. Other traces don't, unless over 200,000 faults are waiting in all.
 - Beyond 256 KB, a write that leads to no fault compares only the last 4 KB that were read. The rest is compared about a second after the simulator closes the file, and when the checker stops. A restart that only this catches is reported then, and so is any wrong read that the old run's shadow had let through.
 - Lines that a restart wipes out before they're read can't be checked. That's logged as `not checked` if the restart is recognized and the checker knew of them from an earlier look, even if they may have been the new run's. So is a line that's wiped out while its fault is being confirmed, unless the new run has the same bytes there.
-- A trace that's renamed to another `*.trace` name in the folder goes on as the same test, however far behind the checker is. One that's removed or moved out is checked as far as it goes a second or two later, or is `not checked` if it was gone before it could be opened, even if another has taken its name. The checker can't tell that from a hard link that's made and removed, or removed and made again, before it looks, so those are `not checked` too. So may a trace be that was in fact checked, if it's moved to a new subfolder before it's opened, if it's renamed in or moved from a new or renamed subfolder before it's opened there, if it's renamed and renamed back before the checker looks, or if it or its folder swaps names with another. Each name is logged for such reasons only once.
+- A trace that's renamed to another `*.trace` name in the folder goes on as the same test, however far behind the checker is. One that's removed or moved out is checked as far as it goes a second or two later, or is `not checked` if it was gone before it could be opened, even if another has taken its name. The checker can't tell that from a hard link that's made and removed, or removed and made again, before it looks, so those are `not checked` too. So may a trace be that was in fact checked, if it's moved to a new subfolder before it's opened, if it's renamed in or moved from a new or renamed subfolder before it's opened there, if it's renamed and renamed back before the checker looks, if it or its folder swaps names with another, or if the kernel's queue overflows between two of its renames. Each name is logged for such reasons only once.
 - A trace that has been let go, as one is after it's moved out or renamed to `a.trace.1`, has no later lines checked. If it comes back it's a new test, and its mismatches are reported again. One that has a hard link elsewhere is looked for by listing the folder, so it isn't let go until it has been unchanged for a second, and may be let go too soon if its subfolder is renamed during that listing.
 - A restart, or an overflow of the kernel's queue of changes, doesn't in itself keep a run from passing. So a run can pass with a wrong read that the checker never saw.
 - A trace that comes and goes unannounced is never seen. That can happen in a subfolder that was made or renamed since the checker last looked, or while the kernel's queue of changes has overflowed.

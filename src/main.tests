@@ -375,6 +375,38 @@ test "an x after the prefix and a 0 is an undriven digit" with scenarios {
   expect_run([trace], 3, log, one_register)
 }
 
+test "--resync believes a read's plain bits, but not the read-only ones beside them"
+    with scenarios {
+  log: List<Str> = [
+    mismatch(1, "CTRL", 0xa5, 0x1a4),
+    mismatch(2, "CTRL", 0x1a5, 0x1a4),
+    "error: failed tests=1 mismatches=2 unchecked=0",
+  ]
+  expect_run(["R 0 1a4\nR 0 1a4\nR 0 1a5\n"], 1, log, "CTRL 0 32 a5 ff\n", "--resync")
+}
+
+test "finished traces are each checked once, whatever their folders and names" with scenarios {
+  polls = "W 0 1 f\n" + "R 0 a5\n".repeat(4)
+  files: List<List<(Str, Str)>> = [
+    [("done/a", "R 0 a5\n"), ("cur/b", "R 0 a5\n")],
+    [("run1/test", "W 0 2 1\nR 0 2\n"), ("run2/test", "R 0 2\n"), ("cur/test", "R 0 a5\n")],
+    [("1", polls), ("2", polls), ("3", polls)],
+    [("a", "R 0 a5\nR 0 a5")],
+  ]
+  (at, exit_code, logged) = each(
+    (0, 0, "passed tests=2"),
+    (1, 1, `file="run2/test.trace" line=1`),
+    (2, 1, "tests=3 mismatches=12 unchecked=0"),
+    (3, 3, `line=2 reason="the line has no end"`),
+  )
+  with_device(() => {
+    write_file("device.map", one_register)
+    for (name, text) in files[at] { write_file("traces/{name}.trace", text) }
+    result = check_once()
+    expect result.exit_code == exit_code and result.stdout == "" and result.stderr.contains(logged)
+  })
+}
+
 test "--help describes --resync" with scenarios {
   with_device(() => {
     expect run_command("--help").stdout.contains("--resync  report a mismatch, and then go on")
