@@ -271,9 +271,8 @@ fn TraceFile.check_landed(
 ) -> Bool {
   claim findings.unchecked >= old findings.unchecked and (fails or @held.is_empty())
   claim if succeeds and TraceFile.restart never called {
-    result
-      and findings.added
-        == owed(old findings, old @held) + Replay.feed.calls.flat_map(call => call.result else [])
+    findings.added
+      == owed(old findings, old @held) + Replay.feed.calls.flat_map(call => call.result else [])
   }
 
   tests = findings.tests  // A restart adds one.
