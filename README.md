@@ -50,7 +50,7 @@ That takes a `W` line of four fields, to an address in the map. An `R` line of t
 
 A trace that's truncated, rewritten or replaced starts its test over from reset. One that ends with nothing but blank lines, comments, leading zero bytes and good `SET` and `RESET` lines is `not checked`, since its simulator may have crashed. NOTES.md has the finer rules.
 
-A trace or its subfolder may be renamed, and the old name used again. But one that's gone before it can be opened is `not checked`, and two good cases look just the same if the checker is behind. One is a new trace that's moved to a new subfolder. The other is a new trace that's renamed right after its subfolder is, as in `mv t/p t/q; mv t/q/a.trace t/q/b.trace`. To avoid that, rename the trace first.
+A trace or its subfolder may be renamed, and the old name used again. But one that's gone before it can be opened is `not checked`, and some good cases look just the same if the checker is behind. One is a new trace that's moved to a new subfolder. Another is a new trace that's renamed right after its subfolder is, as in `mv t/p t/q; mv t/q/a.trace t/q/b.trace`, which renaming the trace first avoids. NOTES.md lists the rest.
 
 It reads nothing but the map and the folder. So any symbolic link that leads out of the folder is `not checked`, whatever it leads to.
 
@@ -148,14 +148,15 @@ These hold with or without `--resync`, unless they say otherwise. The *replay* i
 - **Each mismatch that's reported** is handed to the log once. That doesn't prove that it arrives: after a signal, lines are dropped if the log goes to a full pipe that isn't read for 5 seconds, as with a pager. The exit code is still right.
 
 ## What's only tested
-- Finding the traces, giving each file the map, the choice of `--resync`, its own shadow and its turns, reading it to its end when the checker stops, and noticing each file, link or folder that can't be checked.
+- Finding the traces, giving each file the map, the choice of `--resync`, its own shadow and its turns, reading what had landed when the checker stops, and noticing each file, link or folder that can't be checked.
+- That a renamed trace stays one test, that nothing is called lost that never existed, that a whole line is never said to have no end, that it ends while a simulator goes on, and how much memory it takes.
 - Telling that a trace was restarted, including the check above, which compares a 64-bit checksum, and is skipped if the file's size and time of change are as they were. Also what's logged for the lines that a restart wipes out.
 - That an empty trace is logged only once, and only at its end, and that no other is called empty.
 - The text of the log, the reason that's given for a wrong map, and the exit code, including that `--resync` leaves it the same.
 
 That it reads only the map and the folder is checked at each file operation, against the limits in package.stet.
 
-The tests compare the replay with a bit-by-bit model that draws every kind of bit, `x` and `z` digits, skipped writes, `SET` and `RESET`, and with a working device whose `hw` bits change at random. Those and the simulated machine below run with and without `--resync`. They compare where links lead with where the system follows them, and the whole program with a model on a simulated machine. That draws half lines, empty traces, restarts that have grown back, long traces, removals, renames, swaps, subfolders and hard links, both with a checker that keeps up and with one that's stopped meanwhile. The scripts in test/ use real files and signals, four simulators at once, a long queue of changes at the signal, an overflow of that queue, 300,000 mismatches in a row, 800,000 lines on 10,000 registers with flags, and a million polls of lost writes with `--resync`. They also follow 8,000,000 mismatches in 400 traces, and floods in 100 long traces at once, in under 100 MB.
+The tests compare the replay with a bit-by-bit model that draws every kind of bit, `x` and `z` digits, skipped writes, `SET` and `RESET`, and with a working device whose `hw` bits change at random. Those and the simulated machine below run with and without `--resync`. They compare where links lead with where the system follows them, and the whole program with a model on a simulated machine. That draws half lines, empty traces, restarts that have grown back, long traces, removals, renames, swaps, subfolders and hard links, both with a checker that keeps up and with one that's stopped meanwhile. Other tests draw runners that file their folders away while the checker hears of it late, and simulators that write while it finishes. The scripts in test/ use real files and signals, four simulators at once, a long queue of changes at the signal, an overflow of that queue, 300,000 mismatches in a row, 800,000 lines on 10,000 registers with flags, and a million polls of lost writes with `--resync`. They also follow 8,000,000 mismatches in 400 traces, and floods in 100 long traces at once, in under 100 MB.
 
 ## Speed
 On one machine it checked a finished trace of 820 MB and 20 million lines in 4 to 5 seconds. A trace that's still being written is read again before a fault in it is reported, so a wrong read that was added to that one took 0.3 seconds to appear. Another test's took 5 ms meanwhile. Catching up with it while it grew, with mismatches throughout, took about 6 seconds and 6 MB.
