@@ -297,8 +297,8 @@ pub fn Replay.is_empty(self) -> Bool {
   @are_lines_idle and not @is_mid_line()
 }
 
-// Rule 6, for the prover. Only the joined pieces appear in the answer, and of those only the whole
-// lines, so the cuts make no difference.
+// Proves that half a line is never judged, and that it makes no difference how a trace is cut up.
+// Only the joined pieces appear in the answer, and of those only the whole lines.
 pub fn findings_in_pieces(map: RegisterMap, mode: Mode, pieces: [List<u8>]) -> List<Finding> {
   claim numbered(result)
     == rules.faults_in(map, mode, rules.whole_lines(pieces.flat_map(piece => piece)))
