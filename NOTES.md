@@ -19,7 +19,7 @@
 ### The map
 - The map is read once, at the start.
 - Its keys are in lower case. A key may have a mask of 0, and still can't be repeated.
-- Addresses may count bytes or words, so the map is checked for repeated names and addresses, but not for overlap. An access has to give a register's exact address.
+- Addresses may count bytes or words, so the map is checked for repeated names and addresses, but not for overlap. An access has to give a register's exact address, and never shows in another register that overlaps it.
 
 ### A trace's lines
 - Lines take effect in the order of the trace. If the hardware sets a flag in the same cycle as an access clears it, the one that wins has to be logged last.

@@ -54,6 +54,12 @@ A trace or its subfolder may be renamed, and the old name used again. But one th
 
 It reads nothing but the map and the folder. So any symbolic link that leads out of the folder is `not checked`, whatever it leads to.
 
+Save both kinds of file without a byte order mark, which spoils the first line.
+
+Have the simulator truncate or replace a trace to restart it. If it writes over the old lines, the checker sees a mix of two runs, and may report a mismatch that neither had. Changing an earlier line in place, even a comment, counts as a restart, so the trace's mismatches are reported again.
+
+Each subfolder takes one of Linux's inotify watches. If those run out, the reason that's logged is `too many files are open`, but the limit to raise is `fs.inotify.max_user_watches`.
+
 Run it on the machine that runs the simulator. Linux doesn't announce another machine's writes to a network folder, so those are only checked at the end. It keeps each trace open, so `ulimit -Hn` has to exceed the number of traces, even with `--once`. A line is held in memory until it ends, however long it is, but a mismatch takes none once it's reported.
 
 ## Describing a real device
@@ -124,7 +130,7 @@ If the device loses a write to a register that's then polled, every read of it i
 
 - Only the wrong bits change, in that register of that test, so an unknown bit stays unknown. `RESET` and a restart still go back to the map's reset values.
 - A `w1c` flag that wrongly read 1 holds 1 until it's cleared, and one that wrongly read 0 holds 0. The read still clears its register's `rc` bits afterward.
-- A bit that's read-only, `wo` or beyond the width is never believed, since the map says what it reads as. One that's stuck is still reported at every read.
+- A bit that's read-only, `wo` or beyond the width is never believed, since the map says what it reads as. One that's stuck is still reported at every read, and so is an `rc` bit that's stuck at 1.
 - The totals count the mismatches that were reported. Each test's first mismatch and the exit code are the same as without the option, unless a restart wipes out faults that are still being confirmed, as NOTES.md explains.
 
 ## What's proved
@@ -160,3 +166,5 @@ The tests compare the replay with a bit-by-bit model that draws every kind of bi
 
 ## Speed
 On one machine it checked a finished trace of 820 MB and 20 million lines in 4 to 5 seconds. A trace that's still being written is read again before a fault in it is reported, so a wrong read that was added to that one took 0.3 seconds to appear. Another test's took 5 ms meanwhile. Catching up with it while it grew, with mismatches throughout, took about 6 seconds and 6 MB.
+
+A trace with tens of millions of mismatches is much slower to check while it's still being written, since it's read again for each batch of them. One with 20 million took 75 seconds, against 34 once it was finished, and the gap widens with the size.
