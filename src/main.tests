@@ -385,25 +385,105 @@ test "--resync believes a read's plain bits, but not the read-only ones beside t
   expect_run(["R 0 1a4\nR 0 1a4\nR 0 1a5\n"], 1, log, "CTRL 0 32 a5 ff\n", "--resync")
 }
 
-test "finished traces are each checked once, whatever their folders and names" with scenarios {
-  polls = "W 0 1 f\n" + "R 0 a5\n".repeat(4)
-  files: List<List<(Str, Str)>> = [
-    [("done/a", "R 0 a5\n"), ("cur/b", "R 0 a5\n")],
-    [("run1/test", "W 0 2 1\nR 0 2\n"), ("run2/test", "R 0 2\n"), ("cur/test", "R 0 a5\n")],
-    [("1", polls), ("2", polls), ("3", polls)],
-    [("a", "R 0 a5\nR 0 a5")],
-  ]
-  (at, exit_code, logged) = each(
-    (0, 0, "passed tests=2"),
-    (1, 1, `file="run2/test.trace" line=1`),
-    (2, 1, "tests=3 mismatches=12 unchecked=0"),
-    (3, 3, `line=2 reason="the line has no end"`),
-  )
+// Checks a folder that has these files, and expects this text somewhere in the log.
+fn expect_folder(map: Str, files: [(Str, Str)], exit_code: Int, logged: Str, options: Str = "") {
   with_device(() => {
-    write_file("device.map", one_register)
-    for (name, text) in files[at] { write_file("traces/{name}.trace", text) }
-    result = check_once()
+    write_file("device.map", map)
+    for (name, text) in files { write_file("traces/{name}", text) }
+    result = check_once(options)
     expect result.exit_code == exit_code and result.stdout == "" and result.stderr.contains(logged)
+  })
+}
+
+test "finished traces in several subfolders are each checked once" with scenarios {
+  files: List<(Str, Str)> = [("done/a.trace", "R 0 a5\n"), ("cur/b.trace", "R 0 a5\n")]
+  expect_folder(one_register, files, 0, "passed tests=2")
+}
+
+test "traces of the same name in different subfolders are different tests" with scenarios {
+  files: List<(Str, Str)> = [
+    ("run1/test.trace", "W 0 2 1\nR 0 2\n"),
+    ("run2/test.trace", "R 0 2\n"),
+    ("cur/test.trace", "R 0 a5\n"),
+  ]
+  expect_folder(one_register, files, 1, `file="run2/test.trace" line=1`)
+}
+
+test "each poll of a lost write is counted, in each test" with scenarios {
+  polls = "W 0 1 f\n" + "R 0 a5\n".repeat(4)
+  files: List<(Str, Str)> = [("1.trace", polls), ("2.trace", polls), ("3.trace", polls)]
+  expect_folder(one_register, files, 1, "tests=3 mismatches=12 unchecked=0")
+}
+
+test "a last line with no newline isn't checked, even if it's right" with scenarios {
+  logged = `line=2 reason="the line has no end"`
+  expect_folder(one_register, [("a.trace", "R 0 a5\nR 0 a5")], 3, logged)
+}
+
+test "both kinds of file may have tabs, CR LF and comments, and only *.trace files are read"
+    with scenarios {
+  map = "# A timer\r\n\r\nCTRL\t0X10\t32\tA5\t0  # control"
+  files: List<(Str, Str)> = [
+    ("a.trace", "# seed 7\r\n\tW 0x10 0X12_00 2 # at 120 ns\r\nR 010 12A5\r\n# done"),
+    ("sim.log", "R 10 0\n"),
+    ("a.trace.1", "R 10 0\n"),
+  ]
+  expect_folder(map, files, 0, "tests=1 mismatches=0 unchecked=0")
+}
+
+test "a folder whose only file isn't a trace has no test" with scenarios {
+  expect_folder(one_register, [("sim.log", "R 0 a5\n")], 3, "tests=0")
+}
+
+test "a write to no register, in lower case or without enables changes nothing" with scenarios {
+  trace = "W 2 ff 1\nw 0 ff 1\nW 0 ff\nR 0 a5\n"
+  expect_folder(one_register, [("a.trace", trace)], 3, "mismatches=0 unchecked=3")
+}
+
+test "a register of 10 bits takes 10 bits of a write, and is logged in three digits"
+    with scenarios {
+  log: List<Str> = [
+    `error: mismatch file="a.trace" line=3 register="DIV"` + ` expected="0x3ff" actual="0x7ff"`,
+    "error: failed tests=1 mismatches=1 unchecked=0",
+  ]
+  expect_run(["W 20 ffff ffff\nR 20 3ff\nR 20 7ff\n"], 1, log, "DIV 20 10 0 0\n")
+}
+
+test "a write is merged across the middle of a register of 128 bits, at a 64-bit address"
+    with scenarios {
+  map = "KEY ffff_ffff_ffff_fff0 128 5_0000_0000_0000_0000 f_0000_0000_0000_0000\n"
+  trace = "W fffffffffffffff0 ffffffffffffffffffffffffffffffff 0180\n"
+    + "R fffffffffffffff0 f5_ff00_0000_0000_0000\nW fffffffffffffff0 0 0\nR fffffffffffffff0 0\n"
+  log: List<Str> = [
+    `error: mismatch file="a.trace" line=4 register="KEY"`
+      + ` expected="0x00000000000000f5ff00000000000000" actual="0x00000000000000000000000000000000"`,
+    "error: failed tests=1 mismatches=1 unchecked=0",
+  ]
+  expect_run([trace], 1, log, map)
+}
+
+test "--resync believes a read's plain bits, but not the write-only ones beside them"
+    with scenarios {
+  log: List<Str> = [
+    `error: mismatch file="a.trace" line=2 register="TX"` + ` expected="0x1200" actual="0x3441"`,
+    `error: mismatch file="a.trace" line=3 register="TX"` + ` expected="0x3400" actual="0x3441"`,
+    "error: failed tests=1 mismatches=2 unchecked=0",
+  ]
+  trace = "W 0 1241 3\nR 0 3441\nR 0 3441\nR 0 3400\n"
+  expect_run([trace], 1, log, "TX 0 16 0 0 wo=ff\n", "--resync")
+}
+
+test "a repeated address is refused however it's spelled, and comments count as lines"
+    with scenarios {
+  map = "CTRL 4 32 0 0\n# the same address\nDATA 0x04 32 0 0\n"
+  expect_folder(map, [("a.trace", "R 4 0\n")], 2, "line 3: an earlier register has this address")
+}
+
+test "a missing folder stops --once too" with scenarios {
+  with_device(() => {
+    simulator(() => io.remove_tree("traces"))
+    expect check_once()
+      == CommandResult { exit_code: 2, stderr: "regcheck: \"traces\": no such file or folder\n" }
   })
 }
 
