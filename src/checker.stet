@@ -16,7 +16,7 @@ pub type Checker {
   folder_id: FileId?,  // none once it's gone, since a new folder may be given the same inode
   map: RegisterMap,
   mode: Mode,
-  findings: Report,
+  report: Report,
   // Each is held open, which keeps its inode from being reused and its last lines from being lost.
   traces: Map<FileId, TraceFile> = Map(),
   names: Names = Names.new(),
@@ -82,13 +82,7 @@ fn id_of_folder(folder: Path) -> FileId {
 
 // Starts on the traces that are in the folder now.
 pub fn Checker.open(folder: Path, take map: RegisterMap, mode: Mode) -> Checker {
-  var checker = Checker {
-    folder,
-    folder_id: id_of_folder(folder),
-    map,
-    mode,
-    findings: Report.new(),
-  }
+  var checker = Checker { folder, folder_id: id_of_folder(folder), map, mode, report: Report.new() }
 
   checker.scan()
   checker
@@ -122,7 +116,7 @@ fn Checker.scan(edit self) {
 }
 
 fn Checker.report_once(edit self, name: Str, reason: Str) {
-  if @reported.add(name) { @findings.unchecked_file(name, reason) }
+  if @reported.add(name) { @report.unchecked_file(name, reason) }
 }
 
 fn Checker.report_unreadable(edit self, name: Str, reason: system.FsError) {
@@ -161,7 +155,7 @@ fn Checker.look_at(edit self, name: Str, arrival: Arrival) {
   id = FileId { device: details.device, inode: details.inode }
   if not @traces.has(id) {
     @traces[id] = TraceFile.new(name, file, details, @mode)
-    @findings.test_started(name)
+    @report.test_started(name)
   }
 
   if @names.files.get(name) != id {
@@ -329,8 +323,8 @@ pub fn Checker.take_turn(edit self) {
   edit trace = @traces.get(id) else panic("a trace is kept until it has had its turn")
   held_by_others = @held_count - trace.held_count()
   has_more = {
-    has_more_lines = trace.advance(@map, edit @findings)
-    if held_by_others + trace.held_count() > max_held_in_all { trace.finish_audits(edit @findings) }
+    has_more_lines = trace.advance(@map, edit @report)
+    if held_by_others + trace.held_count() > max_held_in_all { trace.finish_audits(edit @report) }
     has_more_lines
   } catch e {
     @report_unreadable(trace.name, e.reason)
@@ -376,7 +370,7 @@ fn Checker.close(edit self, id: FileId, landed: Size? = none) {
   var trace = @traces.swap_remove(id) else panic("a trace is closed only once")
   @held_count -= trace.held_count()
   @assumed.swap_remove(id)
-  trace.finish(@map, edit @findings, landed) catch e { @report_unreadable(trace.name, e.reason) }
+  trace.finish(@map, edit @report, landed) catch e { @report_unreadable(trace.name, e.reason) }
 }
 
 pub fn Checker.report_lost_folder(edit self, reason: system.FsError) {
@@ -402,5 +396,5 @@ pub fn Checker.finish(edit self) -> Report {
   }
 
   for trace in @moved_unread.values().flat_map(move => move.unread) { @report_gone(trace) }
-  @findings
+  @report
 }

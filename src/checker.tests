@@ -52,9 +52,9 @@ fn times_reported(value: Int) -> Int {
 fn expect_each_checked_once(steps: [Step]) {
   var run = Runner.new()
   for step in steps { run.run(step) }
-  findings = run.finish()
+  report = run.finish()
   expect warnings() == []
-  expect findings.tests == run.written.size
+  expect report.tests == run.written.size
   expect run.written.all(value => times_reported(value) == 1)
 }
 
@@ -80,9 +80,9 @@ test "however late it hears, an announced trace is checked or keeps the run from
     }
   }
 
-  findings = run.finish()
+  report = run.finish()
   expect run.written.all(value => times_reported(value) <= 1)
-  expect findings.unchecked > 0 or run.announced.all(value => times_reported(value) == 1)
+  expect report.unchecked > 0 or run.announced.all(value => times_reported(value) == 1)
 }
 
 fn Checker.hear(edit self, kind: unix.ChangeKind, name: Text, move_id: Int = 0) {
@@ -141,8 +141,8 @@ test "a trace doesn't take longer to finish for all that it gains while another 
   Fs.files["traces/b.trace"] = []
   var checker = Checker.open("traces", register_map.parse("CTRL 0 32 0 0"), :strict)
   line = Write { text: "R 0 1 #{".".repeat(100_000)}\n" }
-  findings = with Disk = Writer.new("traces/b.trace", [line], true) { checker.finish() }
-  expect findings.mismatches < 10 and findings.unchecked == 0
+  report = with Disk = Writer.new("traces/b.trace", [line], true) { checker.finish() }
+  expect report.mismatches < 10 and report.unchecked == 0
 }
 
 type Exit = removed | moved_out | no_longer_a_trace

@@ -29,8 +29,8 @@ fn run(options: Options) -> u8 {
   folder = options.folder.path()
   mode: Mode = if options.resync { :resync } else { :strict }
   if options.once {
-    var tests = Checker.open(folder, map, mode)
-    return tests.finish().conclude().exit_code
+    var checker = Checker.open(folder, map, mode)
+    return checker.finish().conclude().exit_code
   }
 
   // A signal is the usual way to stop, so the exit code is still the verdict.

@@ -285,7 +285,7 @@ pub fn Replay.is_mid_line(self) -> Bool {
 
 // Whether the trace so far has nothing but blank lines, comments, leading zero bytes and good SET
 // and RESET lines.
-pub fn Replay.is_empty(self) -> Bool {
+pub fn Replay.is_idle(self) -> Bool {
   claim every map: RegisterMap {
     if @follows(map) {
       result

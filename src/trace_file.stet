@@ -46,7 +46,7 @@ pub type TraceFile {
 spec fn findings_of(held: [Held]) -> [Finding] { held.map(each => each.finding) }
 
 // The faults that have been reported, and then those that are waiting to be.
-spec fn owed(findings: Report, held: [Held]) -> [Finding] { findings.added + findings_of(held) }
+spec fn owed(report: Report, held: [Held]) -> [Finding] { report.added + findings_of(held) }
 
 pub fn TraceFile.new(
   name: Str,
@@ -69,16 +69,16 @@ pub fn TraceFile.held_count(self) -> Size { @held.size }
 
 fn TraceFile.is_behind(self) -> Bool { @replayed.size < @seen_size }
 
-fn TraceFile.restart(edit self, edit findings: Report) {
+fn TraceFile.restart(edit self, edit report: Report) {
   claim if succeeds {
     identical(@replay, Replay.at_reset(old @replay.mode)) and @replayed.size == 0
   }
 
-  claim findings.unchecked >= old findings.unchecked
-  claim if succeeds and (old self).is_behind() { findings.unchecked > old findings.unchecked }
+  claim report.unchecked >= old report.unchecked
+  claim if succeeds and (old self).is_behind() { report.unchecked > old report.unchecked }
 
   // No fault of the old run is reported as the new one's.
-  claim findings.added == old findings.added and (fails or @held.is_empty())
+  claim report.added == old report.added and (fails or @held.is_empty())
 
   // A held line that's still in the file will be judged again. Nothing says which run another was
   // in.
@@ -87,12 +87,12 @@ fn TraceFile.restart(edit self, edit findings: Report) {
     if source.lead_in.is_in(@file) and source.piece.is_in(@file) { continue }
     for held in group {
       reason = "it was restarted before a fault in the line was confirmed"
-      findings.unchecked_line(@name, held.finding.line_number, reason)
+      report.unchecked_line(@name, held.finding.line_number, reason)
     }
   }
 
   if @is_behind() {
-    findings.unchecked_line(
+    report.unchecked_line(
       @name,
       @replay.lines_done + 1,
       "it was restarted before the rest was read",
@@ -100,7 +100,7 @@ fn TraceFile.restart(edit self, edit findings: Report) {
   }
 
   @seen_size = @file.size()
-  findings.test_restarted(@name)
+  report.test_restarted(@name)
   @replay = Replay.at_reset(@replay.mode)
   @replayed = Fingerprint.new()
   @held = []
@@ -111,17 +111,17 @@ fn TraceFile.restart(edit self, edit findings: Report) {
 pub fn TraceFile.advance(
   edit self,
   map: RegisterMap,
-  edit findings: Report,
+  edit report: Report,
   max_bytes: Size = piece_bytes,
 ) -> Bool {
   // Unless the test is restarted, each fault that's found is either reported or still held, once.
   claim Replay.feed.calls.size <= 1
   claim if succeeds and TraceFile.restart never called {
-    owed(findings, @held)
-      == owed(old findings, old @held) + (if last Replay.feed returned found { found } else { [] })
+    owed(report, @held)
+      == owed(old report, old @held) + (if last Replay.feed returned found { found } else { [] })
   }
 
-  claim findings.unchecked >= old findings.unchecked
+  claim report.unchecked >= old report.unchecked
 
   // A fault that's held gets another turn.
   claim if succeeds and not result { @held.is_empty() }
@@ -131,9 +131,9 @@ pub fn TraceFile.advance(
     @seen_size >= old @seen_size and (result or not @is_behind())
   }
 
-  has_more = @held.size >= max_held or @replay_piece(map, edit findings, max_bytes)
+  has_more = @held.size >= max_held or @replay_piece(map, edit report, max_bytes)
   if not @needs_audit() { return has_more }
-  @continue_audit(edit findings)
+  @continue_audit(edit report)
   true
 }
 
@@ -141,7 +141,7 @@ pub fn TraceFile.advance(
 fn TraceFile.replay_piece(
   edit self,
   map: RegisterMap,
-  edit findings: Report,
+  edit report: Report,
   max_bytes: Size,
 ) -> Bool {
   // The replay gets the file's next bytes, and only if the file seems not to have been restarted.
@@ -152,8 +152,8 @@ fn TraceFile.replay_piece(
       }
   }
 
-  claim findings.unchecked >= old findings.unchecked
-  claim Replay.feed.calls.size <= 1 and findings.added == old findings.added
+  claim report.unchecked >= old report.unchecked
+  claim Replay.feed.calls.size <= 1 and report.added == old report.added
   claim if succeeds and TraceFile.restart never called {
     findings_of(@held)
       == findings_of(old @held) + (if last Replay.feed returned faults { faults } else { [] })
@@ -170,7 +170,7 @@ fn TraceFile.replay_piece(
   // This has to follow the read. A restart between the two would otherwise go unseen, and the new
   // run's lines would be replayed on the old run's shadow.
   if size < @seen_size or not @replayed.seems_to_match(@file) {
-    @restart(edit findings)
+    @restart(edit report)
     return true
   }
 
@@ -197,136 +197,131 @@ fn TraceFile.needs_audit(self) -> Bool {
   @is_audit_due or @audit is not none or not @held.is_empty()
 }
 
-fn TraceFile.continue_audit(edit self, edit findings: Report) {
+fn TraceFile.continue_audit(edit self, edit report: Report) {
   // A fault is reported only if the file has been compared whole, or hasn't changed since it was.
   claim before Report.add(_, _, _) {
     last Comparison.step returned :same
       or (last Version.of returned some(now) and now == old @audited)
   }
 
-  claim findings.unchecked >= old findings.unchecked
+  claim report.unchecked >= old report.unchecked
 
   // An audit says nothing of the faults that were found after it began.
   claim if old @audit is some(running) {
-    findings.added.size <= old findings.added.size + running.covers
+    report.added.size <= old report.added.size + running.covers
   }
 
   claim if succeeds and TraceFile.restart never called {
-    owed(findings, @held) == owed(old findings, old @held) and @seen_size == old @seen_size
+    owed(report, @held) == owed(old report, old @held) and @seen_size == old @seen_size
   }
 
   if @audit is none {
     version = Version.of(file_details.metadata_of(@file))
     @is_audit_due = false
-    if version is not none and version == @audited { return @release(@held.size, edit findings) }
+    if version is not none and version == @audited { return @release(@held.size, edit report) }
     @audit = Audit { comparison: @replayed.start_comparison(), version, covers: @held.size }
   }
 
   edit audit = @audit else panic("an audit has begun")
   match audit.comparison.step(@file) {
     :unfinished => {}
-    :different => @restart(edit findings)
+    :different => @restart(edit report)
     :same => {
       covers = audit.covers
       @audited = audit.version
       @audit = none
-      @release(covers, edit findings)
+      @release(covers, edit report)
     }
   }
 }
 
 // Goes on auditing until no fault is held.
-pub fn TraceFile.finish_audits(edit self, edit findings: Report) {
-  claim findings.unchecked >= old findings.unchecked and (fails or @held.is_empty())
+pub fn TraceFile.finish_audits(edit self, edit report: Report) {
+  claim report.unchecked >= old report.unchecked and (fails or @held.is_empty())
   claim if succeeds and TraceFile.restart never called {
-    findings.added == owed(old findings, old @held)
+    report.added == owed(old report, old @held)
   }
 
   while @needs_audit() {
     invariant if TraceFile.restart never called {
-      owed(findings, @held) == owed(old findings, old @held)
+      owed(report, @held) == owed(old report, old @held)
     }
 
-    @continue_audit(edit findings)
+    @continue_audit(edit report)
   }
 }
 
 // Reports the first `count` faults that are held.
-fn TraceFile.release(edit self, count: Size, edit findings: Report) {
+fn TraceFile.release(edit self, count: Size, edit report: Report) {
   proved require count <= @held.size and @audit is none
-  claim findings.added == old findings.added + findings_of((old @held)[..count])
-  claim @held == (old @held)[count..] and findings.unchecked >= old findings.unchecked
+  claim report.added == old report.added + findings_of((old @held)[..count])
+  claim @held == (old @held)[count..] and report.unchecked >= old report.unchecked
 
-  for held in @held[..count] { findings.add(@name, held.finding) }
+  for held in @held[..count] { report.add(@name, held.finding) }
   @held = @held.split_off(count)
 }
 
 // Checks the first `landed` bytes, and any line that it's then in the middle of. Returns false, and
 // stops, if the trace is restarted.
-fn TraceFile.check_landed(
-  edit self,
-  map: RegisterMap,
-  edit findings: Report,
-  landed: Size,
-) -> Bool {
-  claim findings.unchecked >= old findings.unchecked and (fails or @held.is_empty())
+fn TraceFile.check_landed(edit self, map: RegisterMap, edit report: Report, landed: Size) -> Bool {
+  claim report.unchecked >= old report.unchecked and (fails or @held.is_empty())
   claim if succeeds and TraceFile.restart never called {
-    findings.added
-      == owed(old findings, old @held) + Replay.feed.calls.flat_map(call => call.result else [])
+    report.added
+      == owed(old report, old @held) + Replay.feed.calls.flat_map(call => call.result else [])
   }
 
-  tests = findings.tests  // A restart adds one.
-  while @advance(map, edit findings) and findings.tests == tests and @replayed.size < landed {
+  tests = report.tests  // A restart adds one.
+  while @advance(map, edit report) and report.tests == tests and @replayed.size < landed {
     invariant if TraceFile.restart never called {
-      owed(findings, @held)
-        == owed(old findings, old @held) + Replay.feed.calls.flat_map(call => call.result else [])
+      owed(report, @held)
+        == owed(old report, old @held) + Replay.feed.calls.flat_map(call => call.result else [])
     }
   }
 
   // A line has no end only if it has none in the file as it is now. The next one isn't begun.
   size = @file.size()
-  while findings.tests == tests and not @replay.partial_line.is_empty() and @replayed.size < size {
+  while report.tests == tests and not @replay.partial_line.is_empty() and @replayed.size < size {
     invariant if TraceFile.restart never called {
-      owed(findings, @held)
-        == owed(old findings, old @held) + Replay.feed.calls.flat_map(call => call.result else [])
+      owed(report, @held)
+        == owed(old report, old @held) + Replay.feed.calls.flat_map(call => call.result else [])
     }
 
     ahead = @file.read_exact(@replayed.size, min(size - @replayed.size, piece_bytes)) else break
-    _ = @advance(map, edit findings, ahead.find_or_end('\n') + 1)
+    _ = @advance(map, edit report, ahead.find_or_end('\n') + 1)
   }
 
-  @finish_audits(edit findings)
-  findings.tests == tests
+  @finish_audits(edit report)
+  report.tests == tests
 }
 
 // Checks the trace for the last time, as far as the `landed` bytes that it had when the checker
 // began to finish it. It doesn't chase a simulator that's still writing.
-pub fn TraceFile.finish(edit self, map: RegisterMap, edit findings: Report, landed: Size? = none) {
+pub fn TraceFile.finish(edit self, map: RegisterMap, edit report: Report, landed: Size? = none) {
   // No fault is left unreported, and half a line or an empty trace keeps the run from passing.
   claim if succeeds { @held.is_empty() }
-  claim if succeeds and (@replay.is_mid_line() or @replay.is_empty()) {
-    findings.unchecked > old findings.unchecked
+  claim if succeeds and (@replay.is_mid_line() or @replay.is_idle()) {
+    report.unchecked > old report.unchecked
   }
 
   // Unless the test is restarted, the report gets the faults that were held, and then those found.
   claim if succeeds and TraceFile.restart never called {
-    findings.added
-      == owed(old findings, old @held) + Replay.feed.calls.flat_map(call => call.result else [])
+    report.added
+      == owed(old report, old @held) + Replay.feed.calls.flat_map(call => call.result else [])
   }
 
   @request_audit()
-  @finish_audits(edit findings)
+  @finish_audits(edit report)
 
   // One restart may have come before the checker began to finish, but a second can't have.
-  is_checked = @check_landed(map, edit findings, landed else @file.size())
-    or @check_landed(map, edit findings, @file.size())
+  is_checked = @check_landed(map, edit report, landed else @file.size())
+    or @check_landed(map, edit report, @file.size())
   if not is_checked {
-    return findings.unchecked_file(@name, "it kept being restarted")
+    return report.unchecked_file(@name, "it kept being restarted")
   }
 
   if @replay.is_mid_line() {
-    findings.unchecked_line(@name, @replay.lines_done + 1, "the line has no end")
+    report.unchecked_line(@name, @replay.lines_done + 1, "the line has no end")
   }
 
-  if @replay.is_empty() { findings.unchecked_file(@name, "it has no access") }
+  if @replay.is_idle() { report.unchecked_file(@name, "it has no access") }
 }
