@@ -4,6 +4,7 @@ import io
 import system
 import unix
 import ./links
+import ./losses { Arrival, Losses, Move, Unopened }
 import ./names { FileId, Names, is_trace }
 import ./register_map { RegisterMap }
 import ./replay { Mode }
@@ -27,41 +28,19 @@ pub type Checker {
   to_audit: Set<FileId> = Set(),  // the traces that the simulator has closed since the last chores
   // The traces that have lost a name, and when. They're kept a while, in case they come back.
   unlinked: Map<FileId, MonotonicTime> = Map(),
-  // The names that a trace is known to have come to, and not yet to have left.
-  arrivals: Map<Text, Arrival> = Map(),
-  sought: Set<Text> = Set(),  // the last part of each guessed name, until a trace turns up with it
-  // The traces that were moved before they could be opened, and haven't turned up, by move id.
-  moved_unread: Map<Int, Move> = Map(),
-  last_unread_rename: Rename? = none,
   last_open_move: OpenMove? = none,
-  // The open traces that were given a new name on the watch's word, since it was gone too soon.
-  assumed: Map<FileId, Text> = Map(),
+  losses: Losses = Losses.new(),
   reported: Set<Text> = Set(),  // the names that have been reported as not checked
 }
 
-// How a trace is known to have come to a name.
-//
-// A listing shows a folder as it is now, while changes are heard of late. So a listed trace may be
-// in a later folder than the one of that name that's next heard to move, and it's only a guess that
-// it went along.
-type Arrival = announced | listed | guessed(listed_as: Text)
-
-data Unread { name: Text, arrival: Arrival }
-
-// The trace or the folder that was moved, and the traces in it that hadn't been opened.
-data Move { from: Text, unread: List<Unread> }
-
+// The first half of a move, which took this open trace from its name.
 data OpenMove { move_id: Int, file: FileId }
-
-data Rename { from: Text, to: Text }
 
 const rename_grace = 1s
 
 // A trace that takes the total past this is audited at once, while the others wait. It takes more
 // than one trace's flood of faults to get there.
 const max_held_in_all = 2 * trace_file.max_held
-
-fn last_part(name: Str) -> Str { name.cut_last('/').1 else name }
 
 fn path_of(folder: Path, name: Str) -> Path {
   folder.inside(name) else panic("the name came from the folder")
@@ -123,9 +102,7 @@ fn Checker.report_unreadable(edit self, name: Str, reason: system.FsError) {
   @report_once(name, "{reason}")
 }
 
-fn Checker.report_gone(edit self, trace: Unread) {
-  name = if trace.arrival is :guessed(listed_as) { listed_as } else { trace.name }
-  if trace.arrival is :guessed(_) and not @sought.has(last_part(name)) { return }
+fn Checker.report_lost_trace(edit self, name: Str) {
   @report_once(name, "it was gone before it could be opened")
 }
 
@@ -143,7 +120,7 @@ fn Checker.look_at(edit self, name: Str, arrival: Arrival) {
 
     // If it's missing, a later change will say whether it was removed or renamed.
     if e.reason is :missing {
-      @note_arrival(name, arrival)
+      @losses.expect_at(name, arrival)
     } else {
       @report_unreadable(name, e.reason)
     }
@@ -151,7 +128,7 @@ fn Checker.look_at(edit self, name: Str, arrival: Arrival) {
     return
   }
 
-  @sought.swap_remove(last_part(name))
+  @losses.note_opened(name)
   id = FileId { device: details.device, inode: details.inode }
   if not @traces.has(id) {
     @traces[id] = TraceFile.new(name, file, details, @mode)
@@ -159,26 +136,22 @@ fn Checker.look_at(edit self, name: Str, arrival: Arrival) {
   }
 
   if @names.files.get(name) != id {
-    // If this is the file's own arrival, it was opened too early, in place of one that's now lost.
-    if arrival is :announced and @assumed.swap_remove(id) is some(lost) {
-      @report_gone(Unread { name: lost, arrival })
-    }
-
+    if @losses.lost_by_mix_up(id, arrival) is some(lost) { @report_lost_trace(lost) }
     @forget_name(name)
-    @names.add(name, id)
-    @update_name(id)
+    @add_name(name, id)
   }
 
   @give_turn(id)
 }
 
-fn Checker.note_arrival(edit self, name: Str, take arrival: Arrival) {
-  if @arrivals.get(name) is not some(:announced) { @arrivals[name] = arrival }
+fn Checker.add_name(edit self, name: Str, id: FileId) {
+  @names.add(name, id)
+  @update_name(id)
 }
 
 fn Checker.forget_name(edit self, name: Str) {
   id = @names.remove(name) else return
-  @arrivals.swap_remove(name)
+  @losses.stop_expecting(name)
   @unlinked[id] = Clock.monotonic()
   @update_name(id)
 }
@@ -199,109 +172,86 @@ pub fn Checker.notice(edit self, change: unix.Change) {
     :events_lost => @scan()
     :unreadable => @report_unreadable(name, :denied)
     :watch_ended => fail io.error(@folder, :missing)
-    :removed | :moved_away if change.is_folder => {
-      prefix = "{name}/"
-      below = (@names.files.keys() + @arrivals.keys()).filter(known => known.starts_with(prefix))
-      @notice_departure(change, name, Set.of(below).keys())
-    }
-    :moved_here if change.is_folder => if @moved_unread.swap_remove(change.move_id) is some(move) {
-      for trace in move.unread {
-        @follow_folder(trace, "{name}{trace.name.trim_prefix(move.from)}")
-      }
-    }
+    :removed | :moved_away if change.is_folder => @notice_departure(change, name, @names_in(name))
+    :moved_here if change.is_folder => @notice_folder_rename(change.move_id, name)
     _ if change.is_folder => {}
     :created | :moved_here if not is_trace(name) => @look_at_link(name)
     _ if not is_trace(name) => {}
     :created if change.was_listed => @look_at(name, :listed)  // It may have been announced already.
     :created => @notice_arrival(name)
-    :moved_here => {
-      if @moved_unread.swap_remove(change.move_id) is some(move) {
-        @notice_unread_rename(move.from, name)
-      }
-
-      if @arrivals.get(name) is some(arrival) and @was_missed(name) {
-        @report_gone(Unread { name, arrival })  // It was replaced.
-      }
-
-      if @last_open_move is some(move) and move.move_id == change.move_id {
-        @notice_open_rename(move.file, name)
-      } else {
-        @notice_arrival(name)
-      }
-    }
-    :written | :closed_after_write | :metadata_changed => if @names.files.get(name) is some(id) {
-      @give_turn(id)
-      if change.kind is :closed_after_write { @to_audit.add(id) }
-    } else {
-      @look_at(name, if change.was_listed { :listed } else { :announced })
-    }
+    :moved_here => @notice_rename(change.move_id, name)
+    :written | :closed_after_write | :metadata_changed => @notice_write(change, name)
     :removed | :moved_away => @notice_departure(change, name, [name])
   }
+}
+
+fn Checker.notice_write(edit self, change: unix.Change, name: Str) {
+  id = @names.files.get(name)
+    else return @look_at(name, if change.was_listed { :listed } else { :announced })
+  @give_turn(id)
+  if change.kind is :closed_after_write { @to_audit.add(id) }
 }
 
 fn Checker.notice_arrival(edit self, name: Str) {
   @forget_name(name)
   @look_at(name, :announced)
-  @note_arrival(name, :announced)
+  @losses.expect_at(name, :announced)
+}
+
+fn Checker.notice_rename(edit self, move_id: Int, name: Str) {
+  if @losses.end_move(move_id) is some(move) { @losses.note_rename(move.from, name) }
+  if @losses.lost_if_replaced(name) is some(lost) and @was_missed(name) { @report_lost_trace(lost) }
+
+  if @last_open_move is some(move) and move.move_id == move_id {
+    @notice_open_rename(move.file, name)
+  } else {
+    @notice_arrival(name)
+  }
 }
 
 // An open trace is followed from name to name, even if it has moved on before the checker looks.
 fn Checker.notice_open_rename(edit self, id: FileId, name: Str) {
-  @assumed.swap_remove(id)
+  @losses.drop_assumption(id)
   @notice_arrival(name)
   if @names.files.has(name) or not @traces.has(id) { return }
-  @names.add(name, id)
-  @update_name(id)
-  @assumed[id] = name
+  @add_name(name, id)
+  @losses.assume_name(id, name)
 }
 
-// Looks for a trace at the name that it would have now that its folder has been renamed.
-fn Checker.follow_folder(edit self, trace: Unread, name: Str) {
-  var arrival = copy trace.arrival
-  if arrival is :listed {
-    arrival = :guessed(trace.name)
-    @sought.add(last_part(name))
+// The watch lists a renamed folder, so only the traces that hadn't been opened need looking for.
+fn Checker.notice_folder_rename(edit self, move_id: Int, to: Str) {
+  move = @losses.end_move(move_id) else return
+  for trace in move.traces {
+    moved = @losses.follow_folder(trace, move.from, to)
+    @look_at(moved.name, moved.arrival)
+    @losses.expect_at(moved.name, moved.arrival)
   }
-
-  @look_at(name, arrival)
-  @note_arrival(name, arrival)
 }
 
-// A swap is announced as a rename and then its reverse, but it leaves a trace under both names.
-fn Checker.notice_unread_rename(edit self, from: Str, to: Str) {
-  if @last_unread_rename == (Rename { from: to, to: from }) { @note_arrival(from, :announced) }
-  @last_unread_rename = Rename { from, to }
+// The names of the traces below a subfolder, whether they're open or only expected.
+fn Checker.names_in(self, subfolder: Str) -> List<Text> {
+  prefix = "{subfolder}/"
+  known = @names.files.keys() + @losses.expected_names()
+  Set.of(known.filter(name => name.starts_with(prefix))).keys()
 }
 
 // `from` has been removed or moved, and `traces` have lost their names with it.
 fn Checker.notice_departure(edit self, change: unix.Change, from: Str, traces: [Text]) {
-  var unread = List<Unread>()
+  var unopened = List<Unopened>()
   for name in traces {
-    known = @arrivals.swap_remove(name)
-
     // A name whose file is still there is kept. After a swap, no later change would bring it back.
     if not @was_missed(name) {
       @last_open_move = OpenMove { move_id: change.move_id, file: @names.files[name] }
       @forget_name(name)
-    } else if not change.is_folder {
-      unread.push(Unread { name, arrival: :announced })
-    } else if known is some(arrival) {  // Otherwise it was only ever in a later folder.
-      unread.push(Unread { name, arrival })
+    } else if @losses.note_departure(name, with_folder: change.is_folder) is some(trace) {
+      unopened.push(trace)
     }
   }
 
   if change.kind is :removed {
-    // The watch also says that a folder was removed when it finds a later one in its place, so a
-    // trace that was only listed is left for a later change, or the end, to account for.
-    for trace in unread {
-      if trace.arrival is :announced {
-        @report_gone(trace)
-      } else {
-        @note_arrival(trace.name, trace.arrival)
-      }
-    }
-  } else if not unread.is_empty() {
-    @moved_unread[change.move_id] = Move { from, unread }
+    for lost in @losses.lost_by_removal(unopened) { @report_lost_trace(lost) }
+  } else {
+    @losses.begin_move(change.move_id, Move { from, traces: unopened })
   }
 }
 
@@ -369,7 +319,7 @@ fn Checker.close_unlinked_traces(edit self) {
 fn Checker.close(edit self, id: FileId, landed: Size? = none) {
   var trace = @traces.swap_remove(id) else panic("a trace is closed only once")
   @held_count -= trace.held_count()
-  @assumed.swap_remove(id)
+  @losses.drop_assumption(id)
   trace.finish(@map, edit @report, landed) catch e { @report_unreadable(trace.name, e.reason) }
 }
 
@@ -390,11 +340,6 @@ pub fn Checker.finish(edit self) -> Report {
   }
 
   for id in @traces.keys() { @close(id, landed.get(id)) }
-
-  for name, arrival in copy @arrivals {
-    if not @names.files.has(name) { @report_gone(Unread { name, arrival }) }
-  }
-
-  for trace in @moved_unread.values().flat_map(move => move.unread) { @report_gone(trace) }
+  for lost in @losses.lost_at_end(@names) { @report_lost_trace(lost) }
   @report
 }
