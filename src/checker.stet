@@ -1,4 +1,4 @@
-// The tests in a folder, and which of them have lines waiting to be checked.
+// Keeps track of which files in a folder are traces, as it's listed and its changes are heard of.
 import file_details
 import io
 import system
@@ -6,41 +6,28 @@ import unix
 import ./links
 import ./losses { Arrival, Losses, Move, Unopened }
 import ./names { FileId, Names, is_trace }
+import ./open_traces { OpenTraces }
 import ./register_map { RegisterMap }
 import ./replay { Mode }
 import ./report { Report }
 import ./search { Search }
-import ./trace_file { TraceFile }
 
 pub type Checker {
   folder: Path,
   folder_id: FileId?,  // none once it's gone, since a new folder may be given the same inode
-  map: RegisterMap,
-  mode: Mode,
-  report: Report,
-  // Each is held open, which keeps its inode from being reused and its last lines from being lost.
-  traces: Map<FileId, TraceFile> = Map(),
+  report: Report = Report.new(),
+  traces: OpenTraces,
   names: Names = Names.new(),
-  // The traces that may have unread lines. They take turns, so a long one holds up no other.
-  turns: Deque<FileId> = Deque(),
-  has_turn: Set<FileId> = Set(),
-  held_count: Int = 0,            // the faults that wait for an audit, in all the traces
-  to_audit: Set<FileId> = Set(),  // the traces that the simulator has closed since the last chores
   // The traces that have lost a name, and when. They're kept a while, in case they come back.
   unlinked: Map<FileId, MonotonicTime> = Map(),
   last_open_move: OpenMove? = none,
   losses: Losses = Losses.new(),
-  reported: Set<Text> = Set(),  // the names that have been reported as not checked
 }
 
 // The first half of a move, which took this open trace from its name.
 data OpenMove { move_id: Int, file: FileId }
 
 const rename_grace = 1s
-
-// A trace that takes the total past this is audited at once, while the others wait. It takes more
-// than one trace's flood of faults to get there.
-const max_held_in_all = 2 * trace_file.max_held
 
 fn path_of(folder: Path, name: Str) -> Path {
   folder.inside(name) else panic("the name came from the folder")
@@ -61,8 +48,8 @@ fn id_of_folder(folder: Path) -> FileId {
 
 // Starts on the traces that are in the folder now.
 pub fn Checker.open(folder: Path, take map: RegisterMap, mode: Mode) -> Checker {
-  var checker = Checker { folder, folder_id: id_of_folder(folder), map, mode, report: Report.new() }
-
+  traces = OpenTraces.new(map, mode)
+  var checker = Checker { folder, folder_id: id_of_folder(folder), traces }
   checker.scan()
   checker
 }
@@ -76,7 +63,7 @@ pub fn Checker.confirm_folder(self) {
 fn Checker.scan(edit self) {
   @confirm_folder()
   entries = io.walk(copy @folder, enter: _ => true, on_failure: (name, e) => {
-    @report_unreadable(name, e.reason)
+    @report.unreadable(name, e.reason)
   })
 
   listed =
@@ -94,22 +81,14 @@ fn Checker.scan(edit self) {
   }
 }
 
-fn Checker.report_once(edit self, name: Str, reason: Str) {
-  if @reported.add(name) { @report.unchecked_file(name, reason) }
-}
-
-fn Checker.report_unreadable(edit self, name: Str, reason: system.FsError) {
-  @report_once(name, "{reason}")
-}
-
 fn Checker.report_lost_trace(edit self, name: Str) {
-  @report_once(name, "it was gone before it could be opened")
+  @report.skipped_name(name, "it was gone before it could be opened")
 }
 
 fn Checker.look_at_link(edit self, name: Str) {
-  leads_out = links.leads_out(@folder, name) catch e { return @report_unreadable(name, e.reason) }
+  leads_out = links.leads_out(@folder, name) catch e { return @report.unreadable(name, e.reason) }
   if leads_out {
-    @report_once(name, "it's a link that leads out of the folder")
+    @report.skipped_name(name, "it's a link that leads out of the folder")
   }
 }
 
@@ -122,7 +101,7 @@ fn Checker.look_at(edit self, name: Str, arrival: Arrival) {
     if e.reason is :missing {
       @losses.expect_at(name, arrival)
     } else {
-      @report_unreadable(name, e.reason)
+      @report.unreadable(name, e.reason)
     }
 
     return
@@ -130,18 +109,14 @@ fn Checker.look_at(edit self, name: Str, arrival: Arrival) {
 
   @losses.note_opened(name)
   id = FileId { device: details.device, inode: details.inode }
-  if not @traces.has(id) {
-    @traces[id] = TraceFile.new(name, file, details, @mode)
-    @report.test_started(name)
-  }
-
+  if not @traces.by_id.has(id) { @traces.start(id, name, file, details, edit @report) }
   if @names.files.get(name) != id {
     if @losses.lost_by_mix_up(id, arrival) is some(lost) { @report_lost_trace(lost) }
     @forget_name(name)
     @add_name(name, id)
   }
 
-  @give_turn(id)
+  @traces.give_turn(id)
 }
 
 fn Checker.add_name(edit self, name: Str, id: FileId) {
@@ -158,19 +133,14 @@ fn Checker.forget_name(edit self, name: Str) {
 
 // A trace is reported under a name that it still has, or else under the last one that it had.
 fn Checker.update_name(edit self, id: FileId) {
-  edit trace = @traces.get(id) else panic("a trace is kept while it has a name")
-  if @names.oldest(id) is some(name) { trace.name = name }
-}
-
-fn Checker.give_turn(edit self, id: FileId) {
-  if @has_turn.add(id) { @turns.push_back(id) }
+  if @names.oldest(id) is some(name) { @traces.rename(id, name) }
 }
 
 pub fn Checker.notice(edit self, change: unix.Change) {
   name = system.decode_file_name(change.name)
   match change.kind {
     :events_lost => @scan()
-    :unreadable => @report_unreadable(name, :denied)
+    :unreadable => @report.unreadable(name, :denied)
     :watch_ended => fail io.error(@folder, :missing)
     :removed | :moved_away if change.is_folder => @notice_departure(change, name, @names_in(name))
     :moved_here if change.is_folder => @notice_folder_rename(change.move_id, name)
@@ -188,8 +158,8 @@ pub fn Checker.notice(edit self, change: unix.Change) {
 fn Checker.notice_write(edit self, change: unix.Change, name: Str) {
   id = @names.files.get(name)
     else return @look_at(name, if change.was_listed { :listed } else { :announced })
-  @give_turn(id)
-  if change.kind is :closed_after_write { @to_audit.add(id) }
+  @traces.give_turn(id)
+  if change.kind is :closed_after_write { @traces.audit_later(id) }
 }
 
 fn Checker.notice_arrival(edit self, name: Str) {
@@ -213,7 +183,7 @@ fn Checker.notice_rename(edit self, move_id: Int, name: Str) {
 fn Checker.notice_open_rename(edit self, id: FileId, name: Str) {
   @losses.drop_assumption(id)
   @notice_arrival(name)
-  if @names.files.has(name) or not @traces.has(id) { return }
+  if @names.files.has(name) or not @traces.by_id.has(id) { return }
   @add_name(name, id)
   @losses.assume_name(id, name)
 }
@@ -264,82 +234,45 @@ fn Checker.was_missed(self, name: Str) -> Bool {
   stat is some(now) and FileId.of(now) == opened
 }
 
-pub fn Checker.is_busy(self) -> Bool { not @turns.is_empty() }
+pub fn Checker.is_busy(self) -> Bool { @traces.is_busy() }
 
-// Checks one piece of the trace whose turn it is.
-pub fn Checker.take_turn(edit self) {
-  id = @turns.pop_front() else return
-  @has_turn.swap_remove(id)
-  edit trace = @traces.get(id) else panic("a trace is kept until it has had its turn")
-  held_by_others = @held_count - trace.held_count()
-  has_more = {
-    has_more_lines = trace.advance(@map, edit @report)
-    if held_by_others + trace.held_count() > max_held_in_all { trace.finish_audits(edit @report) }
-    has_more_lines
-  } catch e {
-    @report_unreadable(trace.name, e.reason)
-    false
-  }
+pub fn Checker.take_turn(edit self) { @traces.take_turn(edit @report) }
 
-  @held_count = held_by_others + @traces[id].held_count()
-  if has_more { @give_turn(id) }
+pub fn Checker.has_chores(self) -> Bool {
+  @traces.has_audits_to_begin() or not @unlinked.is_empty()
 }
-
-pub fn Checker.has_chores(self) -> Bool { not (@to_audit.is_empty() and @unlinked.is_empty()) }
 
 // The work that needn't be done at once, and would cost too much at each change.
 pub fn Checker.do_chores(edit self) {
-  @audit_closed_traces()
+  @traces.begin_audits()
   @close_unlinked_traces()
-}
-
-fn Checker.audit_closed_traces(edit self) {
-  for id in replace(edit @to_audit, Set()) {
-    edit trace = @traces.get(id) else panic("a trace is audited before it's closed")
-    trace.request_audit()
-    @give_turn(id)
-  }
 }
 
 fn Checker.close_unlinked_traces(edit self) {
   now = Clock.monotonic()
   var search = Search.new(@folder)
   for id in @unlinked.keys() {
-    if now - @unlinked[id] < rename_grace or @has_turn.has(id) { continue }
+    if now - @unlinked[id] < rename_grace or @traces.has_turn(id) { continue }
     if @names.oldest(id) is none {
       // If the disk can't say, the trace is kept, and checked to its end when the checker stops.
-      if (search.may_find(@traces[id].file) catch _ { true }) { continue }
-      @close(id)
+      if (search.may_find(@traces.by_id[id].file) catch _ { true }) { continue }
+      @losses.drop_assumption(id)
+      @traces.close(id, edit @report)
     }
 
     @unlinked.swap_remove(id)
   }
 }
 
-fn Checker.close(edit self, id: FileId, landed: Size? = none) {
-  var trace = @traces.swap_remove(id) else panic("a trace is closed only once")
-  @held_count -= trace.held_count()
-  @losses.drop_assumption(id)
-  trace.finish(@map, edit @report, landed) catch e { @report_unreadable(trace.name, e.reason) }
-}
-
 pub fn Checker.report_lost_folder(edit self, reason: system.FsError) {
   if reason is :missing { @folder_id = none }
-  @report_unreadable(".", reason)
+  @report.unreadable(".", reason)
 }
 
 // Checks everything that has landed, whether or not its change was noticed.
 pub fn Checker.finish(edit self) -> Report {
   @scan() catch e { @report_lost_folder(e.reason) }
-
-  // The sizes are all taken first, or each trace would have to make up for the time of the last.
-  var landed = Map<FileId, Size>()
-  for id, trace in @traces {
-    // `close` asks again, and reports a failure.
-    landed[id] = trace.file.size() catch _ { continue }
-  }
-
-  for id in @traces.keys() { @close(id, landed.get(id)) }
+  @traces.close_all(edit @report)
   for lost in @losses.lost_at_end(@names) { @report_lost_trace(lost) }
   @report
 }

@@ -1,5 +1,6 @@
 // What the checker tells the engineer: a log line for each fault, and a verdict at the end.
 import logging
+import system
 import u128 { U128 }
 import ./register { Width }
 import ./replay { Finding }
@@ -15,6 +16,7 @@ pub type Report {
   pub readonly mismatches: Size = 0,
   pub readonly unchecked: Size = 0,  // lines and files that couldn't be checked
   pub readonly added: ProofOnly<List<Finding>> = proof_only([]),
+  skipped_names: Set<Text> = Set(),
 }
   claim @mismatches == @added.count(finding => finding.fault is :mismatch(_))
 
@@ -83,6 +85,15 @@ pub fn Report.unchecked_file(edit self, file: Str, reason: Str) {
 
   @unchecked += 1
   logging.warn("not checked", [("file", "{file}"), ("reason", "{reason}")])
+}
+
+// A name is looked at again at each change and each listing, but is logged only the first time.
+pub fn Report.skipped_name(edit self, name: Str, reason: Str) {
+  if @skipped_names.add(name) { @unchecked_file(name, reason) }
+}
+
+pub fn Report.unreadable(edit self, name: Str, reason: system.FsError) {
+  @skipped_name(name, "{reason}")
 }
 
 // Logs the totals. A run that saw no trace was probably given the wrong folder, so it doesn't pass.
