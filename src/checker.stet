@@ -10,7 +10,7 @@ import ./open_traces { OpenTraces }
 import ./register_map { RegisterMap }
 import ./replay { Mode }
 import ./report { Report }
-import ./search { Search }
+import ./unlinked { Unlinked }
 
 pub type Checker {
   folder: Path,
@@ -18,16 +18,13 @@ pub type Checker {
   report: Report = Report.new(),
   traces: OpenTraces,
   names: Names = Names.new(),
-  // The traces that have lost a name, and when. They're kept a while, in case they come back.
-  unlinked: Map<FileId, MonotonicTime> = Map(),
   last_open_move: OpenMove? = none,
+  unlinked: Unlinked = Unlinked.new(),
   losses: Losses = Losses.new(),
 }
 
 // The first half of a move, which took this open trace from its name.
 data OpenMove { move_id: Int, file: FileId }
-
-const rename_grace = 1s
 
 fn path_of(folder: Path, name: Str) -> Path {
   folder.inside(name) else panic("the name came from the folder")
@@ -127,7 +124,7 @@ fn Checker.add_name(edit self, name: Str, id: FileId) {
 fn Checker.forget_name(edit self, name: Str) {
   id = @names.remove(name) else return
   @losses.stop_expecting(name)
-  @unlinked[id] = Clock.monotonic()
+  @unlinked.add(id)
   @update_name(id)
 }
 
@@ -245,22 +242,8 @@ pub fn Checker.has_chores(self) -> Bool {
 // The work that needn't be done at once, and would cost too much at each change.
 pub fn Checker.do_chores(edit self) {
   @traces.begin_audits()
-  @close_unlinked_traces()
-}
-
-fn Checker.close_unlinked_traces(edit self) {
-  now = Clock.monotonic()
-  var search = Search.new(@folder)
-  for id in @unlinked.keys() {
-    if now - @unlinked[id] < rename_grace or @traces.has_turn(id) { continue }
-    if @names.oldest(id) is none {
-      // If the disk can't say, the trace is kept, and checked to its end when the checker stops.
-      if (search.may_find(@traces.by_id[id].file) catch _ { true }) { continue }
-      @losses.drop_assumption(id)
-      @traces.close(id, edit @report)
-    }
-
-    @unlinked.swap_remove(id)
+  for id in @unlinked.let_go(@folder, @names, edit @traces, edit @report) {
+    @losses.drop_assumption(id)
   }
 }
 
