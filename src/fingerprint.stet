@@ -7,9 +7,11 @@ import system
 import unix
 import xxh
 
-const tail_bytes = 4096
-const piece_bytes = 256 * 1024
-const step_bytes = 4 * piece_bytes  // This takes about a quarter of the time of replaying a piece.
+// None of these sizes has to agree with another, or with that of the pieces that are replayed.
+const max_whole_bytes = 256 * 1024  // Up to this size, a quick check compares the whole file.
+const tail_bytes = 4096             // Beyond it, a quick check compares this much of the end.
+const read_bytes = 256 * 1024       // A comparison reads this much at once,
+const step_bytes = 1024 * 1024      // and this much in a step, in about a quarter of a turn's time.
 
 pub type Fingerprint {
   pub readonly size: Size,
@@ -30,7 +32,7 @@ pub fn Fingerprint.add(edit self, piece: [u8]) {
 
 // Takes a bounded time, by comparing only the end of what was read from a long file.
 pub fn Fingerprint.seems_to_match(self, file: io.File) -> Bool {
-  if @size > piece_bytes {
+  if @size > max_whole_bytes {
     return file.read_exact(@size - @tail.size, @tail.size) == @tail
   }
 
@@ -60,7 +62,7 @@ pub fn Fingerprint.start_comparison(self) -> Comparison {
 pub fn Comparison.step(edit self, file: io.File) -> Outcome {
   end = min(@done + step_bytes, @size)
   while @done < end {
-    piece = file.read_exact(@done, min(piece_bytes, end - @done)) else return :different
+    piece = file.read_exact(@done, min(read_bytes, end - @done)) else return :different
     @checksum.add(piece)
     @done += piece.size
   }

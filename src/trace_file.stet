@@ -12,8 +12,8 @@ import ./register_map { RegisterMap }
 import ./replay { Finding, Mode, Replay }
 import ./report { Report }
 
-const piece_bytes = 256 * 1024
-pub const max_held = 100_000  // With this many faults held, the replay waits for the audit.
+const piece_bytes = 256 * 1024  // the most that's replayed in one turn
+pub const max_held = 100_000    // With this many faults held, the replay waits for the audit.
 
 // The piece that ended a line, and the part of the piece's first line that came before it.
 data Source { lead_in: Span, piece: Span }
@@ -31,6 +31,7 @@ pub type TraceFile {
   pub readonly file: io.File,
   replay: Replay,
   replayed: Fingerprint = Fingerprint.new(),
+  restarts: Size = 0,
   seen_size: Size,  // how long this run was at the last look. Only a restart makes it shorter.
   // A list keeps the room that it once needed, so this is replaced and never shortened.
   held: List<Held> = [],
@@ -47,6 +48,13 @@ spec fn findings_of(held: [Held]) -> [Finding] { held.map(each => each.finding) 
 
 // The faults that have been reported, and then those that are waiting to be.
 spec fn owed(report: Report, held: [Held]) -> [Finding] { report.added + findings_of(held) }
+
+// Unless the test was restarted, what's owed now is what was owed before and then each fault that
+// the replay has found meanwhile. So none is dropped, repeated or out of order.
+spec fn owes_all_found(now: [Finding], before: [Finding]) -> Bool {
+  TraceFile.restart called
+    or now == before + Replay.feed.calls.flat_map(call => call.result else [])
+}
 
 pub fn TraceFile.new(
   name: Str,
@@ -100,6 +108,7 @@ fn TraceFile.restart(edit self, edit report: Report) {
   }
 
   @seen_size = @file.size()
+  @restarts += 1
   report.test_restarted(@name)
   @replay = Replay.at_reset(@replay.mode)
   @replayed = Fingerprint.new()
@@ -116,9 +125,8 @@ pub fn TraceFile.advance(
 ) -> Bool {
   // Unless the test is restarted, each fault that's found is either reported or still held, once.
   claim Replay.feed.calls.size <= 1
-  claim if succeeds and TraceFile.restart never called {
-    owed(report, @held)
-      == owed(old report, old @held) + (if last Replay.feed returned found { found } else { [] })
+  claim if succeeds {
+    owes_all_found(owed(report, @held), owed(old report, old @held))
   }
 
   claim report.unchecked >= old report.unchecked
@@ -261,61 +269,75 @@ fn TraceFile.release(edit self, count: Size, edit report: Report) {
   @held = @held.split_off(count)
 }
 
-// Checks the first `landed` bytes, and any line that it's then in the middle of. Returns false, and
-// stops, if the trace is restarted.
-fn TraceFile.check_landed(edit self, map: RegisterMap, edit report: Report, landed: Size) -> Bool {
-  claim report.unchecked >= old report.unchecked and (fails or @held.is_empty())
-  claim if succeeds and TraceFile.restart never called {
-    report.added
-      == owed(old report, old @held) + Replay.feed.calls.flat_map(call => call.result else [])
+// Replays at least the first `landed` bytes, unless the trace is restarted first.
+fn TraceFile.replay_landed(edit self, map: RegisterMap, edit report: Report, landed: Size) {
+  claim report.unchecked >= old report.unchecked
+  claim if succeeds {
+    owes_all_found(owed(report, @held), owed(old report, old @held))
   }
 
-  tests = report.tests  // A restart adds one.
-  while @advance(map, edit report) and report.tests == tests and @replayed.size < landed {
-    invariant if TraceFile.restart never called {
-      owed(report, @held)
-        == owed(old report, old @held) + Replay.feed.calls.flat_map(call => call.result else [])
-    }
+  restarts = @restarts
+  while @advance(map, edit report) and @restarts == restarts and @replayed.size < landed {
+    invariant owes_all_found(owed(report, @held), owed(old report, old @held))
+  }
+}
+
+// Replays the rest of the line that's half done, if there is one, and doesn't begin the next. A
+// line has no end only if it has none in the file as it is now.
+fn TraceFile.replay_rest_of_line(edit self, map: RegisterMap, edit report: Report) {
+  claim report.unchecked >= old report.unchecked
+  claim if succeeds {
+    owes_all_found(owed(report, @held), owed(old report, old @held))
   }
 
-  // A line has no end only if it has none in the file as it is now. The next one isn't begun.
   size = @file.size()
-  while report.tests == tests and not @replay.partial_line.is_empty() and @replayed.size < size {
-    invariant if TraceFile.restart never called {
-      owed(report, @held)
-        == owed(old report, old @held) + Replay.feed.calls.flat_map(call => call.result else [])
-    }
+
+  // A restart drops the half line, so that ends the loop too.
+  while not @replay.partial_line.is_empty() and @replayed.size < size {
+    invariant owes_all_found(owed(report, @held), owed(old report, old @held))
 
     ahead = @file.read_exact(@replayed.size, min(size - @replayed.size, piece_bytes)) else break
     _ = @advance(map, edit report, ahead.find_or_end('\n') + 1)
   }
+}
 
+type RunEnd = checked | restarted
+
+// Checks the current run as far as `landed` and the end of that line, and reports its faults.
+fn TraceFile.finish_run(edit self, map: RegisterMap, edit report: Report, landed: Size) -> RunEnd {
+  claim report.unchecked >= old report.unchecked
+  claim if succeeds {
+    @held.is_empty() and owes_all_found(report.added, owed(old report, old @held))
+  }
+
+  restarts = @restarts
+  @replay_landed(map, edit report, landed)
+  @replay_rest_of_line(map, edit report)
   @finish_audits(edit report)
-  report.tests == tests
+  if @restarts == restarts { :checked } else { :restarted }
 }
 
 // Checks the trace for the last time, as far as the `landed` bytes that it had when the checker
 // began to finish it. It doesn't chase a simulator that's still writing.
 pub fn TraceFile.finish(edit self, map: RegisterMap, edit report: Report, landed: Size? = none) {
-  // No fault is left unreported, and half a line or an empty trace keeps the run from passing.
+  // No fault is left unreported, and half a line or an idle trace keeps the run from passing.
   claim if succeeds { @held.is_empty() }
   claim if succeeds and (@replay.is_mid_line() or @replay.is_idle()) {
     report.unchecked > old report.unchecked
   }
 
   // Unless the test is restarted, the report gets the faults that were held, and then those found.
-  claim if succeeds and TraceFile.restart never called {
-    report.added
-      == owed(old report, old @held) + Replay.feed.calls.flat_map(call => call.result else [])
-  }
+  claim if succeeds { owes_all_found(report.added, owed(old report, old @held)) }
 
   @request_audit()
   @finish_audits(edit report)
 
-  // One restart may have come before the checker began to finish, but a second can't have.
-  is_checked = @check_landed(map, edit report, landed else @file.size())
-    or @check_landed(map, edit report, @file.size())
-  if not is_checked {
+  var end = @finish_run(map, edit report, landed else @file.size())
+
+  // One restart may have come before the checker began to finish, so the new run is checked. A
+  // second can't have.
+  if end is :restarted { end = @finish_run(map, edit report, @file.size()) }
+  if end is :restarted {
     return report.unchecked_file(@name, "it kept being restarted")
   }
 
