@@ -3,12 +3,12 @@ import file_details
 import io
 import system
 import unix
+import ./faults { Mode }
 import ./links
 import ./losses { Arrival, Losses, Move, Unopened }
 import ./names { FileId, Names, is_trace }
 import ./open_traces { OpenTraces }
 import ./register_map { RegisterMap }
-import ./replay { Mode }
 import ./report { Report }
 import ./unlinked { Unlinked }
 

@@ -3,9 +3,9 @@
 import u128 { U128 }
 import ./access { Line }
 import ./contents { Contents }
+import ./faults { Mode }
 import ./register { Register, bit }
 import ./register_map { RegisterMap }
-import ./replay { Mode }
 import ./rules
 
 // What a line leaves in a bit that held `was`.

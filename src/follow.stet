@@ -2,8 +2,8 @@
 import file_watch
 import tasks
 import ./checker { Checker }
+import ./faults { Mode }
 import ./register_map { RegisterMap }
-import ./replay { Mode }
 import ./report { Report }
 
 // While there's a backlog, the loop takes this many turns and then glances at the watch.

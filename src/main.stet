@@ -5,9 +5,9 @@ import cli
 import io
 import sockets
 import ./checker { Checker }
+import ./faults { Mode }
 import ./follow
 import ./register_map
-import ./replay { Mode }
 import ./report { Report }
 import ./trace_file { TraceFile }
 

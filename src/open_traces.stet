@@ -2,9 +2,9 @@
 // other.
 import io
 import unix
+import ./faults { Mode }
 import ./names { FileId }
 import ./register_map { RegisterMap }
-import ./replay { Mode }
 import ./report { Report }
 import ./trace_file { TraceFile }
 

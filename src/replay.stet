@@ -4,24 +4,11 @@ part proofs/replay
 import u128 { U128 }
 import ./access
 import ./contents { Contents }
+import ./faults { Fault, Finding, Mismatch, Mode }
 import ./register { Register }
 import ./register_map { RegisterMap }
 import ./rules { LineFault }
 import ./shadow { Shadow }
-
-pub data Mismatch { register: Register, expected: U128, actual: U128 }
-
-pub type Fault =
-  | mismatch(Mismatch)
-  | unknown_address(u64)
-  | malformed(access.Problem)
-  | undriven_bit
-  | not_a_flag
-
-pub data Finding { line_number: Int, fault: Fault }
-
-// What the shadow does after a mismatch: keep to what was written, or believe the device.
-pub type Mode = strict | resync
 
 pub type Replay {
   pub readonly mode: Mode,

@@ -2,8 +2,8 @@
 import logging
 import system
 import u128 { U128 }
+import ./faults { Finding }
 import ./register { Width }
-import ./replay { Finding }
 
 pub table Verdict | exit_code: u8 | level: logging.Level {
   passed          | 0             | :info

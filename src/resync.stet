@@ -2,9 +2,9 @@
 import u128 { U128 }
 import ./access { Access, Line }
 import ./contents { Contents, is_wrong }
+import ./faults { Mode }
 import ./register { Register, bit }
 import ./register_map { RegisterMap }
-import ./replay { Mode }
 import ./rules { LineFault }
 
 spec fn mismatches(map: RegisterMap, mode: Mode, lines: [List<u8>]) -> [LineFault] {

@@ -3,9 +3,9 @@
 import u128 { U128 }
 import ./access { Access, Line }
 import ./contents { Contents }
+import ./faults { Fault, Mismatch, Mode }
 import ./register { Register }
 import ./register_map { RegisterMap }
-import ./replay { Fault, Mismatch, Mode }
 
 // A trace begins at its first byte that isn't zero.
 pub spec fn after_hole(trace: [u8]) -> [u8] {

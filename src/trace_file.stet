@@ -7,9 +7,10 @@
 import file_details
 import io
 import unix
+import ./faults { Finding, Mode }
 import ./fingerprint { Comparison, Fingerprint, Span, Version }
 import ./register_map { RegisterMap }
-import ./replay { Finding, Mode, Replay }
+import ./replay { Replay }
 import ./report { Report }
 
 const piece_bytes = 256 * 1024  // the most that's replayed in one turn
