@@ -4,11 +4,12 @@ part proofs/replay
 import u128 { U128 }
 import ./access
 import ./contents { Contents }
-import ./faults { Fault, Finding, Mismatch, Mode }
+import ./faults { Fault, Finding, Mode }
 import ./register { Register }
 import ./register_map { RegisterMap }
 import ./rules { LineFault }
 import ./shadow { Shadow }
+import ./step { step }
 
 pub type Replay {
   pub readonly mode: Mode,
@@ -48,135 +49,6 @@ pub fn Replay.at_reset(mode: Mode) -> Replay {
   claim result.fed.is_empty() and every map: RegisterMap { result.follows(map) }
 
   Replay { mode, shadow: Shadow.at_reset(), lines_done: 0, partial_line: [], fed: proof_only([]) }
-}
-
-// Applies one line to the shadow, and returns what's wrong with the line, if anything.
-fn step(edit current: Shadow, map: RegisterMap, mode: Mode, line: access.Line) -> Fault? {
-  claim every _, target in map.by_address {
-    current.contents(target) == rules.after_line(mode, target, (old current).contents(target), line)
-  }
-
-  // A read is a fault just when it differs from what the shadow expects, and the fault has both
-  // values.
-  claim if line is :access(seen)
-      and seen.kind is :read
-      and map.by_address.get(seen.address) is some(target) {
-    if seen.value == (old current).contents(target).expected(target, seen.value) {
-      result is none
-    } else {
-      result is some(:mismatch(found))
-        and found.register == target
-        and found.expected == (old current).contents(target).expected(target, seen.value)
-        and found.actual == seen.value
-    }
-  }
-
-  spec is_resynced = mode is :resync and result is some(:mismatch(_))
-
-  // A write is merged into its own register, unless that would take an x or z from it. No other
-  // line but a reset changes a value, except in its flags, or as a resync does in its own register.
-  claim if line is :access(seen)
-      and seen.kind is :write(enables, undriven)
-      and map.by_address.get(seen.address) is some(target)
-      and not target.takes_any(undriven, enables) {
-    result is none
-      and register.is_merge(
-        target,
-        (old current).contents(target).value,
-        seen.value,
-        enables,
-        current.contents(target).value,
-      )
-      and every other: Register {
-        if other.address != seen.address {
-          current.contents(other) == (old current).contents(other)
-        }
-      }
-  } else if line is :reset {
-    result is none and every target: Register {
-      current.contents(target) == Contents { value: target.reset, unknown: u128.zero }
-    }
-  } else if is_resynced {
-    line is :access(seen) and every other: Register {
-      if other.address != seen.address { current.contents(other) == (old current).contents(other) }
-    }
-  } else {
-    every _, target in map.by_address {
-      register.without(current.contents(target).value, target.flags())
-        == register.without((old current).contents(target).value, target.flags())
-    }
-  }
-
-  // A blank or malformed line doesn't change the shadow at all, and nor does a read with no flags,
-  // unless it's resynced.
-  claim if line is :blank | :malformed(_) { identical(current, old current) }
-  claim every address: u64 {
-    if (line == :bad_read(address)
-          or (line is :access(seen) and seen.kind is :read and seen.address == address))
-        and not is_resynced
-        and not (map.by_address.get(address) is some(target) and target.flags() != u128.zero) {
-      identical(current, old current)
-    }
-  }
-
-  // Nor does a SET that's at fault.
-  claim if line is :set(_, _) and result is not none { identical(current, old current) }
-
-  // No line passes without being checked, unless it's blank, a reset or a good SET.
-  claim if result is none {
-    rules.is_idle(map, line) or (line is :access(seen) and map.by_address.has(seen.address))
-  }
-
-  event = match line {
-    :blank => return none
-    :reset => {
-      current = Shadow.at_reset()
-      return none
-    }
-    :set(set_at, flags) => {
-      aimed_at = map.by_address.get(set_at) else return :unknown_address(set_at)
-      if not aimed_at.are_flags(flags) { return :not_a_flag }
-      current.set(aimed_at, flags)
-      return none
-    }
-    :malformed(problem) => return :malformed(problem)
-    :bad_write(bad) => {
-      if map.by_address.get(bad.address) is some(aimed_at) {
-        current.skip_write(aimed_at, bad.enables)
-      }
-
-      return :malformed(bad.problem)
-    }
-    :bad_read(read_at) => {
-      if map.by_address.get(read_at) is some(aimed_at) { current.read(aimed_at, none) }
-      return :malformed(:bad_data)
-    }
-    :access(parsed) => parsed
-  }
-
-  entry = map.by_address.get(event.address) else return :unknown_address(event.address)
-  match event.kind {
-    :write(mask, floating) => {
-      if entry.takes_any(floating, mask) {
-        current.skip_write(entry, mask)
-        return :undriven_bit
-      }
-
-      current.write(entry, event.value, mask)
-    }
-    :read => {
-      expected = current.contents(entry).expected(entry, event.value)
-      if event.value != expected {
-        if mode is :resync { current.resync(entry, event.value) }
-        current.read(entry, none)
-        return :mismatch(Mismatch { register: entry, expected, actual: event.value })
-      }
-
-      current.read(entry, event.value)
-    }
-  }
-
-  none
 }
 
 // Replays the line that follows the `earlier` ones.

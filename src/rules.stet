@@ -70,8 +70,8 @@ pub spec fn contents_after(mode: Mode, lines: [List<u8>], target: Register) -> C
   )
 }
 
-// What's wrong with a line that follows the `earlier` ones.
-pub spec fn fault_in(map: RegisterMap, mode: Mode, earlier: [List<u8>], line: Line) -> Fault? {
+// What's wrong with a line, given what each register holds just before it.
+pub spec fn fault_given(map: RegisterMap, line: Line, held: fn(Register) -> Contents) -> Fault? {
   match line {
     :blank | :reset => none
     :set(address, bits) => {
@@ -83,7 +83,7 @@ pub spec fn fault_in(map: RegisterMap, mode: Mode, earlier: [List<u8>], line: Li
     :bad_read(_) => :malformed(:bad_data)
     :access(seen) => {
       target = map.by_address.get(seen.address) else return :unknown_address(seen.address)
-      expected = contents_after(mode, earlier, target).expected(target, seen.value)
+      expected = held(target).expected(target, seen.value)
       if seen.kind is :read and seen.value != expected {
         :mismatch(Mismatch { register: target, expected, actual: seen.value })
       } else if seen.kind is :write(enables, undriven) and target.takes_any(undriven, enables) {
@@ -95,6 +95,11 @@ pub spec fn fault_in(map: RegisterMap, mode: Mode, earlier: [List<u8>], line: Li
   }
 }
 
+// What's wrong with a line that follows the `earlier` ones.
+pub spec fn fault_in(map: RegisterMap, mode: Mode, earlier: [List<u8>], line: Line) -> Fault? {
+  fault_given(map, line, target => contents_after(mode, earlier, target))
+}
+
 pub spec data LineFault { line_number: Int, fault: Fault }
 
 // Each line's fault, in order.
@@ -104,6 +109,50 @@ pub spec fn faults_in(map: RegisterMap, mode: Mode, lines: [List<u8>]) -> [LineF
   fault =
     fault_in(map, mode, earlier, access.meaning(last)) else return faults_in(map, mode, earlier)
   faults_in(map, mode, earlier) + [LineFault { line_number: lines.size, fault }]
+}
+
+// A write is merged into its register, unless that would take an x or z from it.
+pub proof fn a_write_is_merged(mode: Mode, target: Register, before: Contents, seen: Access) {
+  require seen.address == target.address
+
+  spec after = after_line(mode, target, before, :access(seen))
+  claim if seen.kind is :write(enables, undriven) and not target.takes_any(undriven, enables) {
+    register.is_merge(target, before.value, seen.value, enables, after.value)
+  }
+}
+
+// Whether the line is a reset, a write that the register takes, or a wrong read that's believed.
+spec fn gives_new_value(mode: Mode, target: Register, before: Contents, line: Line) -> Bool {
+  match line {
+    :reset => true
+    :access(seen) if seen.address == target.address => match seen.kind {
+      :write(enables, undriven) => not target.takes_any(undriven, enables)
+      :read => mode is :resync and seen.value != before.expected(target, seen.value)
+    }
+    else => false
+  }
+}
+
+pub proof fn other_lines_change_only_flags(
+  mode: Mode,
+  target: Register,
+  before: Contents,
+  line: Line,
+) {
+  require not gives_new_value(mode, target, before, line)
+  claim register.without(after_line(mode, target, before, line).value, target.flags())
+    == register.without(before.value, target.flags())
+}
+
+// No line passes without being checked, unless it's blank, a reset or a good SET.
+pub proof fn no_line_passes_unchecked(
+  map: RegisterMap,
+  line: Line,
+  held: fn(Register) -> Contents,
+) {
+  claim if fault_given(map, line, held) is none {
+    is_idle(map, line) or (line is :access(seen) and map.by_address.has(seen.address))
+  }
 }
 
 // What an engineer would check first, without looking at the rule for a merge.
