@@ -5,7 +5,11 @@ import tasks
 import server/scenarios {
   CommandResult, HostProcess, main_host, run_command, start_command, write_file,
 }
-import ./simulation { Simulation, Steps, WrongRead, append, rewrite, simulator, swap_names }
+import ./simulation { Simulation, Steps, WrongRead }
+import ./trace_folder {
+  append, hard_link, link, make_folder, move_out, remove, remove_folder, rename, rewrite, save,
+  simulator, swap_names,
+}
 
 const device = "CTRL 0 32 a5 0\nSTATUS 4 8 80 f0\nKEY 10 128 0 0\n"
 
@@ -589,10 +593,6 @@ test "a trace in a new subfolder is followed" with scenarios {
   })
 }
 
-fn link(name: Str, target: Path) {
-  simulator(() => file_details.make_symlink(target, simulation.path_of(name)))
-}
-
 const leads_out = `reason="it's a link that leads out of the folder"`
 
 test "a link that leads out keeps the run from passing, whatever it leads to" with scenarios {
@@ -711,7 +711,7 @@ test "it doesn't pass by reading another folder that its link has been pointed a
     link("latest", "run1")
     process = start_command("device.map traces/latest")
     pause()
-    simulator(() => io.remove("traces/latest"))
+    remove("latest")
     link("latest", "run2")
     append("run1/a.trace", "R 0 0\n")
     pause()
@@ -733,12 +733,12 @@ test "however its path stops leading to the folder, it finishes the open traces 
     pause()
     process.signal(:stop)
     append("all/run1/a.trace", "R 0 0\n")
-    simulator(() => match departure {
-      :removed => io.remove_tree("traces/all/run1")
-      :moved => io.rename("traces/all/run1", "traces/all/old")
-      :parent_moved => io.rename("traces/all", "traces/old")
-      :link_removed => io.remove("traces/latest")
-    })
+    match departure {
+      :removed => remove_folder("all/run1")
+      :moved => rename("all/run1", "all/old")
+      :parent_moved => rename("all", "old")
+      :link_removed => remove("latest")
+    }
 
     if is_replaced { write_file("{folder}/b.trace", "R 0 a5\n") }
     process.signal(:cont)
@@ -818,7 +818,7 @@ test "an empty trace is reported once it's let go, and only for its last run" wi
 
     warning = `warn: not checked file="crashed.trace" ` + no_access
     if each(false, true) {
-      simulator(() => io.remove("traces/crashed.trace"))
+      remove("crashed.trace")
       scenarios.wait(3s)
       expect process.stderr().contains(warning)
     }
@@ -860,8 +860,8 @@ test "a trace that's replaced by a new file starts over, even with the same line
   with_device(() => {
     append("a.trace", "R 0 0\nW 0 1 f\n")
     process = start_following()
-    if each(false, true) { simulator(() => io.remove("traces/a.trace")) }
-    simulator(() => io.save("traces/a.trace", "R 0 0\nW 0 1 f\n"))
+    if each(false, true) { remove("a.trace") }
+    save("a.trace", "R 0 0\nW 0 1 f\n")
     expect mismatches(process) == ["a.trace:1", "a.trace:1"]
     expect stop(process, 1) == "error: failed tests=2 mismatches=2 unchecked=0"
   })
@@ -871,9 +871,9 @@ test "a renamed trace keeps its shadow, and nothing in it is reported again" wit
   with_device(() => {
     write_file("traces/running/a.trace", "W 0 1 f\nR 0 0\n")
     process = start_following()
-    simulator(() => io.rename("traces/running/a.trace", "traces/running/b.trace"))
+    rename("running/a.trace", "running/b.trace")
     scenarios.wait(each(0s, 1m))
-    simulator(() => io.rename("traces/running", "traces/done"))
+    rename("running", "done")
     scenarios.wait(1m)
     append("done/b.trace", "R 0 1\nR 0 a5\n")
     expect mismatches(process) == ["running/a.trace:2", "done/b.trace:4"]
@@ -901,11 +901,11 @@ test "a trace with two names is one test, reported under the oldest that it stil
   with_device(() => {
     append("a.trace", "W 0 1 f\n")
     process = start_following()
-    simulator(() => file_details.make_hard_link("traces/a.trace", "traces/latest.trace"))
+    hard_link("latest.trace", to: "a.trace")
     append("latest.trace", "R 0 0\n")
     expect mismatches(process) == ["a.trace:2"]
 
-    simulator(() => io.remove("traces/{removed}"))
+    remove(removed)
     scenarios.wait(each(0s, 1m))
     append(kept, "R 0 1\nR 0 0\n")
     expect mismatches(process) == ["a.trace:2", "{kept}:4"]
@@ -920,7 +920,7 @@ test "a removed trace is checked to its end, and then closed" with scenarios {
     append("a.trace", "W 0 1 f\n")
     pause()
     main_host().edit_disk((edit disk) => disk.files["traces/a.trace"].extend("R 0 0\n"))
-    simulator(() => io.remove("traces/a.trace"))
+    remove("a.trace")
     scenarios.wait(3s)
     expect mismatches(process) == ["a.trace:2"]
     expect main_host().edit_disk((edit disk) => disk.open_count()) == open_before
@@ -937,12 +937,12 @@ test "a trace that's gone before it can be opened keeps the run from passing" wi
     process.signal(:stop)
     append("run/a.trace", "R 0 0\n")
     loss = each(Loss.all)
-    simulator(() => match loss {
-      :removed_and_recreated => io.remove("traces/run/a.trace")
-      :moved_out_and_recreated => io.rename("traces/run/a.trace", "a.old")
-      :saved_over => io.save("traces/run/a.trace", "")
-      :moved_out_with_folder => io.rename("traces/run", "archive")
-    })
+    match loss {
+      :removed_and_recreated => remove("run/a.trace")
+      :moved_out_and_recreated => move_out("run/a.trace", "a.old")
+      :saved_over => save("run/a.trace", "")
+      :moved_out_with_folder => move_out("run", "archive")
+    }
 
     if loss is not :moved_out_with_folder { append("run/a.trace", "R 0 a5\n") }
     process.signal(:cont)
@@ -960,10 +960,8 @@ test "a trace that swaps names and is replaced, before it's opened, keeps the ru
     process.signal(:stop)
     append("a.trace", "R 0 0\n")
     swap_names("a.trace", "b.trace")
-    simulator(() => io.save("traces/b.trace", "R 0 a5\n"))
-    if each(false, true) {
-      simulator(() => io.rename("traces/b.trace", "traces/c.trace"))
-    }
+    save("b.trace", "R 0 a5\n")
+    if each(false, true) { rename("b.trace", "c.trace") }
 
     process.signal(:cont)
     expect stop(process, 3) == "warn: incomplete tests=2 mismatches=0 unchecked=1"
@@ -980,8 +978,8 @@ test "a watch that's slow to answer at the signal isn't taken to have no changes
     process.signal(:cont)
     pause()
     process.signal(:stop)
-    simulator(() => io.save("traces/a.trace", "R 0 0\n"))
-    simulator(() => io.remove("traces/a.trace"))
+    save("a.trace", "R 0 0\n")
+    remove("a.trace")
     process.signal(:cont)
     expect stop(process, 3) == "warn: incomplete tests=1 mismatches=0 unchecked=1"
   })
@@ -993,18 +991,12 @@ test "a trace whose folder is renamed before it can be opened is checked there" 
     process = start_following()
     process.signal(:stop)
     append("running/a.trace", "R 0 0\n")
-    simulator(() => io.rename("traces/running", "traces/done"))
+    rename("running", "done")
     process.signal(:cont)
     expect mismatches(process) == ["done/a.trace:1"]
     expect stop(process, 1) == "error: failed tests=2 mismatches=1 unchecked=0"
   })
 }
-
-fn rename(from: Str, to: Str) {
-  simulator(() => io.rename(simulation.path_of(from), simulation.path_of(to)))
-}
-
-fn make_folder(name: Str) { simulator(() => io.make_folders(simulation.path_of(name))) }
 
 test "a folder that's filed away, and whose name is used again, gives no trace that never existed"
     with scenarios {
@@ -1051,7 +1043,7 @@ test "an open trace that's renamed and then moved out is checked to its end" wit
     rename("a.trace", "b.trace")
     make_folder("n")
     append("b.trace", "R 0 0\n")
-    simulator(() => io.rename("traces/b.trace", "b.old"))
+    move_out("b.trace", "b.old")
     append("n/b.trace", "R 0 a5\n")
     process.signal(:cont)
     expect stop(process, 1) == "error: failed tests=2 mismatches=1 unchecked=0"
@@ -1068,7 +1060,7 @@ test "a new trace that's renamed just after its folder can't be told from one th
     append("p/a.trace", "R 0 a5\n")
     rename("p", "q")
     if each(false, true) {
-      simulator(() => io.remove("traces/q/a.trace"))
+      remove("q/a.trace")
       append("q/b.trace", "R 0 a5\n")
     } else {
       rename("q/a.trace", "q/b.trace")

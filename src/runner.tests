@@ -7,6 +7,7 @@ import unix
 import ./checker { Checker }
 import ./register_map
 import ./report { Report }
+import ./trace_folder { path_of }
 
 // The folder names that are used again and again.
 pub type Spot = cur | tmp
@@ -31,11 +32,6 @@ pub type Loss = remove(Which) | move_out(Which) | move_folder_out(Spot) | remove
 data Trace { folder: Text, base: Text, tag: Int, is_open: Bool = false }
 
 fn Trace.path(self) -> Path { path_of("{@folder}/{@base}") }
-
-fn path_of(name: Str) -> Path {
-  folder: Path = "traces"
-  folder.inside(name) else panic("the name is a relative path")
-}
 
 pub type Runner {
   watch: file_watch.TreeWatch,

@@ -1,36 +1,7 @@
 // A simulator for main.tests. It changes two traces a step at a time, and keeps its own account of
 // what's wrong in them, which shares no code with the checker.
-import file_details
-import io
-import server/scenarios { main_host }
-
-// Changes files on the checker's machine, as another program would.
-pub fn simulator(action: fn() fails io.Error) {
-  main_host().run_function(() => action() catch e { panic("{e}") })
-}
-
-pub fn path_of(name: Str) -> Path {
-  folder: Path = "traces"
-  folder.inside(name) else panic("the name is a relative path")
-}
-
-pub fn append(name: Str, text: Str) {
-  simulator(() => file_details.append(path_of(name), text, 0o644))
-}
-
-// Truncates the trace and writes it again, all before the checker can look.
-pub fn rewrite(name: Str, text: Str) {
-  main_host().edit_disk((edit disk) => disk.write_file("traces/{name}", text))
-  simulator(() => io.open_to_write(path_of(name)).resize(text.size))
-}
-
-// Exchanges two names in one step, as `mv --exchange` does.
-pub fn swap_names(one: Str, other: Str) {
-  simulator(() => {
-    is_swapped = io.Folder.open_to_edit("traces").swap(one, other)
-    if not is_swapped { panic("the simulated disk can swap names") }
-  })
-}
+import server/scenarios
+import ./trace_folder { append, hard_link, make_folder, remove, rename, rewrite, save, swap_names }
 
 pub type Slot = Int where 0 <= it <= 1
 pub type Value = Int where 0 <= it <= 2
@@ -176,7 +147,7 @@ fn Simulation.lose_file(edit self, slot: Slot) {
 
 fn Simulation.move(edit self, slot: Slot, folder: Str, base: Str) {
   edit trace = @traces[slot]
-  simulator(() => io.rename(path_of(trace.name()), path_of(folder + base)))
+  rename(trace.name(), folder + base)
   trace = Trace { ..trace, folder, base }
 }
 
@@ -203,12 +174,12 @@ pub fn Simulation.run(edit self, step: Step) {
       @restart(slot, [Line.write(value, tag)] + before.lines[kept..] + [Line.read(value, tag)])
     }
     :replace(_) => {
-      simulator(() => io.save(path_of(before.name()), ""))
+      save(before.name(), "")
       @lose_file(slot)
       @runs += 1
     }
     :remove(_) => {
-      simulator(() => io.remove(path_of(before.name())))
+      remove(before.name())
       @lose_file(slot)
       @traces[slot].exists = false
     }
@@ -220,18 +191,18 @@ pub fn Simulation.run(edit self, step: Step) {
       @traces[1 - slot] = Trace { ..other, folder: before.folder, base: before.base }
     }
     :move_to_new_folder(_) => {
-      simulator(() => io.make_folders(path_of("folder{tag}")))
+      make_folder("folder{tag}")
       @move(slot, "folder{tag}/", before.base)
     }
     :rename_folder(_) => if before.folder.strip_suffix("/") is some(folder) {
-      simulator(() => io.rename(path_of(folder), path_of("folder{tag}")))
+      rename(folder, "folder{tag}")
       @traces[slot].folder = "folder{tag}/"
     }
     :link_and_remove(_, keeps_link) => {
       link = "{before.folder}{tag}.trace"
-      simulator(() => file_details.make_hard_link(path_of(before.name()), path_of(link)))
+      hard_link(link, to: before.name())
       scenarios.wait(50ms)
-      simulator(() => io.remove(path_of(if keeps_link { before.name() } else { link })))
+      remove(if keeps_link { before.name() } else { link })
       if keeps_link { @traces[slot].base = "{tag}.trace" }
     }
     :wait(_) => {}
