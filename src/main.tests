@@ -5,7 +5,8 @@ import tasks
 import server/scenarios {
   CommandResult, HostProcess, main_host, run_command, start_command, write_file,
 }
-import ./simulation { Simulation, Steps, WrongRead }
+import ./log_lines { WrongRead, bad_data, mismatch, no_access, undriven_bit, wrong_reads_in }
+import ./simulation { Simulation, Steps }
 import ./trace_folder {
   append, hard_link, link, make_folder, move_out, remove, remove_folder, rename, rewrite, save,
   simulator, swap_names,
@@ -29,9 +30,13 @@ test "a mismatch has its file, line, register and both values" with scenarios {
     expect result.exit_code == 1
     expect result.stderr.lines() == [
       `info: test started file="dma/key.trace"`,
-      `error: mismatch file="dma/key.trace" line=3 register="KEY"`
-        + ` expected="0xff0000000000000000000000000000ff"`
-        + ` actual="0x000000000000000000000000000000ff"`,
+      mismatch(
+        3,
+        "KEY",
+        "0xff0000000000000000000000000000ff",
+        "0x000000000000000000000000000000ff",
+        file: "dma/key.trace",
+      ),
       "error: failed tests=1 mismatches=1 unchecked=0",
     ]
   })
@@ -67,7 +72,7 @@ test "what can't be checked is reported, and keeps the run from passing" with sc
 const bus_device = "CTRL 0 32 a5 ff000000\nDATA 4 32 0 0\nKEY 10 128 0 0\nDIV 20 10 0 0\n"
 
 // Checks these traces as a.trace, b.trace and so on. The log leaves out the start of each test.
-fn expect_run(traces: [Str], exit_code: Int, log: [Str], map: Str = bus_device, options: Str = "") {
+fn expect_run(map: Str, traces: [Str], exit_code: Int, log: [Str], options: Str = "") {
   with_device(() => {
     write_file("device.map", map)
     for at, text in traces { write_file("traces/{"abc"[at..at + 1]}.trace", text) }
@@ -83,19 +88,15 @@ test "a write is replayed if the register takes none of its x or z bits" with sc
     "W 0 xx112233 f\nR 0 00112233\nW 20 0xx155 3\nR 20 155\n"
       + "W 10 ab{"x".repeat(30)} 8000\nR 10 ab{"0".repeat(30)}\n",
   )
-  expect_run([trace], 0, ["info: passed tests=1 mismatches=0 unchecked=0"])
+  expect_run(bus_device, [trace], 0, ["info: passed tests=1 mismatches=0 unchecked=0"])
 }
 
 test "a read is compared with a write that had x in its other bytes" with scenarios {
-  expect_run(["W 0 xxxxxx12 1\nR 0 a5\n"], 1, [
-    `error: mismatch file="a.trace" line=2 register="CTRL"`
-      + ` expected="0x00000012" actual="0x000000a5"`,
+  expect_run(bus_device, ["W 0 xxxxxx12 1\nR 0 a5\n"], 1, [
+    mismatch(2, "CTRL", "0x00000012", "0x000000a5"),
     "error: failed tests=1 mismatches=1 unchecked=0",
   ])
 }
-
-const bad_data = `reason="the data isn't a hex number of up to 128 bits"`
-const undriven_bit = `reason="a bit that's written is x or z"`
 
 test "reads of what a skipped write may have changed are no mismatches" with scenarios {
   traces: List<Str> = [
@@ -103,7 +104,7 @@ test "reads of what a skipped write may have changed are no mismatches" with sce
     "W 4 x 2\nR 4 ff00\n",
     "W 4 1{"0".repeat(61)}12 0000000f\nR 4 12\n",
   ]
-  expect_run(traces, 3, [
+  expect_run(bus_device, traces, 3, [
     `warn: not checked file="a.trace" line=1 ` + undriven_bit,
     `warn: not checked file="b.trace" line=1 ` + undriven_bit,
     `warn: not checked file="c.trace" line=1 ` + bad_data,
@@ -112,10 +113,9 @@ test "reads of what a skipped write may have changed are no mismatches" with sce
 }
 
 test "a mismatch shows the unknown bits as they were read" with scenarios {
-  expect_run(["W 4 11223344 f\nW 4 0000xx00 2\nR 4 11229945\n"], 1, [
+  expect_run(bus_device, ["W 4 11223344 f\nW 4 0000xx00 2\nR 4 11229945\n"], 1, [
     `warn: not checked file="a.trace" line=2 ` + undriven_bit,
-    `error: mismatch file="a.trace" line=3 register="DATA"`
-      + ` expected="0x11229944" actual="0x11229945"`,
+    mismatch(3, "DATA", "0x11229944", "0x11229945"),
     "error: failed tests=1 mismatches=1 unchecked=1",
   ])
 }
@@ -123,23 +123,23 @@ test "a mismatch shows the unknown bits as they were read" with scenarios {
 test "enables that can't be read leave that test's writable bits unknown until they're written"
     with scenarios {
   skipped = "W 0 1 xx\nR 0 00abcdef\nW 0 77 1\nR 0 00123477\nR 0 00123478\nR 0 01123477\n"
-  expect_run([skipped, "R 0 00abcdef\n"], 1, [
+  expect_run(bus_device, [skipped, "R 0 00abcdef\n"], 1, [
     `warn: not checked file="a.trace" line=1`
       + ` reason="the byte enables aren't a hex number of up to 16 bits"`,
-    `error: mismatch file="a.trace" line=5 register="CTRL"`
-      + ` expected="0x00123477" actual="0x00123478"`,
-    `error: mismatch file="a.trace" line=6 register="CTRL"`
-      + ` expected="0x00123477" actual="0x01123477"`,
-    `error: mismatch file="b.trace" line=1 register="CTRL"`
-      + ` expected="0x000000a5" actual="0x00abcdef"`,
+    mismatch(5, "CTRL", "0x00123477", "0x00123478"),
+    mismatch(6, "CTRL", "0x00123477", "0x01123477"),
+    mismatch(1, "CTRL", "0x000000a5", "0x00abcdef", file: "b.trace"),
     "error: failed tests=2 mismatches=3 unchecked=1",
   ])
 }
 
-const no_access = `reason="it has no access"`
-
 test "a trace with no access is a test that doesn't pass" with scenarios {
-  expect_run(["R 0 a5\n", "", each("# seed 7\n\n", " \r\n# no end", "\0\0", "\0\0# seed 7\n")], 3, [
+  traces: List<Str> = [
+    "R 0 a5\n",
+    "",
+    each("# seed 7\n\n", " \r\n# no end", "\0\0", "\0\0# seed 7\n"),
+  ]
+  expect_run(bus_device, traces, 3, [
     `warn: not checked file="b.trace" ` + no_access,
     `warn: not checked file="c.trace" ` + no_access,
     "warn: incomplete tests=3 mismatches=0 unchecked=2",
@@ -147,16 +147,16 @@ test "a trace with no access is a test that doesn't pass" with scenarios {
 }
 
 test "RESET logs nothing, is no access, and leaves what was reported" with scenarios {
-  expect_run(["W 4 1 f\nRESET\nR 4 0\nRESET\n", "R 4 1\nRESET\nR 4 0\n", "RESET\n"], 1, [
-    `error: mismatch file="b.trace" line=1 register="DATA"`
-      + ` expected="0x00000000" actual="0x00000001"`,
+  traces: List<Str> = ["W 4 1 f\nRESET\nR 4 0\nRESET\n", "R 4 1\nRESET\nR 4 0\n", "RESET\n"]
+  expect_run(bus_device, traces, 1, [
+    mismatch(1, "DATA", "0x00000000", "0x00000001", file: "b.trace"),
     `warn: not checked file="c.trace" ` + no_access,
     "error: failed tests=3 mismatches=1 unchecked=1",
   ])
 }
 
 test "SET is no access either" with scenarios {
-  expect_run([each("SET 0 0\n", "\0# seed 7\nRESET\n\nSET 4 0\n# no end")], 3, [
+  expect_run(bus_device, [each("SET 0 0\n", "\0# seed 7\nRESET\n\nSET 4 0\n# no end")], 3, [
     `warn: not checked file="a.trace" ` + no_access,
     "warn: incomplete tests=1 mismatches=0 unchecked=1",
   ])
@@ -172,7 +172,7 @@ test "a trace whose only line can't be checked isn't also called empty" with sce
     ("SET 0 x\n", "the bits aren't a hex number of up to 128 bits"),
     ("SET 8 0\n", "no register is at 0x8"),
   )
-  expect_run([trace], 3, [
+  expect_run(bus_device, [trace], 3, [
     `warn: not checked file="a.trace" line=1 reason=` + "\"{reason}\"",
     "warn: incomplete tests=1 mismatches=0 unchecked=1",
   ])
@@ -186,82 +186,65 @@ const uart = """
   ERR 10 32 0 ffffff00 hw=f0 rc=ff
   """
 
-// The log's line for a mismatch in a.trace, of a register of 32 bits.
-fn mismatch(line: Int, register: Str, expected: Int, actual: Int) -> Text {
-  `error: mismatch file="a.trace"`
-    + " line={line} register=\"{register}\""
-    + " expected=\"0x{expected.hex(8)}\" actual=\"0x{actual.hex(8)}\""
-}
-
 test "a UART test that polls, clears its interrupts and pulses reset passes" with scenarios {
   trace = "R c 0\nW 0 83 1\nW c 41 1\nR c 0\nR 4 2\nR 4 1\n"
     + "R 8 0100\nSET 8 5\nR 8 0305\nW 8 0101 3\nR 8 0204\nSET 10 3\nR 10 13\nR 10 0\n"
     + "W c xx 1\nW 4 zz 1\nW 10 xx 1\nRESET  # warm\nR 0 0\nR 8 0\n"
-  expect_run([trace], 0, ["info: passed tests=1 mismatches=0 unchecked=0"], uart)
+  expect_run(uart, [trace], 0, ["info: passed tests=1 mismatches=0 unchecked=0"])
 }
 
 test "an interrupt that doesn't clear is the only wrong bit of its mismatch" with scenarios {
-  log: List<Str> = [
-    mismatch(3, "IRQ", 0x8004, 0x8005),
+  expect_run(uart, ["SET 8 5\nW 8 1 1\nR 8 8005\n"], 1, [
+    mismatch(3, "IRQ", "0x00008004", "0x00008005"),
     "error: failed tests=1 mismatches=1 unchecked=0",
-  ]
-  expect_run(["SET 8 5\nW 8 1 1\nR 8 8005\n"], 1, log, uart)
+  ])
 }
 
 test "an interrupt that was seen stays set in that test until its own byte is written"
     with scenarios {
-  log: List<Str> = [
-    mismatch(3, "IRQ", 0x300, 0x200),
+  expect_run(uart, ["R 8 0100\nW 8 0100 1\nR 8 0200\nR 8 0100\n", "R 8 0\n"], 1, [
+    mismatch(3, "IRQ", "0x00000300", "0x00000200"),
     "error: failed tests=2 mismatches=1 unchecked=0",
-  ]
-  expect_run(["R 8 0100\nW 8 0100 1\nR 8 0200\nR 8 0100\n", "R 8 0\n"], 1, log, uart)
+  ])
 }
 
 test "a lost error flag, a write-only bit and a read-only bit are each caught" with scenarios {
   trace = "SET 10 3\nW 10 0 f\nR 10 1\nR 10 0\nSET 10 4\nR 10 xx\nR 10 0\nW c 41 1\nR c 41\nR 4 7\n"
-  log: List<Str> = [
-    mismatch(3, "ERR", 3, 1),
+  expect_run(uart, [trace], 1, [
+    mismatch(3, "ERR", "0x00000003", "0x00000001"),
     `warn: not checked file="a.trace" line=6 ` + bad_data,
-    mismatch(9, "TX", 0, 0x41),
-    mismatch(10, "STATUS", 3, 7),
+    mismatch(9, "TX", "0x00000000", "0x00000041"),
+    mismatch(10, "STATUS", "0x00000003", "0x00000007"),
     "error: failed tests=1 mismatches=3 unchecked=1",
-  ]
-  expect_run([trace], 1, log, uart)
+  ])
 }
 
 test "after a skipped write, an interrupt is unknown only until it's cleared or set"
     with scenarios {
-  log: List<Str> = [
+  traces: List<Str> = ["SET 8 3\nW 8 xx 1\nW 8 1 1\nR 8 2\nR 8 0\nR 8 1\nR 8 4\nSET 8 2\nR 8 0\n"]
+  expect_run(uart, traces, 1, [
     `warn: not checked file="a.trace" line=2 ` + undriven_bit,
-    mismatch(6, "IRQ", 0, 1),
-    mismatch(7, "IRQ", 0, 4),
-    mismatch(9, "IRQ", 2, 0),
+    mismatch(6, "IRQ", "0x00000000", "0x00000001"),
+    mismatch(7, "IRQ", "0x00000000", "0x00000004"),
+    mismatch(9, "IRQ", "0x00000002", "0x00000000"),
     "error: failed tests=1 mismatches=3 unchecked=1",
-  ]
-  expect_run(
-    ["SET 8 3\nW 8 xx 1\nW 8 1 1\nR 8 2\nR 8 0\nR 8 1\nR 8 4\nSET 8 2\nR 8 0\n"],
-    1,
-    log,
-    uart,
-  )
+  ])
 }
 
 test "what a skipped write left unknown is checked again after RESET" with scenarios {
-  log: List<Str> = [
+  expect_run(uart, ["W 0 xx 1\nR 0 83\nRESET\nR 0 83\n"], 1, [
     `warn: not checked file="a.trace" line=1 ` + undriven_bit,
-    mismatch(4, "CTRL", 0, 0x83),
+    mismatch(4, "CTRL", "0x00000000", "0x00000083"),
     "error: failed tests=1 mismatches=1 unchecked=1",
-  ]
-  expect_run(["W 0 xx 1\nR 0 83\nRESET\nR 0 83\n"], 1, log, uart)
+  ])
 }
 
 test "neither a trace of just RESET and SET nor one with a bad SET passes" with scenarios {
-  log: List<Str> = [
+  expect_run(uart, ["RESET\nSET 8 1\n", "SET 8 10001\nR 8 0\n"], 3, [
     `warn: not checked file="a.trace" ` + no_access,
     `warn: not checked file="b.trace" line=1 reason="a bit that's set isn't w1c or rc"`,
     "warn: incomplete tests=2 mismatches=0 unchecked=2",
-  ]
-  expect_run(["RESET\nSET 8 1\n", "SET 8 10001\nR 8 0\n"], 3, log, uart)
+  ])
 }
 
 const lossy_device = """
@@ -272,8 +255,8 @@ const lossy_device = """
   KEY 10 128 0 0
   """
 
-fn expect_resynced(traces: [Str], exit_code: Int, log: [Str]) {
-  expect_run(traces, exit_code, log, lossy_device, "--resync")
+fn expect_resynced(map: Str, traces: [Str], exit_code: Int, log: [Str]) {
+  expect_run(map, traces, exit_code, log, "--resync")
 }
 
 const lost_byte =
@@ -281,87 +264,85 @@ const lost_byte =
 
 test "with --resync a lost write is reported once, and later writes build on what was read"
     with scenarios {
-  expect_resynced([lost_byte], 1, [
-    mismatch(2, "DATA", 0x1122_3344, 0x1122_0044),
-    mismatch(6, "DATA", 0x1122_0055, 0x1122_3355),
+  expect_resynced(lossy_device, [lost_byte], 1, [
+    mismatch(2, "DATA", "0x11223344", "0x11220044"),
+    mismatch(6, "DATA", "0x11220055", "0x11223355"),
     "error: failed tests=1 mismatches=2 unchecked=0",
   ])
 }
 
 test "without --resync a lost write is reported at every read" with scenarios {
-  log: List<Str> = [
-    mismatch(2, "DATA", 0x1122_3344, 0x1122_0044),
-    mismatch(3, "DATA", 0x1122_3344, 0x1122_0044),
-    mismatch(5, "DATA", 0x1122_3355, 0x1122_0055),
+  expect_run(lossy_device, [lost_byte], 1, [
+    mismatch(2, "DATA", "0x11223344", "0x11220044"),
+    mismatch(3, "DATA", "0x11223344", "0x11220044"),
+    mismatch(5, "DATA", "0x11223355", "0x11220055"),
     "error: failed tests=1 mismatches=3 unchecked=0",
-  ]
-  expect_run([lost_byte], 1, log, lossy_device)
+  ])
 }
 
 test "--resync believes all 128 bits of a register" with scenarios {
   zeros = "0".repeat(26)
-  expect_resynced(["W 10 ab{zeros}00cd ffff\nR 10 cd\nW 10 1200 2\nR 10 ab{zeros}12cd\n"], 1, [
-    `error: mismatch file="a.trace" line=2 register="KEY"`
-      + " expected=\"0xab{zeros}00cd\" actual=\"0x00{zeros}00cd\"",
-    `error: mismatch file="a.trace" line=4 register="KEY"`
-      + " expected=\"0x00{zeros}12cd\" actual=\"0xab{zeros}12cd\"",
+  traces: List<Str> = ["W 10 ab{zeros}00cd ffff\nR 10 cd\nW 10 1200 2\nR 10 ab{zeros}12cd\n"]
+  expect_resynced(lossy_device, traces, 1, [
+    mismatch(2, "KEY", "0xab{zeros}00cd", "0x00{zeros}00cd"),
+    mismatch(4, "KEY", "0x00{zeros}12cd", "0xab{zeros}12cd"),
     "error: failed tests=1 mismatches=2 unchecked=0",
   ])
 }
 
 test "with --resync an interrupt that stuck or was lost is reported once" with scenarios {
   trace = "SET 8 5\nW 8 1 1\nR 8 5\nR 8 5\nW 8 1 1\nR 8 4\nR 8 0104\nR 8 0\nR 8 0\nR 8 0\n"
-  expect_resynced([trace], 1, [
-    mismatch(3, "IRQ", 4, 5),
-    mismatch(8, "IRQ", 0x104, 0),
+  expect_resynced(lossy_device, [trace], 1, [
+    mismatch(3, "IRQ", "0x00000004", "0x00000005"),
+    mismatch(8, "IRQ", "0x00000104", "0x00000000"),
     "error: failed tests=1 mismatches=2 unchecked=0",
   ])
 }
 
 test "with --resync a wrong read still clears the error flags" with scenarios {
-  expect_resynced(["SET c 3\nR c 7\nR c 0\nR c 0\n"], 1, [
-    mismatch(2, "ERR", 3, 7),
+  expect_resynced(lossy_device, ["SET c 3\nR c 7\nR c 0\nR c 0\n"], 1, [
+    mismatch(2, "ERR", "0x00000003", "0x00000007"),
     "error: failed tests=1 mismatches=1 unchecked=0",
   ])
 }
 
 test "--resync changes nothing of unknown bits, or of lines that aren't checked" with scenarios {
   trace = "W 4 11223344 f\nW 4 0000xx00 2\nR 4 11229945\nR 4 11227745\nR 4 xx\nR 4 11226645\n"
-  expect_resynced([trace], 1, [
+  expect_resynced(lossy_device, [trace], 1, [
     `warn: not checked file="a.trace" line=2 ` + undriven_bit,
-    mismatch(3, "DATA", 0x1122_9944, 0x1122_9945),
+    mismatch(3, "DATA", "0x11229944", "0x11229945"),
     `warn: not checked file="a.trace" line=5 ` + bad_data,
     "error: failed tests=1 mismatches=1 unchecked=2",
   ])
 }
 
 test "what --resync believes reaches no other register or test, and ends at RESET" with scenarios {
-  expect_resynced(["R 0 a4\nR 0 a4\nR 4 0\nRESET\nR 0 a5\nR 0 a4\n", "R 0 a5\nR 0 a5\n"], 1, [
-    mismatch(1, "CTRL", 0xa5, 0xa4),
-    mismatch(6, "CTRL", 0xa5, 0xa4),
+  traces: List<Str> = ["R 0 a4\nR 0 a4\nR 4 0\nRESET\nR 0 a5\nR 0 a4\n", "R 0 a5\nR 0 a5\n"]
+  expect_resynced(lossy_device, traces, 1, [
+    mismatch(1, "CTRL", "0x000000a5", "0x000000a4"),
+    mismatch(6, "CTRL", "0x000000a5", "0x000000a4"),
     "error: failed tests=2 mismatches=2 unchecked=0",
   ])
 }
 
 test "a device that works passes with --resync" with scenarios {
   trace = "W 0 11223344 e\nR 0 002233a5\nSET 8 1\nR 8 0201\nW 8 0201 3\nR 8 0\n"
-  expect_resynced([trace], 0, ["info: passed tests=1 mismatches=0 unchecked=0"])
+  expect_resynced(lossy_device, [trace], 0, ["info: passed tests=1 mismatches=0 unchecked=0"])
 }
 
 test "even with --resync, a read-only bit that's stuck is reported at every read" with scenarios {
-  expect_resynced(["R 0 010000a4\nR 0 010000a4\nR 0 a4\n"], 1, [
-    mismatch(1, "CTRL", 0xa5, 0x0100_00a4),
-    mismatch(2, "CTRL", 0xa4, 0x0100_00a4),
+  expect_resynced(lossy_device, ["R 0 010000a4\nR 0 010000a4\nR 0 a4\n"], 1, [
+    mismatch(1, "CTRL", "0x000000a5", "0x010000a4"),
+    mismatch(2, "CTRL", "0x000000a4", "0x010000a4"),
     "error: failed tests=1 mismatches=2 unchecked=0",
   ])
 }
 
-const one_register = "CTRL 0 32 a5 0\n"
-
 test "a leading 0x is always the prefix, though bare hex may have meant a 0 and an x"
     with scenarios {
-  log: List<Str> = ["info: passed tests=1 mismatches=0 unchecked=0"]
-  expect_run(["W 0 00123456 f\nR 0 0x123456\n"], 0, log, one_register)
+  expect_run(device, ["W 0 00123456 f\nR 0 0x123456\n"], 0, [
+    "info: passed tests=1 mismatches=0 unchecked=0",
+  ])
 }
 
 test "an x after the prefix and a 0 is an undriven digit" with scenarios {
@@ -372,21 +353,19 @@ test "an x after the prefix and a 0 is an undriven digit" with scenarios {
       "line=3 {undriven_bit}",
     ),
   )
-  log: List<Str> = [
+  expect_run(device, [trace], 3, [
     `warn: not checked file="a.trace" ` + warning,
     "warn: incomplete tests=1 mismatches=0 unchecked=1",
-  ]
-  expect_run([trace], 3, log, one_register)
+  ])
 }
 
 test "--resync believes a read's plain bits, but not the read-only ones beside them"
     with scenarios {
-  log: List<Str> = [
-    mismatch(1, "CTRL", 0xa5, 0x1a4),
-    mismatch(2, "CTRL", 0x1a5, 0x1a4),
+  expect_resynced("CTRL 0 32 a5 ff\n", ["R 0 1a4\nR 0 1a4\nR 0 1a5\n"], 1, [
+    mismatch(1, "CTRL", "0x000000a5", "0x000001a4"),
+    mismatch(2, "CTRL", "0x000001a5", "0x000001a4"),
     "error: failed tests=1 mismatches=2 unchecked=0",
-  ]
-  expect_run(["R 0 1a4\nR 0 1a4\nR 0 1a5\n"], 1, log, "CTRL 0 32 a5 ff\n", "--resync")
+  ])
 }
 
 // Checks a folder that has these files, and expects this text somewhere in the log.
@@ -401,7 +380,7 @@ fn expect_folder(map: Str, files: [(Str, Str)], exit_code: Int, logged: Str, opt
 
 test "finished traces in several subfolders are each checked once" with scenarios {
   files: List<(Str, Str)> = [("done/a.trace", "R 0 a5\n"), ("cur/b.trace", "R 0 a5\n")]
-  expect_folder(one_register, files, 0, "passed tests=2")
+  expect_folder(device, files, 0, "passed tests=2")
 }
 
 test "traces of the same name in different subfolders are different tests" with scenarios {
@@ -410,18 +389,18 @@ test "traces of the same name in different subfolders are different tests" with 
     ("run2/test.trace", "R 0 2\n"),
     ("cur/test.trace", "R 0 a5\n"),
   ]
-  expect_folder(one_register, files, 1, `file="run2/test.trace" line=1`)
+  expect_folder(device, files, 1, `file="run2/test.trace" line=1`)
 }
 
 test "each poll of a lost write is counted, in each test" with scenarios {
   polls = "W 0 1 f\n" + "R 0 a5\n".repeat(4)
   files: List<(Str, Str)> = [("1.trace", polls), ("2.trace", polls), ("3.trace", polls)]
-  expect_folder(one_register, files, 1, "tests=3 mismatches=12 unchecked=0")
+  expect_folder(device, files, 1, "tests=3 mismatches=12 unchecked=0")
 }
 
 test "a last line with no newline isn't checked, even if it's right" with scenarios {
   logged = `line=2 reason="the line has no end"`
-  expect_folder(one_register, [("a.trace", "R 0 a5\nR 0 a5")], 3, logged)
+  expect_folder(device, [("a.trace", "R 0 a5\nR 0 a5")], 3, logged)
 }
 
 test "both kinds of file may have tabs, CR LF and comments, and only *.trace files are read"
@@ -436,21 +415,20 @@ test "both kinds of file may have tabs, CR LF and comments, and only *.trace fil
 }
 
 test "a folder whose only file isn't a trace has no test" with scenarios {
-  expect_folder(one_register, [("sim.log", "R 0 a5\n")], 3, "tests=0")
+  expect_folder(device, [("sim.log", "R 0 a5\n")], 3, "tests=0")
 }
 
 test "a write to no register, in lower case or without enables changes nothing" with scenarios {
   trace = "W 2 ff 1\nw 0 ff 1\nW 0 ff\nR 0 a5\n"
-  expect_folder(one_register, [("a.trace", trace)], 3, "mismatches=0 unchecked=3")
+  expect_folder(device, [("a.trace", trace)], 3, "mismatches=0 unchecked=3")
 }
 
 test "a register of 10 bits takes 10 bits of a write, and is logged in three digits"
     with scenarios {
-  log: List<Str> = [
-    `error: mismatch file="a.trace" line=3 register="DIV"` + ` expected="0x3ff" actual="0x7ff"`,
+  expect_run("DIV 20 10 0 0\n", ["W 20 ffff ffff\nR 20 3ff\nR 20 7ff\n"], 1, [
+    mismatch(3, "DIV", "0x3ff", "0x7ff"),
     "error: failed tests=1 mismatches=1 unchecked=0",
-  ]
-  expect_run(["W 20 ffff ffff\nR 20 3ff\nR 20 7ff\n"], 1, log, "DIV 20 10 0 0\n")
+  ])
 }
 
 test "a write is merged across the middle of a register of 128 bits, at a 64-bit address"
@@ -458,23 +436,20 @@ test "a write is merged across the middle of a register of 128 bits, at a 64-bit
   map = "KEY ffff_ffff_ffff_fff0 128 5_0000_0000_0000_0000 f_0000_0000_0000_0000\n"
   trace = "W fffffffffffffff0 ffffffffffffffffffffffffffffffff 0180\n"
     + "R fffffffffffffff0 f5_ff00_0000_0000_0000\nW fffffffffffffff0 0 0\nR fffffffffffffff0 0\n"
-  log: List<Str> = [
-    `error: mismatch file="a.trace" line=4 register="KEY"`
-      + ` expected="0x00000000000000f5ff00000000000000" actual="0x00000000000000000000000000000000"`,
+  expect_run(map, [trace], 1, [
+    mismatch(4, "KEY", "0x00000000000000f5ff00000000000000", "0x00000000000000000000000000000000"),
     "error: failed tests=1 mismatches=1 unchecked=0",
-  ]
-  expect_run([trace], 1, log, map)
+  ])
 }
 
 test "--resync believes a read's plain bits, but not the write-only ones beside them"
     with scenarios {
-  log: List<Str> = [
-    `error: mismatch file="a.trace" line=2 register="TX"` + ` expected="0x1200" actual="0x3441"`,
-    `error: mismatch file="a.trace" line=3 register="TX"` + ` expected="0x3400" actual="0x3441"`,
-    "error: failed tests=1 mismatches=2 unchecked=0",
-  ]
   trace = "W 0 1241 3\nR 0 3441\nR 0 3441\nR 0 3400\n"
-  expect_run([trace], 1, log, "TX 0 16 0 0 wo=ff\n", "--resync")
+  expect_resynced("TX 0 16 0 0 wo=ff\n", [trace], 1, [
+    mismatch(2, "TX", "0x1200", "0x3441"),
+    mismatch(3, "TX", "0x3400", "0x3441"),
+    "error: failed tests=1 mismatches=2 unchecked=0",
+  ])
 }
 
 test "a repeated address is refused however it's spelled, and comments count as lines"
@@ -546,10 +521,7 @@ fn start_following(options: Str = "") -> HostProcess {
 // Returns where each mismatch so far was, as in "a.trace:3".
 fn mismatches(process: HostProcess) -> List<Text> {
   pause()
-  process.stderr().lines().filter_map(line => {
-    words = (try line.strip_prefix("error: mismatch ")).words().list()
-    "{words[0].trim_prefix("file=").trim_chars("\"")}:{words[1].trim_prefix("line=")}"
-  })
+  wrong_reads_in(process.stderr()).map(read => "{read.file}:{read.line}")
 }
 
 // Stops the checker, and returns its last line.
@@ -1123,19 +1095,6 @@ test "a long trace that's only added to is never restarted" with scenarios {
   })
 }
 
-fn logged_mismatches(process: HostProcess) -> List<WrongRead> {
-  process.stderr().lines().filter_map(line => {
-    words = (try line.strip_prefix("error: mismatch ")).words()
-    values = words.map(word => copy (word.cut('=').1 else "").trim_chars("\"").trim_prefix("0x"))
-    WrongRead {
-      file: values[0],
-      line: values[1].to_int() else panic("the line is a number"),
-      expected: values[3].parse_digits(16) else panic("the value is in hex"),
-      actual: values[4].parse_digits(16) else panic("the value is in hex"),
-    }
-  })
-}
-
 test "whatever the simulator does, just the wrong reads are reported" (
   steps: Steps,
   is_resynced: Bool,
@@ -1149,7 +1108,7 @@ test "whatever the simulator does, just the wrong reads are reported" (
 
       // A restart that leads to no fault may be noticed only by the audit after the close.
       if step is :regrow(_, _) { scenarios.wait(2s) } else { pause() }
-      expect logged_mismatches(process) == simulation.wrong
+      expect wrong_reads_in(process.stderr()) == simulation.wrong
     }
 
     wrong = simulation.wrong.size
@@ -1190,7 +1149,7 @@ test "however far behind it falls, it reports no right read and hides no wrong o
     process.signal(:cont)
     process.signal(:term)
     exit_code = process.wait_for_exit(1s)
-    logged = logged_mismatches(process)
+    logged = wrong_reads_in(process.stderr())
     for read in logged {
       expect logged.count(other => other.is_like(read))
         <= simulation.wrong.count(other => other.is_like(read))

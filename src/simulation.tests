@@ -1,6 +1,7 @@
 // A simulator for main.tests. It changes two traces a step at a time, and keeps its own account of
 // what's wrong in them, which shares no code with the checker.
 import server/scenarios
+import ./log_lines { WrongRead }
 import ./trace_folder { append, hard_link, make_folder, remove, rename, rewrite, save, swap_names }
 
 pub type Slot = Int where 0 <= it <= 1
@@ -35,8 +36,6 @@ fn Line.printed(self) -> Text {
 }
 
 const cut_at = 5  // This leaves "R 0 0", which would be an access by itself.
-
-pub data WrongRead { file: Text, line: Int, expected: Int, actual: Int }
 
 data Trace {
   folder: Text = "",  // with its slash
