@@ -1,5 +1,5 @@
-// A simulator for main.tests. It changes two traces a step at a time, and keeps its own account of
-// what's wrong in them, which shares no code with the checker.
+// A simulator for scenes/simulated.tests. It changes two traces a step at a time, and keeps its own
+// account of what's wrong in them, which shares no code with the checker.
 import server/scenarios
 import ./log_lines { WrongRead }
 import ./trace_folder { append, hard_link, make_folder, remove, rename, rewrite, save, swap_names }
