@@ -1,25 +1,12 @@
 #!/bin/sh
-# Checks that each mismatch is reported exactly once under load, by the built program, $PROGRAM.
-set -eu
+# Checks that each mismatch is reported exactly once under load.
+. "$(dirname "$0")/helpers.sh"
+patience=60
 
 awk 'BEGIN { for (n = 0; n < 10000; n++) printf "R%d %x 128 0 0\n", n, n * 16 }' > device.map
-mkdir traces
+new_folder
 echo 'R 0 0' > traces/first.trace
-: > log
-"$PROGRAM" device.map traces 2> log &
-checker=$!
-trap 'kill -KILL $checker 2> /dev/null || true' EXIT
-
-# Waits up to a minute for this many lines of the log to have this text.
-await() {
-  for _ in $(seq 600); do
-    if [ "$(grep -cF -- "$2" log)" -ge "$1" ]; then return; fi
-    sleep 0.1
-  done
-  echo "expected $1 lines with '$2', but the log ends:"
-  tail log
-  exit 1
-}
+start
 
 # simulate NAME: writes a million lines in buffers that end mid-line, and notes the wrong reads.
 simulate() {
@@ -33,14 +20,14 @@ simulate() {
   }' > "traces/$1.trace"
 }
 
-await 1 'test started'
+await 'test started'
 simulators=
 for name in 1 2 3 4; do
   simulate $name &
   simulators="$simulators $!"
 done
 wait $simulators
-await 400 'error: mismatch'
+await 'error: mismatch' 400
 
 # Overflow the kernel's queue of changes, which usually holds 16,384, and then write one more trace.
 kill -STOP $checker
@@ -51,37 +38,25 @@ done
 echo 'R 0 1' > traces/unannounced.trace
 echo 'file="unannounced.trace" line=1' > expected.unannounced
 kill -CONT $checker
-await 401 'error: mismatch'
+await 'error: mismatch' 401
 
-kill -TERM $checker
-code=0
-wait $checker || code=$?
-test $code = 1
-test "$(tail -n 1 log)" = 'error: failed tests=6 mismatches=401 unchecked=0'
+stop 1 'error: failed tests=6 mismatches=401 unchecked=0'
 sort expected.* > wanted
 grep '^error: mismatch' log | cut -d ' ' -f 3,4 | sort | diff wanted -
 
 # More faults than the checker will hold for one audit, at the end of a long trace that has changed.
-rm -r traces
-mkdir traces
+new_folder
 yes "#$(printf '%0999d' 0)" | head -n 50000 > traces/flood.trace
-: > log
-"$PROGRAM" device.map traces 2> log &
-checker=$!
-await 1 'test started'
+start
+await 'test started'
 yes 'R 0 1' | head -n 300000 >> traces/flood.trace
-await 300000 'error: mismatch'
-kill -TERM $checker
-code=0
-wait $checker || code=$?
-test $code = 1
-test "$(tail -n 1 log)" = 'error: failed tests=1 mismatches=300000 unchecked=0'
+await 'error: mismatch' 300000
+stop 1 'error: failed tests=1 mismatches=300000 unchecked=0'
 seq -f 'line=%.0f' 50001 350000 > wanted
 grep '^error: mismatch' log | cut -d ' ' -f 4 | cmp wanted -
 
 # Every kind of bit in each of many wide registers, with resets, and a flag that's lost now and then.
-rm -r traces
-mkdir traces
+new_folder
 awk 'BEGIN {
   for (n = 0; n < 10000; n++) {
     printf "R%d %x 128 f00 0 w1c=f%031x rc=f0 wo=f00 hw=f0%029xf\n", n, n * 16, 0, 0
@@ -98,10 +73,8 @@ awk 'BEGIN {
     if (n % 15000 == 0) { printf "RESET\nR %x 0\n", at; line += 2 }
   }
 }' > traces/flags.trace
-code=0
-"$PROGRAM" --once device.map traces 2> log || code=$?
-test $code = 1
-test "$(tail -n 1 log)" = 'error: failed tests=1 mismatches=40 unchecked=0'
+start --once
+expect_end 1 'error: failed tests=1 mismatches=40 unchecked=0'
 grep '^error: mismatch' log | cut -d ' ' -f 4 | cmp wanted -
 
 # With --resync, a write that each of many registers loses is reported once, however it's polled.
@@ -112,9 +85,7 @@ awk 'BEGIN {
   for (n = 0; n < 1000000; n++) printf "R %x %x\n", n % 10000 * 16, n % 10000
   print "R 0 1"
 }' > traces/polled.trace
-code=0
-"$PROGRAM" --once --resync device.map traces 2> log || code=$?
-test $code = 1
-test "$(tail -n 1 log)" = 'error: failed tests=1 mismatches=10001 unchecked=0'
+start --once --resync
+expect_end 1 'error: failed tests=1 mismatches=10001 unchecked=0'
 { seq -f 'line=%.0f' 10001 20000; echo line=1010001; } > wanted
 grep '^error: mismatch' log | cut -d ' ' -f 4 | cmp wanted -

@@ -1,54 +1,27 @@
 #!/bin/sh
-# Runs the built program, $PROGRAM, on real files and signals. It starts in an empty folder.
-set -eu
+# Runs the checker on real files and signals.
+. "$(dirname "$0")/helpers.sh"
 
-# Waits up to twenty seconds for the log to have this text.
-await() {
-  for _ in $(seq 400); do
-    if grep -qF -- "$1" log; then return; fi
-    sleep 0.05
-  done
-  echo "expected '$1' in the log, but it has:"
-  cat log
-  exit 1
-}
-
-start() {
-  rm -rf traces
-  mkdir traces
+# Starts the checker on a new folder with one good trace, and waits until it's following.
+follow() {
+  new_folder
   printf 'R 0 a5\n' > traces/first.trace
-  : > log
-  "$PROGRAM" device.map traces 2> log &
-  checker=$!
+  start
   await 'test started file="first.trace"'
 }
 
-# Waits for the checker to end, with this exit code and this last line.
-expect_end() {
-  code=0
-  wait $checker || code=$?
-  if [ "$code" != "$1" ] || [ "$(tail -n 1 log)" != "$2" ]; then
-    echo "expected exit code $1 and '$2', but got $code and:"
-    cat log
-    exit 1
-  fi
-}
-
-checker= writer=
-trap 'kill -KILL $checker 2> /dev/null || true; kill $writer 2> /dev/null || true' EXIT
 printf 'CTRL 0 32 a5 0\n' > device.map
 
 echo "a mismatch is reported while the simulator still has the file open"
-start
+follow
 exec 3> traces/live.trace
 printf 'W 0 11223344 e\nR 0 112233a5\nR 0 11223344\n' >&3
 await 'file="live.trace" line=3 register="CTRL" expected="0x112233a5" actual="0x11223344"'
 exec 3>&-
-kill -TERM $checker
-expect_end 1 'error: failed tests=2 mismatches=1 unchecked=0'
+stop 1 'error: failed tests=2 mismatches=1 unchecked=0'
 
 echo "lines that land just before the signal are checked"
-start
+follow
 kill -STOP $checker
 printf 'R 0 0\n' > traces/last.trace
 kill -TERM $checker
@@ -56,16 +29,15 @@ kill -CONT $checker
 expect_end 1 'error: failed tests=2 mismatches=1 unchecked=0'
 
 echo "a pipe or a link isn't followed"
-start
+follow
 mkfifo traces/pipe.trace
 ln -s first.trace traces/link.trace
 await 'not checked file="pipe.trace"'
 await 'not checked file="link.trace"'
-kill -TERM $checker
-expect_end 3 'warn: incomplete tests=1 mismatches=0 unchecked=2'
+stop 3 'warn: incomplete tests=1 mismatches=0 unchecked=2'
 
 echo "each link that leads out is reported, and nothing else is logged"
-start
+follow
 mkdir elsewhere traces/run1
 printf 'R 0 0\n' > elsewhere/hidden.trace
 ln -s "$PWD/traces/run1" traces/latest
@@ -76,8 +48,7 @@ ln -s ../elsewhere traces/run2
 for name in firmware.hex old run2; do
   await "not checked file=\"$name\" reason=\"it's a link that leads out of the folder\""
 done
-kill -TERM $checker
-expect_end 3 'warn: incomplete tests=1 mismatches=0 unchecked=3'
+stop 3 'warn: incomplete tests=1 mismatches=0 unchecked=3'
 test "$(wc -l < log)" = 5
 
 echo "a link may name the folder as the command line does"
@@ -88,18 +59,17 @@ ln -s "$PWD/alias/a.trace" real/first
 "$PROGRAM" --once device.map "$PWD/alias"
 
 echo "a restart is seen though the checker slept through it"
-start
+follow
 printf 'W 0 1 f\nR 0 2\n' > traces/again.trace
 await 'file="again.trace" line=2'
 kill -STOP $checker
 printf 'W 0 3 0\nR 0 a5\nR 0 1\n' > traces/again.trace
 kill -CONT $checker
 await 'file="again.trace" line=3 register="CTRL" expected="0x000000a5"'
-kill -TERM $checker
-expect_end 1 'error: failed tests=3 mismatches=2 unchecked=0'
+stop 1 'error: failed tests=3 mismatches=2 unchecked=0'
 
 echo "a trace that comes and goes unseen is reported"
-start
+follow
 kill -STOP $checker
 printf 'R 0 0\n' > traces/brief.trace
 rm traces/brief.trace
@@ -109,26 +79,24 @@ printf 'R 0 a5\n' > traces/old_name.trace
 mv traces/old_name.trace traces/new_name.trace
 kill -CONT $checker
 await 'not checked file="brief.trace"'
-kill -TERM $checker
-expect_end 3 'warn: incomplete tests=2 mismatches=0 unchecked=2'
+stop 3 'warn: incomplete tests=2 mismatches=0 unchecked=2'
 await 'not checked file="archived.trace"'
 
 echo "a runner works in one folder after another, all of the same name"
-start
+follow
 for round in $(seq 300); do
   mkdir traces/cur
   printf 'R 0 a5\n' > traces/cur/$round.trace
   mv traces/cur traces/run$round
 done
-kill -TERM $checker
-expect_end 0 'info: passed tests=301 mismatches=0 unchecked=0'
+stop 0 'info: passed tests=301 mismatches=0 unchecked=0'
 
 long_name=traces/$(printf '%0250d' 0)
 
 # Each round is four changes, and the kernel's queue usually holds 16,384.
 for rounds in 0 100 1000 4000; do
   echo "every change that's queued at the signal is heard, behind $rounds rounds of others"
-  start
+  follow
   printf 'R 0 a5\n' > traces/before.trace
   await 'test started file="before.trace"'
   kill -STOP $checker
@@ -148,7 +116,7 @@ done
 
 for renamed in .trace ''; do
   echo "a trace is still one test after a$renamed is renamed twice while the checker is busy"
-  start
+  follow
   if [ -z "$renamed" ]; then mkdir traces/a; trace=a/in.trace; else trace=a.trace; fi
   printf 'R 0 2\n' > traces/$trace
   await "mismatch file=\"$trace\""
@@ -169,28 +137,23 @@ for renamed in .trace ''; do
     sleep 1.1
   done
   kill -CONT $checker
-  kill -TERM $checker
-  expect_end 1 'error: failed tests=3 mismatches=1 unchecked=0'
+  stop 1 'error: failed tests=3 mismatches=1 unchecked=0'
 done
 
 echo "it stops at a signal while the changes go on"
-start
+follow
 timeout 60 sh -c 'while :; do echo >> traces/a.log; echo >> traces/b.log; done' &
 writer=$!
 until [ -s traces/b.log ]; do sleep 0.01; done
-kill -TERM $checker
-expect_end 0 'info: passed tests=1 mismatches=0 unchecked=0'
+stop 0 'info: passed tests=1 mismatches=0 unchecked=0'
 kill $writer  # This fails if the checker waited for the writer to end.
 wait $writer || true
 writer=
 
 echo "a whole line has an end, though its trace grows while the checker is finishing"
-rm -r traces
-mkdir traces
+new_folder
 yes 'R 0 a5' | head -n 10000000 > traces/a.trace
-: > log
-"$PROGRAM" --once device.map traces 2> log &
-checker=$!
+start --once
 await 'test started'
 sleep 0.1
 yes 'R 0 a5' | head -n 100000 > more
@@ -198,7 +161,7 @@ cat more >> traces/a.trace
 expect_end 0 'info: passed tests=1 mismatches=0 unchecked=0'
 
 echo "it stops when the folder is removed, once it has read the traces that were there"
-start
+follow
 kill -STOP $checker
 printf 'R 0 0\n' >> traces/first.trace
 rm -r traces
@@ -207,19 +170,18 @@ await 'not checked file="."'
 expect_end 1 'error: failed tests=1 mismatches=1 unchecked=1'
 
 echo "a long trace that's changed at its start, and never closed, is caught at the end"
-start
+follow
 exec 3> traces/long.trace
 { yes 'R 0 a5' | head -n 100000; echo 'R 0 0'; } >&3
 await 'file="long.trace" line=100001'
 exec 4<> traces/long.trace
 sleep 0.05  # The file's time has to move on.
 printf 'R 0 a4' >&4
-kill -TERM $checker
-expect_end 1 'error: failed tests=3 mismatches=3 unchecked=0'
+stop 1 'error: failed tests=3 mismatches=3 unchecked=0'
 exec 3>&- 4>&-
 
 echo "a long trace that grows back with another first write isn't judged by the old shadow"
-start
+follow
 # Each run has one wrong read, which shows when the checker has caught up.
 long_run() { echo "W 0 $1 f"; yes '# the same in each run' | head -n 28000; echo 'R 0 0'; }
 long_run 1 > traces/long.trace
@@ -228,5 +190,4 @@ kill -STOP $checker
 { long_run 2; echo 'R 0 2'; } > traces/long.trace
 kill -CONT $checker
 await 'line=28002 register="CTRL" expected="0x00000002"'
-kill -TERM $checker
-expect_end 1 'error: failed tests=3 mismatches=2 unchecked=0'
+stop 1 'error: failed tests=3 mismatches=2 unchecked=0'
