@@ -1,9 +1,15 @@
 # regcheck
 
-Follows the register access traces that a simulator writes to a folder, and replays each line against a shadow of the device's registers as it lands. A read that differs from the shadow is reported at once, so you can stop a long run early.
+regcheck is for hardware verification engineers who simulate a device and log its register accesses. It follows the folder that the simulator writes those traces to, and replays each line as it lands against a *shadow*, which is its own copy of what the registers should hold. A read that differs from the shadow is a *mismatch*. It's reported at once, so you can stop a long run early. The program runs on Linux.
 
 ## Running it
-Build it with `stet build -o tmp/regcheck`. Then, with that on your PATH:
+The command is `regcheck [--once] [--resync] MAP FOLDER`. MAP is a file that describes the registers, and FOLDER is where the traces are. To try it, build it from the top of this project, and go to an empty folder:
+
+    stet build -o tmp/regcheck
+    export PATH="$PWD/tmp:$PATH"
+    cd "$(mktemp -d)"
+
+Then write a map and a trace, and start the checker:
 
     cat > device.map <<END
     # NAME  ADDRESS  WIDTH  RESET  READ_ONLY
@@ -24,7 +30,9 @@ It logs this on standard error, and the last line when you press Ctrl-C:
     error: mismatch file="smoke.trace" line=3 register="CTRL" expected="0x002233a5" actual="0x112233a5"
     error: failed tests=1 mismatches=1 unchecked=0
 
-At SIGINT, SIGTERM or SIGHUP it checks what has landed, and exits. With `--once` it does that straight away, which suits a run that has finished. It doesn't wait for a simulator that's still writing, so lines that land later may be left.
+Until you stop it, it keeps following the folder, so a line or a trace that you add from another terminal is checked straight away. At SIGINT, SIGTERM or SIGHUP it checks what has landed, and exits. With `--once` it does that without waiting for a signal, which suits a run that has finished.
+
+A line or a file that it can't judge is logged as `not checked`, and keeps the run from passing.
 
 | Exit code | Meaning |
 |-|-|
@@ -33,37 +41,13 @@ At SIGINT, SIGTERM or SIGHUP it checks what has landed, and exits. With `--once`
 | 2 | It couldn't start: the arguments or the map are wrong, or the folder can't be read |
 | 3 | No read differed, but something was logged as `not checked`, or there was no trace |
 
-## The files
-The map has one register on a line, as above. WIDTH is in bits, from 1 to 128, in decimal. READ_ONLY is a mask of the bits that keep their reset value. More masks may follow, as the next section shows.
+## The formats
+Both kinds of file are plain text, and match no particular simulator's. Fields are separated by spaces or tabs, and `#` starts a comment. Every number but WIDTH is in hex, and may have `0x` and underscores. An address has up to 64 bits.
 
-Each `*.trace` file in the folder, or below it, is one test. A line is `W ADDRESS DATA ENABLES`, `R ADDRESS DATA`, `SET ADDRESS BITS` or `RESET`, and has to end in a newline. The first two are accesses. Bit 0 of ENABLES is for the least significant byte.
+### The map
+Each line describes one register, as `NAME ADDRESS WIDTH RESET READ_ONLY`. WIDTH is in bits, from 1 to 128, in decimal. RESET is the value that the register starts with, and READ_ONLY is a mask of the bits that keep that value through every write.
 
-All other numbers are hex, and may have `0x` and underscores. An address has up to 64 bits, DATA and BITS up to 128 and ENABLES up to 16. `#` starts a comment in both kinds of file.
-
-A digit of a write's DATA may be `x` or `z`, in either case, for four undriven bits. As in Verilog, one that's the first digit also fills every place to its left, and a leading `0x` is still the prefix. The write is replayed if each such bit is in a byte that isn't enabled, beyond the width, read-only, `rc`, `wo` or only `hw`, as in `W 0 xxxxxx12 1`. A read with such a digit is `not checked`.
-
-**Have the simulator always print the prefix.** In bare hex, a value whose first digit is 0 and whose second is undriven comes out as `0x123456`, and nothing in the text tells that from a prefix. It's taken for `00123456`, so such a read can pass, and such a write gives known zeros, with no warning. With the prefix it's `0x0x123456`, and the undriven digit is seen.
-
-A write whose data or enables can't be used is `not checked`, and the bits that it may have changed become unknown in that test. Those are the plain bits of its enabled bytes, and the `w1c` bits there that held 1. Every byte counts as enabled if the enables can't be read. A later write that's replayed makes the plain bits of its enabled bytes known again, but a read doesn't. A `w1c` bit is known again once it's written as 1 or `SET`, or if it's `hw` and a read that passes shows a 1. A read is compared on all the other bits, and in a mismatch `expected` shows the unknown bits as they were read.
-
-That takes a `W` line of four fields, to an address in the map. An `R` line of three fields whose data can't be used still clears its register's `rc` bits. Any other line that's skipped changes nothing, so if it was meant to, right reads after it may be reported as mismatches.
-
-A trace that's truncated, rewritten or replaced starts its test over from reset. One that ends with nothing but blank lines, comments, leading zero bytes and good `SET` and `RESET` lines is `not checked`, since its simulator may have crashed. NOTES.md has the finer rules.
-
-A trace or its subfolder may be renamed, and the old name used again. But one that's gone before it can be opened is `not checked`, and some good cases look just the same if the checker is behind. One is a new trace that's moved to a new subfolder. Another is a new trace that's renamed right after its subfolder is, as in `mv t/p t/q; mv t/q/a.trace t/q/b.trace`, which renaming the trace first avoids. NOTES.md lists the rest.
-
-It reads nothing but the map and the folder. So any symbolic link that leads out of the folder is `not checked`, whatever it leads to.
-
-Save both kinds of file without a byte order mark, which spoils the first line.
-
-Have the simulator truncate or replace a trace to restart it. If it writes over the old lines, the checker sees a mix of two runs, and may report a mismatch that neither had. Changing an earlier line in place, even a comment, counts as a restart, so the trace's mismatches are reported again.
-
-Each subfolder takes one of Linux's inotify watches. If those run out, the reason that's logged is `too many files are open`, but the limit to raise is `fs.inotify.max_user_watches`.
-
-Run it on the machine that runs the simulator. Linux doesn't announce another machine's writes to a network folder, so those are only checked at the end. It keeps each trace open, so `ulimit -Hn` has to exceed the number of traces, even with `--once`. A line is held in memory until it ends, however long it is, but a mismatch takes none once it's reported.
-
-## Describing a real device
-After READ_ONLY, a line of the map may have each of these once, in any order. A mask has to fit the width, and a bit that's in none is a plain one. `w1c` and `rc` bits are called flags.
+After READ_ONLY, a line may have each of these masks once, in any order. A mask has to fit the width. A bit that's in no mask is called *plain*, and `w1c` and `rc` bits are called *flags*.
 
 | Field | Its bits |
 |-|-|
@@ -75,8 +59,23 @@ After READ_ONLY, a line of the map may have each of these once, in any order. A 
 
 No bit may be in two of READ_ONLY, `w1c`, `rc` and `wo`, and an `hw` bit can't be read-only or `wo`.
 
-`SET ADDRESS BITS` says that the hardware has just set these flags. A flag without `hw` is compared like a plain bit, so the simulator has to log each time that it's set. BITS is plain hex, and may be 0. The line is `not checked` if it has a bit that isn't a flag. `RESET` puts every register of that test back to its reset value, with every bit known. It logs nothing, and isn't a new test.
+### The traces
+Each `*.trace` file in the folder, or below it, is one test, and has its own shadow. Each line has to end in a newline, and is one of these:
 
+| Line | Meaning |
+|-|-|
+| `W ADDRESS DATA ENABLES` | The register was written. Each bit of ENABLES enables one byte, and bit 0 is for the least significant. The other bytes keep their values |
+| `R ADDRESS DATA` | The register was read, and returned DATA |
+| `SET ADDRESS BITS` | The hardware has just set these flags. BITS may be 0, but can't have a bit that isn't a flag |
+| `RESET` | Every register of this test went back to its reset value. This logs nothing, and isn't a new test |
+
+DATA and BITS have up to 128 bits, and ENABLES up to 16. A flag without `hw` is compared like a plain bit, so the simulator has to log a `SET` each time that it's set.
+
+A digit of a write's DATA may be `x` or `z`, in either case, for four undriven bits. As in Verilog, one that's the first digit also fills every place to its left. A leading `0x` is always the prefix, so see the advice under [Limits](#limits).
+
+A trace that's truncated, rewritten or replaced starts its test over from reset. A trace or its subfolder may be renamed, and the old name used again.
+
+## Checking a real device
 Here's a small UART, and a test of it:
 
     cat > uart.map <<END
@@ -113,6 +112,17 @@ In a mismatch, `expected` differs from `actual` in just the wrong bits:
     error: mismatch file="send.trace" line=15 register="IRQ" expected="0x00008000" actual="0x00008004"
     error: failed tests=1 mismatches=1 unchecked=0
 
+## Lines that can't be checked
+A write with undriven bits is replayed as long as the register takes none of them, as in `W 0 xxxxxx12 1`. That means that each is in a byte that isn't enabled, or is beyond the width, read-only, `rc`, `wo` or only `hw`.
+
+Any other write whose data or enables can't be used is skipped, and is `not checked`. The bits that it may have changed then become *unknown* in that test. Those are the plain bits of its enabled bytes, and the `w1c` bits there that held 1. Every byte counts as enabled if the enables can't be read. Later reads are compared on all the other bits, and in a mismatch `expected` shows the unknown bits as they were read.
+
+A later write that's replayed makes the plain bits of its enabled bytes known again, but a read doesn't. A `w1c` bit is known again once it's written as 1 or `SET`, or if it's `hw` and a read that passes shows a 1. `RESET` makes every bit known.
+
+A read whose data can't be used, as when it has an `x` or a `z`, is `not checked`, but still clears its register's `rc` bits.
+
+Only writes and reads are *accesses*. A trace that ends with nothing but blank lines, comments and good `SET` and `RESET` lines is `not checked`, since its simulator may have crashed.
+
 ## Reporting a lost write once
 If the device loses a write to a register that's then polled, every read of it is a mismatch. With `--resync`, which works with or without `--once`, the checker reports a mismatch as usual and then believes the device. The shadow takes the value that was read, and the test goes on from there:
 
@@ -133,38 +143,52 @@ If the device loses a write to a register that's then polled, every read of it i
 - A bit that's read-only, `wo` or beyond the width is never believed, since the map says what it reads as. One that's stuck is still reported at every read, and so is an `rc` bit that's stuck at 1.
 - The totals count the mismatches that were reported. Each test's first mismatch and the exit code are the same as without the option, unless a restart wipes out faults that are still being confirmed, as NOTES.md explains.
 
-## What's proved
-These hold with or without `--resync`, unless they say otherwise. The *replay* is the part that judges a trace's lines, and a *fault* is a mismatch or a line that's `not checked`.
+## Limits
+NOTES.md has the finer rules behind these.
 
-- **A write** that parses, to an address in the map, is replayed just when it has no `x` or `z` in a plain or `w1c` bit of an enabled byte. It then gives each plain bit there the written bit, clears each `w1c` bit there that's written as 1, and leaves every other bit and register as it was. It never sets a flag. After any lines at all, read-only bits are known and have their reset value, and no bit beyond the width is set or unknown.
-- **A skipped write** makes unknown just the bits that are described above, and they're known again just as it says. A trace in which a bit was ever unknown has a line that's `not checked`.
-- **A read** is a mismatch just when it has a bit that's wrong by the rules above, and `expected` differs from it in just those bits. It then clears its register's `rc` bits, even if it was a mismatch or its data couldn't be used. One that passes also holds each `hw` `w1c` bit that it shows as 1. It changes nothing else, except with `--resync`.
-- **With `--resync`,** a mismatch first gives each wrong plain bit or flag of its register the value that was read. It changes no other bit or register, and makes no bit known or unknown. So a plain or `w1c` bit that reads the same twice in a row is right the second time, and a known one without `hw` that changes in between is wrong.
-- **With and without `--resync`,** the replay of the same lines finds the same first mismatch, if there is one, and the same lines that can't be checked.
-- **A `SET`** puts a known 1 in just its bits, if they're all flags of a register in the map, and is otherwise a fault that changes nothing. **A `RESET`** gives every register its reset value, with every bit known.
-- **A device that does what its map says** gets no mismatch from the replay of a trace that has no line missing or skipped, whenever its `hw` bits change. src/device.stet says what such a device may do.
-- **A line of a trace** parses just as the grammar above says. No valid line is refused, and no number is cut short.
-- **A map that's accepted** has the register of each line that isn't blank, and no others, each reset value and mask fits its width, and no bit is in two masks that can't share it. That a valid map is accepted is proved for each line, and only tested for the whole file.
-- **The replay** of a run's bytes finds just the faults that src/rules.stet defines, each once and on its own line. A read is judged by the reset value with each earlier line applied in turn, and a mismatch holds that register and both values. How the bytes are cut into pieces makes no difference, and a line with no newline isn't judged.
-- **A new or restarted test** has the reset values, no unknown bits and no faults left from the old run, and a restart keeps `--resync` on or off. The replay is given the file's bytes from just where it had got to.
-- **Between restarts,** each fault that's found is reported once and in order, and only after a check that the file still begins with what was replayed. A trace isn't taken as caught up until it has been read as far as it was seen to go. This and the next rule assume that the disk gives no error.
-- **When the checker finishes a trace,** no fault is left waiting. The run can't pass if what was read ends in half a line that isn't blank, or has no access.
-- **The record of file names** only ever offers a trace a name that it lists for that trace. Keeping it up to date through renames and links is only tested, and so is the name in the log.
-- **The verdict** is a failure just when a mismatch was reported, and a pass just when there was a test, no mismatch and nothing `not checked`.
-- **Each mismatch that's reported** is handed to the log once. That doesn't prove that it arrives: after a signal, lines are dropped if the log goes to a full pipe that isn't read for 5 seconds, as with a pager. The exit code is still right.
+### What the simulator writes
+- **Have the simulator always print the `0x` prefix.** In bare hex, a value whose first digit is 0 and whose second is undriven comes out as `0x123456`, and nothing in the text tells that from a prefix. It's taken for `00123456`, so such a read can pass, and such a write gives known zeros, with no warning. With the prefix it's `0x0x123456`, and the undriven digit is seen.
+- A line with the wrong number of fields or an address that isn't in the map is `not checked`, and so is a bad `SET`. Such a line changes nothing in the shadow. So if it was meant to, right reads after it may be reported as mismatches.
+- Save both kinds of file without a byte order mark, which spoils the first line.
+- Have the simulator truncate or replace a trace to restart it. If it writes over the old lines, the checker sees a mix of two runs, and may report a mismatch that neither had. Changing an earlier line in place, even a comment, counts as a restart, so the trace's mismatches are reported again.
+
+### What happens in the folder
+- A run can pass with a wrong read that the checker never saw. That happens if a restart wipes the line out before the checker looks, if the line is written after its trace has left the folder, or if the whole trace comes and goes in a new subfolder. The checker also doesn't wait for a simulator that's still writing when it stops.
+- A trace that's gone before it can be opened is `not checked`, and some good cases look just the same if the checker is behind. One is a new trace that's moved to a new subfolder. Another is a new trace that's renamed right after its subfolder is, as in `mv t/p t/q; mv t/q/a.trace t/q/b.trace`, which renaming the trace first avoids.
+- The checker reads nothing but the map and the folder, and follows no symbolic link to a trace. So any link that leads out of the folder is `not checked`, whatever it leads to.
+
+### The machine
+- Run it on the machine that runs the simulator. Linux doesn't announce another machine's writes to a network folder, so those are only checked at the end.
+- It keeps each trace open, so `ulimit -Hn` has to exceed the number of traces, even with `--once`.
+- Each subfolder that it follows takes one of Linux's inotify watches. If those run out, the reason that's logged is `too many files are open`, but the limit to raise is `fs.inotify.max_user_watches`.
+- A line is held in memory until it ends, however long it is. A mismatch takes no memory once it's reported.
+- After a signal, log lines are dropped if they go to a full pipe that isn't read for 5 seconds, as with a pager. The exit code is still right.
+- A trace with tens of millions of mismatches is much slower to check while it's still being written, since it's read again for each batch of them. One with 20 million took 75 seconds, against 34 once it was finished, and the gap widens with the size.
+
+## What's proved
+`stet prove` shows that these hold for every input, with or without `--resync`. They're about how the checker judges one trace, and how it reaches its verdict. Keeping track of the folder's files is only tested.
+
+- **The files are read as described above.** Every well-formed line is understood, and no number is cut short. A map that's accepted has just the registers that its lines give, with masks that fit and don't clash.
+- **The shadow follows the rules above** for every write, read, `SET`, `RESET` and skipped line. A write changes only the enabled bytes of its own register, and nothing ever changes a read-only bit.
+- **A read is a mismatch just when it has a bit that's wrong by those rules.** Each mismatch is found once, with its line, its register and both values. It makes no difference how the simulator's output is cut up, and half a line is never judged.
+- **A device that does what its map says gets no mismatch,** whenever its `hw` bits change, as long as no line of its trace is missing or skipped.
+- **`--resync` finds the same first mismatch in a trace,** and the same lines that can't be checked. It believes only the wrong bits of the register that was read, so a plain bit that reads the same twice in a row is reported at most once.
+- **A new or restarted test starts from the reset values,** and no mismatch from its old run is reported as the new one's. Noticing the restart is only tested.
+- **By the time that a trace is finished, each mismatch found in it has been sent to the log once, in order,** and each line that can't be checked has been counted. A trace that has no access, or ends in half a line that isn't blank or a comment, counts as `not checked` too. This assumes that the disk gives no error, and leaves out mismatches that a restart wipes out before they're reported.
+- **A run fails just when a mismatch was reported.** It passes just when there was a test, no mismatch and nothing `not checked`.
+
+That the program can read only the map and the folder isn't a proof, but is checked at each file operation as it runs.
 
 ## What's only tested
-- Finding the traces, giving each file the map, the choice of `--resync`, its own shadow and its turns, reading what had landed when the checker stops, and noticing each file, link or folder that can't be checked.
-- That a renamed trace stays one test, that nothing is called lost that never existed, that a whole line is never said to have no end, that it ends while a simulator goes on, and how much memory it takes.
-- Telling that a trace was restarted, including the check above, which compares a 64-bit checksum, and is skipped if the file's size and time of change are as they were. Also what's logged for the lines that a restart wipes out.
-- That an empty trace is logged only once, and only at its end, and that no other is called empty.
-- The text of the log, the reason that's given for a wrong map, and the exit code, including that `--resync` leaves it the same.
+`stet test --scripts` tests the rest, on a simulated machine and on real files. These have held in every case that was tried, but a rare one could still break them.
 
-That it reads only the map and the folder is checked at each file operation, against the limits in package.stet.
-
-The tests compare the replay with a bit-by-bit model that draws every kind of bit, `x` and `z` digits, skipped writes, `SET` and `RESET`, and with a working device whose `hw` bits change at random. Those and the simulated machine below run with and without `--resync`. They compare where links lead with where the system follows them, and the whole program with a model on a simulated machine. That draws half lines, empty traces, restarts that have grown back, long traces, removals, renames, swaps, subfolders and hard links, both with a checker that keeps up and with one that's stopped meanwhile. Other tests draw runners that file their folders away while the checker hears of it late, and simulators that write while it finishes. The scripts in test/ use real files and signals, four simulators at once, a long queue of changes at the signal, an overflow of that queue, 300,000 mismatches in a row, 800,000 lines on 10,000 registers with flags, and a million polls of lost writes with `--resync`. They also follow 8,000,000 mismatches in 400 traces, and floods in 100 long traces at once, in under 100 MB.
+- The checker finds every trace, and checks each with its own shadow and the map and options that you gave. When it stops, it finishes every trace as far as that had landed, even if the simulator goes on.
+- It notices when a trace is restarted, and says so if that wiped out lines which it knew of. It tells a restart by a 64-bit checksum, and trusts a file whose size and time of change are as they were.
+- A renamed trace stays one test, and is logged under its current name. Apart from the cases that NOTES.md lists, no trace is called lost that was in fact checked.
+- A file, link or subfolder that can't be checked keeps the run from passing, and so does a disk error. No whole line is said to have no end, and no trace with an access is said to have none.
+- A valid map is accepted as a whole, and a wrong one is refused with the right reason.
+- The log's text and the exit code are as described, and `--resync` leaves the exit code the same, unless a restart races with the checker.
+- Memory stays under 100 MB, in tests with up to 8,000,000 mismatches in 400 traces.
 
 ## Speed
-On one machine it checked a finished trace of 820 MB and 20 million lines in 4 to 5 seconds. A trace that's still being written is read again before a fault in it is reported, so a wrong read that was added to that one took 0.3 seconds to appear. Another test's took 5 ms meanwhile. Catching up with it while it grew, with mismatches throughout, took about 6 seconds and 6 MB.
-
-A trace with tens of millions of mismatches is much slower to check while it's still being written, since it's read again for each batch of them. One with 20 million took 75 seconds, against 34 once it was finished, and the gap widens with the size.
+On one machine it checked a finished trace of 820 MB and 20 million lines in 4 to 5 seconds. A trace that's still being written is read again before a mismatch in it is reported, so a wrong read that was added to that one took 0.3 seconds to appear. Another test's took 5 ms meanwhile. Catching up with it while it grew, with mismatches throughout, took about 6 seconds and 6 MB.
