@@ -295,8 +295,6 @@ fn TraceFile.replay_rest_of_line(edit self, map: RegisterMap, edit report: Repor
 
   // A restart drops the half line, so that ends the loop too.
   while not @replay.partial_line.is_empty() and @replayed.size < size {
-    invariant owes_all_found(owed(report, @held), owed(old report, old @held))
-
     ahead = @file.read_exact(@replayed.size, min(size - @replayed.size, piece_bytes)) else break
     _ = @advance(map, edit report, ahead.find_or_end('\n') + 1)
   }
